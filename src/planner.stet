@@ -1,0 +1,164 @@
+// Decides what to load and unload on one machine at each shift change. Setups are known here only
+// by their short names.
+
+// The setups in a machine's folder.
+pub data Memory {
+  held: Set<Text>,
+  edited: Set<Text> = Set(),    // those that an operator has changed
+  outdated: Set<Text> = Set(),  // those whose master has been revised since they were loaded
+}
+
+// The swaps at one shift change. All the unloads come first. An outdated setup that the shift needs
+// is in both sets.
+pub data Batch { unloads: Set<Text>, loads: Set<Text> }
+
+// Whether a setup is in the folder after this batch, given whether it was before.
+spec fn Batch.leaves(self, name: Text, was_held: Bool) -> Bool {
+  @loads.has(name) or (was_held and not @unloads.has(name))
+}
+
+fn Memory.after(self, batch: Batch) -> Memory {
+  claim every name: Text { result.held.has(name) == batch.leaves(name, @held.has(name)) }
+  claim if @held.has_all(batch.unloads)
+      and every name in batch.loads { not @held.has(name) or batch.unloads.has(name) } {
+    result.held.size == @held.size - batch.unloads.size + batch.loads.size
+  }
+
+  Memory {
+    held: @held.difference(batch.unloads).union(batch.loads),
+    edited: @edited.difference(batch.unloads),
+    outdated: @outdated.difference(batch.unloads),
+  }
+}
+
+// How many of the later shifts go by before this copy of a setup is used. An outdated copy is never
+// used again, since it would be replaced first.
+fn Memory.next_use(self, name: Text, later: [Set<Text>]) -> Int {
+  claim 0 <= result <= later.size
+  claim if @outdated.has(name) {
+    result == later.size
+  } else {
+    (every at in 0..result { not later[at].has(name) })
+      and (result == later.size or later[result].has(name))
+  }
+
+  if @outdated.has(name) { return later.size }
+  later.find_where(needed => needed.has(name)) else later.size
+}
+
+// Picks which of the spare setups to unload, so that only `keep` of them are left.
+fn Memory.furthest(self, spare: Set<Text>, keep: Size, later: [Set<Text>]) -> Set<Text> {
+  claim spare.has_all(result)
+  claim result.size == max(spare.size - keep, 0)
+  claim every gone in result {
+    every kept in spare {
+      result.has(kept) or @next_use(kept, later) <= @next_use(gone, later)
+    }
+  }
+
+  if spare.size <= keep { return Set() }
+
+  // In a tie, an operator's tuning stays. The name settles the rest, so that the order in which the
+  // files were loaded or listed doesn't matter, and `apply` does what an earlier preview showed.
+  var ranked = spare.map(name => (@next_use(name, later), not @edited.has(name), name))
+  ranked.sort()
+  Set.of(ranked[keep..].map(((_, _, name)) => name))
+}
+
+// Plans one shift change. `room` is the number of slots that setups may take.
+fn Memory.batch_for(self, needed: Set<Text>, room: Size, later: [Set<Text>]) -> Batch {
+  require needed.size <= room
+
+  // The shift has all its setups, and none of them is outdated.
+  claim every name in needed { result.leaves(name, @held.has(name)) }
+  claim every name in needed {
+    if @outdated.has(name) { result.loads.has(name) }
+  }
+
+  // They fit, and no load writes over a file.
+  claim @held.size - result.unloads.size + result.loads.size <= room
+  claim @held.has_all(result.unloads)
+  claim every name in result.loads { not @held.has(name) or result.unloads.has(name) }
+
+  // Only what's missing or outdated is loaded, and nothing else is unloaded if a slot would be left
+  // free.
+  claim every name in result.loads {
+    needed.has(name) and (not @held.has(name) or @outdated.has(name))
+  }
+
+  claim needed.has_all(result.unloads)
+    or @held.size - result.unloads.size + result.loads.size == room
+
+  // No spare setup stays while one that's needed sooner goes.
+  claim every gone in result.unloads {
+    every kept in @held {
+      needed.has(gone)
+        or needed.has(kept)
+        or result.unloads.has(kept)
+        or @next_use(kept, later) <= @next_use(gone, later)
+    }
+  }
+
+  present = needed.intersection(@held)
+  missing = needed.difference(@held)
+  spare = @held.difference(needed)
+  reloads = present.intersection(@outdated)
+  evicted = @furthest(spare, room - needed.size, later)
+
+  proof sizes_add_up(@held, present, spare)
+  proof sizes_add_up(needed, present, missing)
+  Batch { unloads: evicted.union(reloads), loads: missing.union(reloads) }
+}
+
+// A set that's split in two is as large as its parts together.
+proof fn sizes_add_up(whole: Set<Text>, first: Set<Text>, second: Set<Text>) {
+  require every name: Text { whole.has(name) == (first.has(name) or second.has(name)) }
+  require every name in first { not second.has(name) }
+  claim whole.size == first.size + second.size
+
+  parts = first.keys() + second.keys()
+  pigeonhole(whole.keys(), name => name, parts)
+  pigeonhole(parts, name => name, whole.keys())
+}
+
+// Whether a setup is in the folder once these batches have been carried out, in order.
+spec fn is_held_after(held: Set<Text>, batches: [Batch], name: Text) -> Bool {
+  batch = batches.last() else return held.has(name)
+  batch.leaves(name, is_held_after(held, batches[..batches.size - 1], name))
+}
+
+// How many files these batches add to the folder.
+spec fn growth(batches: [Batch]) -> Int {
+  batches.sum(batch => batch.loads.size - batch.unloads.size)
+}
+
+// Returns a batch for each shift, given the setups that each needs. An impossible shift has to be
+// left out, or the others would keep setups for it.
+pub fn plan(take memory: Memory, room: Size, shifts: [Set<Text>]) -> List<Batch> {
+  require shifts.all(needed => needed.size <= room)
+  claim result.size == shifts.size
+  claim every at, needed in shifts {
+    every name in needed { is_held_after((old memory).held, result[..=at], name) }
+  }
+
+  claim every at in 0..shifts.size { (old memory).held.size + growth(result[..=at]) <= room }
+
+  var batches = List<Batch>()
+  for at, needed in shifts {
+    invariant batches.size == at and memory.held.size == (old memory).held.size + growth(batches)
+    invariant every done in 0..at { (old memory).held.size + growth(batches[..=done]) <= room }
+    invariant every name: Text {
+      memory.held.has(name) == is_held_after((old memory).held, batches, name)
+    }
+
+    invariant every done in 0..at {
+      every name in shifts[done] { is_held_after((old memory).held, batches[..=done], name) }
+    }
+
+    batch = memory.batch_for(needed, room, shifts[at + 1..])
+    memory = memory.after(batch)
+    batches.push(batch)
+  }
+
+  batches
+}

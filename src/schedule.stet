@@ -1,0 +1,128 @@
+// Reads the plant's machines and jobs, and works out which shift comes next.
+import csv
+import time
+import ./names
+
+// A shift is known by its start, to the minute. That's a time on the plant's clocks, held as if it
+// were UTC.
+pub data Shift { start: Moment }
+
+// Reads a time such as "2027-01-08 06:00" or "2027-01-08T06:00".
+pub fn Shift.parse(text: Str) -> Shift? {
+  (date, clock) = if text.has('T') { text.cut('T') } else { text.cut(' ') }
+  time_of_day = try time.TimeOfDay.parse(try clock)
+  if time_of_day.second != 0 or time_of_day.ms != 0 { return none }
+  Shift { start: (try time.Date.parse(date)).at(time_of_day) }
+}
+
+pub fn Shift.label(self) -> Text {
+  clock = time.time_of_day(@start)
+  "{time.date(@start)} {clock.hour.zero_pad(2)}:{clock.minute.zero_pad(2)}"
+}
+
+pub data Machine { name: Text, slots: Size, name_length: names.Length }
+
+// `setup` is a file's path in the library.
+pub data Job { shift: Shift, machine: Text, name: Text, setup: Text }
+
+pub data BadRow { line: Int, problem: Text }
+
+// Calls `read_row` with each row's cells, in the order of `columns`. Columns are found by name, and
+// those in `optional` may be left out or blank.
+fn each_row(
+  text: Str,
+  columns: [Str],
+  optional: [Str],
+  read_row: fn(Int, List<Text>) fails BadRow,
+) {
+  {
+    var reader = csv.named_reader(text, csv.guess_separator(text))
+    reader.rename_columns(name => name.trim().lower_ascii())
+    if columns.first_where(column => not optional.has(column) and not reader.names.has(column))
+        is some(column) {
+      fail BadRow { line: 1, problem: "there's no column named {column}" }
+    }
+
+    while reader.next() {
+      if reader.row.all(cell => cell.is_blank()) { continue }
+      var cells = List<Text>()
+      for column in columns {
+        cell = (reader.get(column) else "").trim()
+        if cell.is_empty() and not optional.has(column) {
+          fail BadRow { line: reader.line, problem: "the {column} cell is blank" }
+        }
+
+        cells.push(cell)
+      }
+
+      read_row(reader.line, cells)
+    }
+  } catch csv.ParseError(e) {
+    fail BadRow { line: e.line, problem: "{e.kind.message()}" }
+  }
+}
+
+const default_name_length = 8
+
+pub fn read_machines(text: Str) -> List<Machine> {
+  var machines = List<Machine>(), seen = Set<Text>()
+  each_row(text, ["machine", "slots", "name_length"], ["name_length"], (line, cells) => {
+    [name, slots_text, length_text] = cells else panic("there's a cell for each column")
+    if name.has('/') or name is "." | ".." {
+      fail BadRow { line, problem: "a machine's name has to be the name of a folder" }
+    }
+
+    // Some disks ignore case, and the two would share their records there.
+    if not seen.add(name.lower_ascii()) { fail BadRow { line, problem: "{name} is listed twice" } }
+
+    machines.push(Machine {
+      name,
+      slots: parse_slots(slots_text)
+        else fail BadRow { line, problem: "slots has to be a whole number, 0 or more" },
+      name_length: parse_length(length_text)
+        else fail BadRow { line, problem: "name_length has to be from 1 to 251" },
+    })
+  })
+
+  machines
+}
+
+fn parse_slots(text: Str) -> Size? { Size.of(try text.to_int()) }
+
+fn parse_length(text: Str) -> names.Length? {
+  if text.is_empty() { default_name_length } else { names.Length.of(try text.to_int()) }
+}
+
+// Returns the jobs in order of their shifts.
+pub fn read_jobs(text: Str, machines: [Machine]) -> List<Job> {
+  known = Set.of(machines.map(machine => machine.name))
+  var jobs = List<Job>()
+  each_row(text, ["shift", "machine", "job", "setup"], [], (line, cells) => {
+    [start, machine, name, setup] = cells else panic("there's a cell for each column")
+    shift = Shift.parse(start) else fail BadRow {
+      line,
+      problem: "a shift is written as its start, such as 2027-01-08 06:00",
+    }
+
+    if not known.has(machine) {
+      fail BadRow { line, problem: "there's no machine named {machine}" }
+    }
+
+    jobs.push(Job { shift, machine, name, setup })
+  })
+
+  jobs.sort_by(job => job.shift.start)
+  jobs
+}
+
+// The first shift that starts in this minute or later. `now` is the time on the plant's clocks.
+pub fn next_shift(jobs: [Job], now: Moment) -> Shift? {
+  jobs.filter(job => job.shift.start + 1m > now).min_by(job => job.shift.start)?.shift
+}
+
+// The shift that may be harmed if the machines are loaded for `next` now. Whoever applies a batch
+// over an hour early may really be late for the shift that has just started.
+pub fn shift_under_way(jobs: [Job], next: Shift, now: Moment) -> Shift? {
+  if next.start - now <= 1h { return none }
+  jobs.filter(job => job.shift.start < next.start).max_by(job => job.shift.start)?.shift
+}

@@ -1,0 +1,75 @@
+const presses: List<Machine> = [Machine { name: "p1", slots: 2, name_length: 8 }]
+
+fn shift(text: Str) -> Shift { Shift.parse(text) else panic("that's a shift") }
+
+fn jobs(rows: Str) -> List<Job> { read_jobs("shift,machine,job,setup\n{rows}", presses) }
+
+fn machines_problem(text: Str) -> Text {
+  _ = read_machines(text) catch e { return "{e.line}: {e.problem}" }
+  "none"
+}
+
+fn jobs_problem(rows: Str) -> Text {
+  _ = jobs(rows) catch e { return "{e.line}: {e.problem}" }
+  "none"
+}
+
+test "machines are read as a spreadsheet saves them" {
+  expect read_machines("machine,slots\np1,2\n") == presses
+  expect read_machines("\u{feff}Slots; Machine ;Notes;name_length\r\n2; p1 ;old;\r\n;;;\r\n")
+    == presses
+  expect read_machines("machine,slots,name_length\np1,2,6")[0].name_length == 6
+}
+
+test "a bad machine is refused, with its line" {
+  expect machines_problem("") == "1: there's no column named machine"
+  expect machines_problem("machine,size\np1,2") == "1: there's no column named slots"
+  expect machines_problem("machine,slots\np1,2\nP1,3") == "3: P1 is listed twice"
+  expect machines_problem("machine,slots\np1,") == "2: the slots cell is blank"
+  expect machines_problem("machine,slots\np1,{each("-1", "two", "99999999999999999999")}")
+    == "2: slots has to be a whole number, 0 or more"
+  expect machines_problem("machine,slots\n{each("..", "a/b")},2")
+    == "2: a machine's name has to be the name of a folder"
+  expect machines_problem("machine,slots,name_length\np1,2,0")
+    == "2: name_length has to be from 1 to 251"
+}
+
+test "jobs are put in order of their shifts" {
+  read = jobs("2027-01-09 06:00,p1,late,a\n2027-01-08T22:00:00,p1,early,b")
+  expect read.map(job => "{job.shift.label()} {job.name}")
+    == ["2027-01-08 22:00 early", "2027-01-09 06:00 late"]
+}
+
+test "a bad job is refused, with its line" {
+  expect jobs_problem("2027-01-08 06:00,p2,j,a") == "2: there's no machine named p2"
+  expect jobs_problem("2027-01-08 06:00,p1,j, ") == "2: the setup cell is blank"
+  expect jobs_problem("2027-01-08 06:00,p1,j,a\n2027-01-08 06:00,p1,j").starts_with("3: ")
+  expect jobs_problem(
+    "{each("Monday", "2027-01-08", "2027-02-30 06:00", "2027-01-08 06:00:30")},p1,j,a"
+  ) == "2: a shift is written as its start, such as 2027-01-08 06:00"
+}
+
+test "a shift is next until its first minute is over" {
+  day = jobs("2027-01-08 14:00,p1,j,a\n2027-01-08 06:00,p1,j,a\n9999-12-31 23:59,p1,j,a")
+  morning = shift("2027-01-08 06:00")
+  expect next_shift(day, morning.start + each(-48h, 0s, 59s)) == morning
+  expect next_shift(day, morning.start + 1m) == shift("2027-01-08 14:00")
+  expect next_shift(day, morning.start + 9h) == shift("9999-12-31 23:59")
+  expect next_shift(day[..2], morning.start + 9h) is none
+  expect next_shift([], morning.start) is none
+}
+
+test "a shift is under way until an hour before the next" {
+  day = jobs("2027-01-08 06:00,p1,j,a\n2027-01-08 14:00,p1,j,a")
+  (morning, evening) = (day[0].shift, day[1].shift)
+  expect shift_under_way(day, morning, morning.start - 48h) is none
+  expect shift_under_way(day, evening, evening.start - 61m) == morning
+  expect shift_under_way(day, evening, evening.start - 1h) is none
+}
+
+test "damaged input is read or refused" (position: u8, new_byte: u8?) {
+  var input = copy "shift,machine,job,setup\n2027-01-08 06:00,p1,\"j, 1\",a.set\n".bytes
+  at = Int(position) % input.size
+  if new_byte is some(byte) { input[at] = byte } else { input.truncate(at) }
+  _ = read_jobs(input.utf8_lossy(), presses) catch e { expect e.line >= 1 }
+}

@@ -1,0 +1,49 @@
+// Reads what the planners keep in the plant's folder, which is the working folder.
+import io
+import system
+import zone
+import ./schedule { Job, Machine }
+
+// Something that the user has to correct before anything can be done.
+pub data BadInput { message: Text }
+
+pub data Plant { machines: List<Machine>, jobs: List<Job> }
+
+pub fn load() -> Plant {
+  machines = read_table("machines.csv", text => schedule.read_machines(text))
+  jobs = read_table("schedule.csv", text => schedule.read_jobs(text, machines))
+  Plant { machines, jobs }
+}
+
+fn read_table<T: Owned>(path: Path, parse: fn(Str) -> T fails schedule.BadRow) -> T {
+  text = io.read_text(path) catch e { fail BadInput { message: e.unquoted() } }
+  parse(text) catch e {
+    fail BadInput { message: "{path.display()}:{e.line}: {e.problem}" }
+  }
+}
+
+// The time on the plant's clocks, in the same form as a shift's start.
+pub fn now() -> Moment {
+  here = zone.local(system.time_zone()) catch e { fail BadInput { message: "{e}" } }
+  local = here.to_local(Clock.now())
+  local.date.at(local.time)
+}
+
+// The masters that some jobs need. Each is read once, so all the machines get the same revision.
+pub data Library {
+  masters: Map<Text, List<u8>> = Map(),
+  unreadable: Map<Text, Text> = Map(),  // why each of the others can't be read
+}
+
+pub fn read_library(jobs: [Job]) -> Library {
+  folder = io.Folder.open_to_read("library") catch e { fail BadInput { message: e.unquoted() } }
+  var library = Library {}
+  for setup in Set.of(jobs.map(job => job.setup)) {
+    library.masters[setup] = folder.read(setup) catch e {
+      library.unreadable[setup] = e.unquoted()
+      continue
+    }
+  }
+
+  library
+}

@@ -1,0 +1,31 @@
+// What we remember about each machine, in records/MACHINE. It's kept off the machine, where it
+// would take a slot.
+import io
+import json { Json }
+import ./names
+
+type Stem = Text where names.is_stem(it), "isn't a short name"
+
+data SavedNames { setups: Map<Stem, Text> }
+SavedNames is Json { is_saved = true }
+
+pub data Damaged { message: Text }
+
+// Returns the setup that each of the machine's stems stands for.
+pub fn read_names(machine: Str) -> Map<Text, Text> {
+  saved = io.read("records/{machine}/names.json") catch io.Error { reason: :missing, .. } {
+    return Map()
+  }
+
+  read = json.decode_saved<SavedNames>(saved) catch e {
+    fail Damaged { message: "records/{machine}/names.json is damaged: {e}" }
+  }
+
+  Map.of_pairs(read.setups.map((stem, setup) => (copy stem, copy setup)))
+}
+
+// Returns the master as it was when it was last loaded under this stem. Comparing with that, and
+// not with the library, tells an operator's edit from a revision of the master.
+pub fn read_original(machine: Str, stem: Str) -> List<u8>? {
+  io.read("records/{machine}/originals/{stem}") catch io.Error { reason: :missing, .. } { none }
+}

@@ -2,6 +2,7 @@
 import cli
 import io
 import system
+import ./forecast
 import ./plant { BadInput, Library, Plant }
 import ./records
 import ./report
@@ -11,7 +12,8 @@ import ./survey
 // Loads setups on molding machines that have few memory slots. Run it in the plant's folder, which
 // holds machines.csv, schedule.csv, library/ and machines/.
 type Command =
-  | sheet(Options)  // print each machine's name lookup sheet
+  | plan(Options)   // preview every coming shift's swaps and the name lookup sheets
+  | sheet(Options)  // print just the name lookup sheets
 
 data Options {
   machine: Text?,  // work on this machine alone
@@ -24,6 +26,7 @@ Options is cli.Cli { machine as "--machine NAME", shift as "--shift START" }
 // How a run ended. Where machines differ, the highest code counts.
 table Status | code: u8 {
   done       | 0
+  impossible | 1
   bad_input  | 2
   fault      | 3
 }
@@ -91,21 +94,35 @@ fn each_machine(
   code
 }
 
-fn print_sheets(options: Options) -> u8 {
+fn preview(options: Options, has_swaps: Bool) -> u8 {
+  claim never uses files except [files.read]
+
   whole = plant.load()
+  machines = chosen_machines(whole, options)
   jobs = jobs_from(whole, first_shift(whole, options))
-  each_machine(chosen_machines(whole, options), jobs, (machine, own, library, edit text) => {
+  each_machine(machines, jobs, (machine, own, library, edit text) => {
     folder = io.Folder.open_to_read("machines/{machine.name}")
-    text.add(report.sheet(survey.survey(folder, machine, own, library), own))
-    :done
+    found = survey.survey(folder, machine, own, library)
+    var status = Status.done
+    if has_swaps {
+      plans = forecast.forecast(found, own, library)
+      text.add(report.preview(found, plans, library) + "\n")
+      if plans.any(plan => plan.outcome is :impossible(_)) { status = :impossible }
+    }
+
+    text.add(report.sheet(found, own))
+    status
   })
+}
+
+fn run(command: Command) -> u8 {
+  match command {
+    :plan(options) => preview(options, has_swaps: true)
+    :sheet(options) => preview(options, has_swaps: false)
+  }
 }
 
 fn main() -> u8 {
   command = cli.read<Command>("recipes") catch e { return cli.report(e) }
-  match command {
-    :sheet(options) => print_sheets(options)
-  } catch e {
-    complain(:bad_input, e.message)
-  }
+  run(command) catch e { complain(:bad_input, e.message) }
 }

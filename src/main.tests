@@ -104,3 +104,64 @@ test "a machine that can't be read doesn't hold up the others" with scenarios {
     expect result.stderr.contains("recipes: p1: records/p1/names.json is damaged")
   })
 }
+
+test "the plan shows every shift's swaps, and the sheet" with scenarios {
+  with_plant(() => {
+    swaps = """
+      p1: 0 of 2 slots in use
+        2030-01-07 06:00, for J1, J2
+          load  BOTTL8YR.SET  caps/bottle-cap-28mm.set
+          load  LID.SET       lid.set
+        2030-01-07 14:00, for J4
+          unload  LID.SET  lid.set
+          load    TUB.SET  tub.set
+        2030-01-07 22:00, for J5
+          no swaps
+      """
+    sheet = run_command("sheet --machine p1").stdout
+    expect run_command("plan --machine p1") == CommandResult { stdout: "{swaps}\n\n{sheet}" }
+  })
+}
+
+test "an impossible shift is reported with its reasons, and the later ones are planned"
+    with scenarios {
+  with_plant(() => {
+    write_file("machines/p1/CONFIG.SYS", "the machine's own")
+    write_file(
+      "schedule.csv",
+      "{day}\n2030-01-07 14:00,p1,J6,gone.set\n2030-01-07 22:00,p1,J7,caps/bottle-cap-28mm.set",
+    )
+    result = run_command("plan --machine p1")
+    expect result.exit_code == 1
+    expect result.stdout.cut_text("\n\n").0 == """
+      p1: 1 of 2 slots in use
+        CONFIG.SYS wasn't loaded from the library. It stays, and takes a slot.
+        2030-01-07 06:00, for J1, J2
+          IMPOSSIBLE: it needs 2 setups, and the machine has 2 slots, less 1 for other files
+        2030-01-07 14:00, for J4, J6
+          IMPOSSIBLE: library/gone.set: no such file or folder
+          IMPOSSIBLE: it needs 2 setups, and the machine has 2 slots, less 1 for other files
+        2030-01-07 22:00, for J5, J7
+          load  BOTTL8YR.SET  caps/bottle-cap-28mm.set
+      """
+  })
+}
+
+test "a job can't name a file outside the library" with scenarios {
+  with_plant(() => {
+    write_file(
+      "schedule.csv",
+      "{day}\n2030-01-07 14:00,p2,J6,{each("../machines.csv", "/here/machines.csv", "caps")}",
+    )
+    result = run_command("plan --machine p2")
+    expect result.exit_code == 1 and result.stdout.contains("for J6\n    IMPOSSIBLE: ")
+  })
+}
+
+test "a schedule that has run out still shows the machines" with scenarios {
+  with_plant(() => {
+    set_time("2030-01-08 06:00")
+    expect run_command("plan").stdout
+      .starts_with("p1: 0 of 2 slots in use\n  No jobs are coming.\n")
+  })
+}

@@ -2,6 +2,9 @@
 // goes through `line` or a table, which take out control characters.
 import printf
 import unicode
+import ./forecast { Obstacle, ShiftPlan }
+import ./planner { Batch }
+import ./plant { Library }
 import ./schedule { Job }
 import ./survey { Survey }
 
@@ -11,6 +14,86 @@ pub fn line(depth: Size, text: Str) -> Text {
 
 fn columns(depth: Size, rows: [List<Text>]) -> Text {
   unicode.format_table(rows, []).lines().map(row => line(depth, row)).join("")
+}
+
+// How the machine stands now, and every shift's swaps.
+pub fn preview(found: Survey, plans: [ShiftPlan], library: Library) -> Text {
+  var text = state(found)
+
+  // Only the copies that are on the machine now can be edited or outdated.
+  var untouched = Set.of(found.held.keys())
+  for plan in plans {
+    text.add(line(1, heading(plan)))
+    match plan.outcome {
+      :impossible(obstacles) => text.add(reasons(2, found, obstacles, library))
+      :ready(batch) => {
+        text.add(swaps(found, batch, untouched))
+        untouched.remove_all(batch.unloads)
+      }
+    }
+  }
+
+  if plans.is_empty() { text.add(line(1, "No jobs are coming.")) }
+  text
+}
+
+fn state(found: Survey) -> Text {
+  (machine, used) = (found.machine, found.held.size + found.foreign.size)
+  var text = line(0, "{machine.name}: {used} of {machine.slots.with_noun("slot", "slots")} in use")
+  for file in found.foreign {
+    text.add(line(1, "{file} wasn't loaded from the library. It stays, and takes a slot."))
+  }
+
+  for stem, held in found.held {
+    name = "{held.file} ({found.setup_of(stem)})"
+    if held.is_outdated() { text.add(line(1, "{name} has a newer master.")) }
+    if held.is_edited() { text.add(line(1, "{name} was edited on the machine.")) }
+  }
+
+  text
+}
+
+fn heading(plan: ShiftPlan) -> Text {
+  "{plan.shift.label()}, for {Set.of(plan.jobs.map(job => job.name)).keys().join(", ")}"
+}
+
+fn swaps(found: Survey, batch: Batch, untouched: Set<Text>) -> Text {
+  var rows = List<List<Text>>()
+  for stem in batch.unloads.keys().sorted() {
+    var row: List<Text> = ["unload", found.file_of(stem), found.setup_of(stem)]
+    if untouched.has(stem) and found.held[stem].is_edited() {
+      row.push("(edited: will be saved for review)")
+    }
+
+    rows.push(row)
+  }
+
+  for stem in batch.loads.keys().sorted() {
+    rows.push(["load", found.file_of(stem), found.setup_of(stem)])
+  }
+
+  if rows.is_empty() { line(2, "no swaps") } else { columns(2, rows) }
+}
+
+fn reasons(depth: Size, found: Survey, obstacles: [Obstacle], library: Library) -> Text {
+  obstacles.map(obstacle => line(depth, "IMPOSSIBLE: {reason(found, obstacle, library)}")).join("")
+}
+
+fn reason(found: Survey, obstacle: Obstacle, library: Library) -> Text {
+  match obstacle {
+    :no_master(setup) => library.unreadable[setup]
+    :no_stem(setup) => "no short name is left for {setup}"
+    :too_few_slots(setups) => {
+      slots = found.machine.slots.with_noun("slot", "slots")
+      taken = if found.foreign.is_empty() {
+        ""
+      } else {
+        ", less {found.foreign.size} for other files"
+      }
+
+      "it needs {setups.with_noun("setup", "setups")}, and the machine has {slots}{taken}"
+    }
+  }
 }
 
 // The name lookup sheet, for what's on the machine and what's coming to it.

@@ -29,6 +29,9 @@ pub data Survey {
   foreign: List<Text> = [],       // whatever else is there, which we never touch
 }
 
+// The number of slots that setups may take.
+pub fn Survey.room(self) -> Size { max(@machine.slots - @foreign.size, 0) }
+
 pub fn Survey.setup_of(self, stem: Text) -> Text {
   @names.setups.get(stem) else panic("only a stem that was given out is held or planned")
 }

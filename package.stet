@@ -2,6 +2,6 @@ stet 55 sha384:26ddffcae810c9e652173bd82c143449b901fbec22662ef3d37be99e9c436ea6b
 
 // All that this program may access, in the plant's folder. It can't write to the library.
 limits src/main.stet
-  may read machines.csv, schedule.csv, library, records
-  may read machines including $MACHINE_MOUNTS
+  may read machines.csv, schedule.csv, library
   may read /etc/localtime, /usr/share/zoneinfo
+  may edit machines including $MACHINE_MOUNTS, records, review

@@ -8,11 +8,13 @@ import ./records
 import ./report
 import ./schedule { Job, Machine, Shift }
 import ./survey
+import ./swap
 
 // Loads setups on molding machines that have few memory slots. Run it in the plant's folder, which
 // holds machines.csv, schedule.csv, library/ and machines/.
 type Command =
   | plan(Options)   // preview every coming shift's swaps and the name lookup sheets
+  | apply(Options)  // carry out the swaps for the next shift
   | sheet(Options)  // print just the name lookup sheets
 
 data Options {
@@ -65,7 +67,12 @@ fn complain(status: Status, message: Str) -> u8 {
 fn each_machine(
   machines: [Machine],
   jobs: [Job],
-  work: fn(Machine, [Job], Library, edit Text) -> Status fails io.Error | records.Damaged,
+  work: fn(
+    Machine,
+    [Job],
+    Library,
+    edit Text,
+  ) -> Status fails io.Error | records.Damaged | swap.Disturbed,
 ) -> u8 {
   library = plant.read_library(jobs)
   var code: u8 = 0, sections = List<Text>()
@@ -76,6 +83,7 @@ fn each_machine(
       message = match e {
         io.Error(failure) => failure.unquoted()
         records.Damaged(damage) => damage.message
+        swap.Disturbed(disturbance) => "{disturbance.message}. Run apply again"
       }
 
       _ = complain(:fault, "{machine.name}: {message}")
@@ -115,9 +123,52 @@ fn preview(options: Options, has_swaps: Bool) -> u8 {
   })
 }
 
+fn apply(options: Options) -> u8 {
+  whole = plant.load()
+  machines = chosen_machines(whole, options)
+  shift = first_shift(whole, options)
+    else fail BadInput { message: "schedule.csv has no shift to come" }
+  each_machine(machines, jobs_from(whole, shift), (machine, own, library, edit text) => {
+    if own.first()?.shift != shift {
+      text.add(report.line(0, "{machine.name}: no jobs at {shift.label()}"))
+      return :done
+    }
+
+    load_machine(machine, own, library, edit text)
+  })
+}
+
+// Gets a machine ready for the first of its jobs' shifts.
+fn load_machine(machine: Machine, jobs: [Job], library: Library, edit text: Text) -> Status {
+  folder = io.Folder.open_to_edit("machines/{machine.name}")
+  found = survey.survey(folder, machine, jobs, library)
+  plan = forecast.forecast(found, jobs, library)[0]
+  text.add(report.line(0, "{machine.name}: {report.heading(plan)}"))
+  match plan.outcome {
+    :impossible(obstacles) => {
+      text.add(report.reasons(1, found, obstacles, library))
+      :impossible
+    }
+    :ready(batch) => {
+      var events = List<swap.Event>()
+      {
+        swap.carry_out(folder, found, plan.shift, batch, library, edit events)
+        swap.confirm(folder, found, plan.jobs)
+      } catch e {
+        text.add(report.progress(found, events) + report.line(1, "NOT READY."))
+        fail e
+      }
+
+      text.add(report.progress(found, events) + report.ready(found, plan.jobs, batch))
+      :done
+    }
+  }
+}
+
 fn run(command: Command) -> u8 {
   match command {
     :plan(options) => preview(options, has_swaps: true)
+    :apply(options) => apply(options)
     :sheet(options) => preview(options, has_swaps: false)
   }
 }

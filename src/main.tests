@@ -41,6 +41,21 @@ fn with_plant(scene: fn()) {
   })
 }
 
+// The names of the files in a folder, which may be missing.
+fn files_in(folder: Str) -> List<Text> {
+  main_host().edit_disk(
+    disk => disk.files.keys().filter_map(path => copy path.strip_prefix("{folder}/")).sorted()
+  )
+}
+
+// Runs `apply` at this time on the test's day, and returns what it printed.
+fn apply_at(time: Str) -> Text {
+  set_time("2030-01-07 {time}")
+  result = run_command("apply")
+  expect result.exit_code == 0 and result.stderr == ""
+  result.stdout
+}
+
 fn refusal(message: Str) -> CommandResult {
   CommandResult { exit_code: 2, stderr: "recipes: {message}\n" }
 }
@@ -163,5 +178,73 @@ test "a schedule that has run out still shows the machines" with scenarios {
     set_time("2030-01-08 06:00")
     expect run_command("plan").stdout
       .starts_with("p1: 0 of 2 slots in use\n  No jobs are coming.\n")
+  })
+}
+
+test "apply loads the next shift, and a second apply changes nothing" with scenarios {
+  with_plant(() => {
+    expect apply_at("05:50") == """
+      p1: 2030-01-07 06:00, for J1, J2
+        loaded  BOTTL8YR.SET  caps/bottle-cap-28mm.set
+        loaded  LID.SET       lid.set
+        Ready.
+
+      p2: 2030-01-07 06:00, for J3
+        loaded  TUB.SET  tub.set
+        Ready.
+
+      """
+    expect not apply_at("05:55").contains("loaded")
+    expect read_file("machines/p1/BOTTL8YR.SET") == cap and read_file("machines/p1/LID.SET") == lid
+
+    expect apply_at("13:50") == """
+      p1: 2030-01-07 14:00, for J4
+        unloaded  LID.SET  lid.set
+        loaded    TUB.SET  tub.set
+        Ready.
+
+      p2: no jobs at 2030-01-07 14:00
+
+      """
+    expect files_in("machines/p1") == ["BOTTL8YR.SET", "TUB.SET"] and files_in("review").is_empty()
+
+    set_time("2030-01-08 06:00")
+    expect run_command("apply") == refusal("schedule.csv has no shift to come")
+  })
+}
+
+test "an impossible shift leaves its machine alone, and the others are loaded" with scenarios {
+  with_plant(() => {
+    write_file("machines/p1/CONFIG.SYS", "the machine's own")
+    result = run_command("apply")
+    expect result.exit_code == 1 and result.stdout.contains("J1, J2\n  IMPOSSIBLE: it needs 2")
+    expect files_in("machines") == ["p1/CONFIG.SYS", "p2/TUB.SET"]
+  })
+}
+
+test "an edited setup is saved for review before it's unloaded" with scenarios {
+  with_plant(() => {
+    _ = apply_at("05:50")
+    write_file("machines/p1/LID.SET", "melt = 209\n")
+    write_file("review/p1/2030-01-07T1400_LID.SET", "an earlier edit")
+    expect run_command("plan").stdout
+      .contains("LID.SET  lid.set  (edited: will be saved for review)")
+    expect apply_at("13:50").contains("rescued   LID.SET  to review/p1/2030-01-07T1400-2_LID.SET")
+    expect read_file("review/p1/2030-01-07T1400-2_LID.SET") == "melt = 209\n"
+    expect read_file("review/p1/2030-01-07T1400_LID.SET") == "an earlier edit"
+  })
+}
+
+test "an edit stays in use until its master is revised" with scenarios {
+  with_plant(() => {
+    _ = apply_at("05:50")
+    write_file("machines/p2/TUB.SET", "melt = 244\n")
+    expect apply_at("05:51").contains("TUB.SET will run with an operator's edits.")
+    expect read_file("machines/p2/TUB.SET") == "melt = 244\n"
+
+    write_file("library/tub.set", "melt = 235\n")
+    _ = apply_at("05:52")
+    expect read_file("machines/p2/TUB.SET") == "melt = 235\n"
+    expect read_file("review/p2/2030-01-07T0600_TUB.SET") == "melt = 244\n"
   })
 }

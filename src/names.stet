@@ -90,6 +90,10 @@ pub fn file_name(stem: Str, setup: Str) -> Text {
   if short.is_empty() { stem } else { "{stem}.{short}" }
 }
 
+// What a setup's file is called on its way in and on its way out. No setup's extension has a ~.
+pub fn incoming(stem: Str) -> Text { "{stem}.~IN" }
+pub fn outgoing(stem: Str) -> Text { "{stem}.~RM" }
+
 // The stem that a file in a machine's folder has. A FAT disk may list names in either case.
 pub fn stem_of_file(file: Str) -> Text { file.cut('.').0.upper_ascii() }
 

@@ -24,8 +24,19 @@ pub fn read_names(machine: Str) -> Map<Text, Text> {
   Map.of_pairs(read.setups.map((stem, setup) => (copy stem, copy setup)))
 }
 
+pub fn save_names(machine: Str, setups: Map<Text, Text>) {
+  saved = SavedNames { setups: Map.of_pairs(setups.map((stem, setup) => (Stem(stem), copy setup))) }
+  io.make_folders("records/{machine}")
+  io.save("records/{machine}/names.json", "{json.pretty(json.encode(saved))}\n")
+}
+
 // Returns the master as it was when it was last loaded under this stem. Comparing with that, and
 // not with the library, tells an operator's edit from a revision of the master.
 pub fn read_original(machine: Str, stem: Str) -> List<u8>? {
   io.read("records/{machine}/originals/{stem}") catch io.Error { reason: :missing, .. } { none }
+}
+
+pub fn save_original(machine: Str, stem: Str, master: [u8]) {
+  io.make_folders("records/{machine}/originals")
+  io.save("records/{machine}/originals/{stem}", master)
 }

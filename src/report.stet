@@ -7,6 +7,7 @@ import ./planner { Batch }
 import ./plant { Library }
 import ./schedule { Job }
 import ./survey { Survey }
+import ./swap { Event }
 
 pub fn line(depth: Size, text: Str) -> Text {
   "{"  ".repeat(depth)}{printf.replace_control_chars(text)}\n"
@@ -38,10 +39,15 @@ pub fn preview(found: Survey, plans: [ShiftPlan], library: Library) -> Text {
 }
 
 fn state(found: Survey) -> Text {
-  (machine, used) = (found.machine, found.held.size + found.foreign.size)
+  leftovers = found.half_loaded + found.half_unloaded
+  (machine, used) = (found.machine, found.held.size + found.foreign.size + leftovers.size)
   var text = line(0, "{machine.name}: {used} of {machine.slots.with_noun("slot", "slots")} in use")
   for file in found.foreign {
     text.add(line(1, "{file} wasn't loaded from the library. It stays, and takes a slot."))
+  }
+
+  for file in leftovers {
+    text.add(line(1, "{file} is from an interrupted swap, and goes with the next batch."))
   }
 
   for stem, held in found.held {
@@ -53,7 +59,7 @@ fn state(found: Survey) -> Text {
   text
 }
 
-fn heading(plan: ShiftPlan) -> Text {
+pub fn heading(plan: ShiftPlan) -> Text {
   "{plan.shift.label()}, for {Set.of(plan.jobs.map(job => job.name)).keys().join(", ")}"
 }
 
@@ -75,7 +81,7 @@ fn swaps(found: Survey, batch: Batch, untouched: Set<Text>) -> Text {
   if rows.is_empty() { line(2, "no swaps") } else { columns(2, rows) }
 }
 
-fn reasons(depth: Size, found: Survey, obstacles: [Obstacle], library: Library) -> Text {
+pub fn reasons(depth: Size, found: Survey, obstacles: [Obstacle], library: Library) -> Text {
   obstacles.map(obstacle => line(depth, "IMPOSSIBLE: {reason(found, obstacle, library)}")).join("")
 }
 
@@ -94,6 +100,30 @@ fn reason(found: Survey, obstacle: Obstacle, library: Library) -> Text {
       "it needs {setups.with_noun("setup", "setups")}, and the machine has {slots}{taken}"
     }
   }
+}
+
+// What `apply` has done.
+pub fn progress(found: Survey, events: [Event]) -> Text {
+  rows: List<List<Text>> = events.map(event => match event {
+    :rescued(stem, saved_as) => ["rescued", found.file_of(stem), "to {saved_as}"]
+    :unloaded(stem) => ["unloaded", found.file_of(stem), found.setup_of(stem)]
+    :loaded(stem) => ["loaded", found.file_of(stem), found.setup_of(stem)]
+  })
+
+  columns(1, rows)
+}
+
+// The last word on a shift whose batch has been carried out.
+pub fn ready(found: Survey, jobs: [Job], batch: Batch) -> Text {
+  needed = Set.of(jobs.filter_map(job => found.names.stem_of(job.setup)))
+  var text = ""
+  for stem, held in found.held {
+    if held.is_edited() and needed.has(stem) and not batch.loads.has(stem) {
+      text.add(line(1, "{held.file} will run with an operator's edits."))
+    }
+  }
+
+  text + line(1, "Ready.")
 }
 
 // The name lookup sheet, for what's on the machine and what's coming to it.

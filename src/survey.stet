@@ -26,7 +26,9 @@ pub data Survey {
   machine: Machine,
   names: Names,
   held: Map<Text, Held> = Map(),  // by stem
-  foreign: List<Text> = [],       // whatever else is there, which we never touch
+  half_loaded: List<Text> = [],   // temporary files that an interrupted run has left
+  half_unloaded: List<Text> = [],
+  foreign: List<Text> = [],  // whatever else is there, which we never touch
 }
 
 // The number of slots that setups may take.
@@ -57,9 +59,16 @@ pub fn survey(folder: io.Folder, machine: Machine, jobs: [Job], library: Library
 
   for file in files {
     stem = names.stem_of_file(file)
-    if found.names.setups.get(stem) is some(setup)
-        and file.equals_no_case_ascii(names.file_name(stem, setup))
-        and not found.held.has(stem) {
+    setup = found.names.setups.get(stem) else {
+      found.foreign.push(file)
+      continue
+    }
+
+    if file.equals_no_case_ascii(names.incoming(stem)) {
+      found.half_loaded.push(file)
+    } else if file.equals_no_case_ascii(names.outgoing(stem)) {
+      found.half_unloaded.push(file)
+    } else if file.equals_no_case_ascii(names.file_name(stem, setup)) and not found.held.has(stem) {
       found.held[stem] = Held {
         file,
         contents: folder.read(file),

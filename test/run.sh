@@ -19,3 +19,10 @@ END
 
 "$PROGRAM" --help | grep -q usage
 "$PROGRAM" sheet | grep -q 'LID.SET  lid.set  J1'
+
+"$PROGRAM" apply > /dev/null
+cmp library/lid.set ../mounts/p1/LID.SET
+printf 'melt = 209\n' > ../mounts/p1/LID.SET
+"$PROGRAM" apply --shift '2999-01-07 14:00' > /dev/null
+test "$(ls -A ../mounts/p1)" = TUB.SET
+grep -q 'melt = 209' review/p1/2999-01-07T1400_LID.SET

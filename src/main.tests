@@ -1,6 +1,8 @@
 // These tests run the real main on a simulated plant.
 import io
-import server/scenarios { CommandResult, main_host, move_clock, read_file, run_command, write_file }
+import server/scenarios {
+  CommandResult, main_host, move_clock, read_file, remove_file, run_command, write_file,
+}
 import ./schedule
 
 const cap = "melt = 220\nhold = 4.5\n"
@@ -246,5 +248,73 @@ test "an edit stays in use until its master is revised" with scenarios {
     _ = apply_at("05:52")
     expect read_file("machines/p2/TUB.SET") == "melt = 235\n"
     expect read_file("review/p2/2030-01-07T0600_TUB.SET") == "melt = 244\n"
+  })
+}
+
+test "the plan and the review's note say which settings were adjusted" with scenarios {
+  with_plant(() => {
+    _ = apply_at("05:50")
+    write_file("machines/p1/LID.SET", "melt = 209\n")
+
+    // The edit is compared with what was loaded, and not with this later revision.
+    write_file("library/lid.set", "melt = 200\n")
+    expect run_command("plan").stdout.lines()[..5] == [
+      "p1: 2 of 2 slots in use",
+      "  LID.SET (lid.set) has a newer master.",
+      "  LID.SET (lid.set) was edited on the machine:",
+      "    - line 1: melt = 205",
+      "    + line 1: melt = 209",
+    ]
+
+    _ = apply_at("13:50")
+    expect read_file("review/p1/2030-01-07T1400_LID.SET.notes.txt") == """
+      Setup:    lid.set
+      Machine:  p1, as LID.SET
+      Unloaded: before the 2030-01-07 14:00 shift
+
+      - line 1: melt = 205
+      + line 1: melt = 209
+
+      """
+  })
+}
+
+test "a revised master isn't mistaken for an edit" with scenarios {
+  with_plant(() => {
+    _ = apply_at("05:50")
+    write_file("library/tub.set", "melt = 235\n")
+    expect not run_command("plan").stdout.contains("edited")
+    _ = apply_at("05:51")
+    expect read_file("machines/p2/TUB.SET") == "melt = 235\n" and files_in("review").is_empty()
+  })
+}
+
+test "an edit that's taken into the library is no longer an edit" with scenarios {
+  with_plant(() => {
+    _ = apply_at("05:50")
+    for path in ["machines/p1/LID.SET", "library/lid.set"] { write_file(path, "melt = 209\n") }
+    expect not run_command("plan").stdout.contains("edited")
+    expect not apply_at("05:51").contains("loaded")
+    _ = apply_at("13:50")
+    expect files_in("review").is_empty()
+  })
+}
+
+test "without the record of what was loaded, a setup that differs is rescued" with scenarios {
+  with_plant(() => {
+    _ = apply_at("05:50")
+    write_file("machines/p2/TUB.SET", "melt = 244\n")
+    remove_file("records/p2/originals/TUB")
+    _ = apply_at("05:51")
+    expect read_file("review/p2/2030-01-07T0600_TUB.SET") == "melt = 244\n"
+    expect read_file("machines/p2/TUB.SET") == tub
+  })
+}
+
+test "a setup's contents can't steer the terminal" with scenarios {
+  with_plant(() => {
+    _ = apply_at("05:50")
+    write_file("machines/p2/TUB.SET", "melt\u{1b}[2J\n")
+    expect run_command("plan").stdout.contains("+ line 1: melt\u{fffd}[2J\n")
   })
 }

@@ -2,6 +2,7 @@
 // goes through `line` or a table, which take out control characters.
 import printf
 import unicode
+import ./changes
 import ./forecast { Obstacle, ShiftPlan }
 import ./planner { Batch }
 import ./plant { Library }
@@ -53,7 +54,10 @@ fn state(found: Survey) -> Text {
   for stem, held in found.held {
     name = "{held.file} ({found.setup_of(stem)})"
     if held.is_outdated() { text.add(line(1, "{name} has a newer master.")) }
-    if held.is_edited() { text.add(line(1, "{name} was edited on the machine.")) }
+    if held.is_edited() {
+      text.add(line(1, "{name} was edited on the machine:"))
+      for change in changes.describe(held.original, held.contents) { text.add(line(2, change)) }
+    }
   }
 
   text

@@ -61,7 +61,7 @@ fn discard(folder: io.Folder, found: Survey, shift: Shift, file: Str, edit event
       and last io.Folder.read(_, read, _) returned contents
       and read == file
       and ((last records.read_original returned original and original == contents)
-        or any review.save(_, _, _, saved) returned _ { saved == contents })
+        or any review.save(_, saved) returned _ { saved == contents })
   }
 
   stem = names.stem_of_file(file)
@@ -69,8 +69,15 @@ fn discard(folder: io.Folder, found: Survey, shift: Shift, file: Str, edit event
   refuse_if_open(folder, file)
   contents = folder.read(file)
   if original != contents {
-    saved_as = review.save(found.machine.name, shift, found.file_of(stem), contents)
-    events.push(:rescued(stem, saved_as))
+    source = review.Source {
+      machine: found.machine.name,
+      shift,
+      file: found.file_of(stem),
+      setup: found.setup_of(stem),
+      original,
+    }
+
+    events.push(:rescued(stem, review.save(source, contents)))
   }
 
   folder.remove(file)

@@ -72,7 +72,7 @@ fn each_machine(
     [Job],
     Library,
     edit Text,
-  ) -> Status fails io.Error | records.Damaged | swap.Disturbed,
+  ) -> Status fails io.Error | plant.SharedFolder | records.Damaged | swap.Disturbed,
 ) -> u8 {
   library = plant.read_library(jobs)
   var code: u8 = 0, sections = List<Text>()
@@ -82,6 +82,7 @@ fn each_machine(
     status = work(machine, own, library, edit text) catch e {
       message = match e {
         io.Error(failure) => failure.unquoted()
+        plant.SharedFolder(folder) => "its folder is also {folder.used_by}"
         records.Damaged(damage) => damage.message
         swap.Disturbed(disturbance) => "{disturbance.message}. Run apply again"
       }
@@ -103,12 +104,14 @@ fn each_machine(
 }
 
 fn preview(options: Options, has_swaps: Bool) -> u8 {
-  claim never uses files except [files.read]
+  claim never uses files except [files.read, io.lock]
 
   whole = plant.load()
   machines = chosen_machines(whole, options)
+  _turn = plant.lock(shared: true)
   jobs = jobs_from(whole, first_shift(whole, options))
   each_machine(machines, jobs, (machine, own, library, edit text) => {
+    plant.check_folder(machine, whole.machines)
     folder = io.Folder.open_to_read("machines/{machine.name}")
     found = survey.survey(folder, machine, own, library)
     var status = Status.done
@@ -123,17 +126,32 @@ fn preview(options: Options, has_swaps: Bool) -> u8 {
   })
 }
 
+fn shift_to_apply(whole: Plant, options: Options) -> Shift {
+  shift = first_shift(whole, options)
+    else fail BadInput { message: "schedule.csv has no shift to come" }
+  if options.shift is none
+      and schedule.shift_under_way(whole.jobs, shift, plant.now()) is some(running) {
+    fail BadInput {
+      message: "the next shift, {shift.label()}, is over an hour away, and {running.label()} may "
+        + "still be running. Say which to load with --shift",
+    }
+  }
+
+  shift
+}
+
 fn apply(options: Options) -> u8 {
   whole = plant.load()
   machines = chosen_machines(whole, options)
-  shift = first_shift(whole, options)
-    else fail BadInput { message: "schedule.csv has no shift to come" }
+  _turn = plant.lock(shared: false)
+  shift = shift_to_apply(whole, options)
   each_machine(machines, jobs_from(whole, shift), (machine, own, library, edit text) => {
     if own.first()?.shift != shift {
       text.add(report.line(0, "{machine.name}: no jobs at {shift.label()}"))
       return :done
     }
 
+    plant.check_folder(machine, whole.machines)
     load_machine(machine, own, library, edit text)
   })
 }

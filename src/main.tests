@@ -1,7 +1,9 @@
 // These tests run the real main on a simulated plant.
+import file_details
 import io
 import server/scenarios {
-  CommandResult, main_host, move_clock, read_file, remove_file, run_command, write_file,
+  CommandResult, check_concurrent, main_host, move_clock, read_file, remove_file, run_command,
+  write_file,
 }
 import ./schedule
 
@@ -316,5 +318,48 @@ test "a setup's contents can't steer the terminal" with scenarios {
     _ = apply_at("05:50")
     write_file("machines/p2/TUB.SET", "melt\u{1b}[2J\n")
     expect run_command("plan").stdout.contains("+ line 1: melt\u{fffd}[2J\n")
+  })
+}
+
+test "a late apply doesn't take the running shift's setups away" with scenarios {
+  with_plant(() => {
+    set_time("2030-01-07 06:05")
+    expect run_command("apply") == refusal(
+      "the next shift, 2030-01-07 14:00, is over an hour away, and 2030-01-07 06:00 may still be "
+        + "running. Say which to load with --shift"
+    )
+    expect files_in("machines").is_empty()
+    expect run_command("apply --shift 2030-01-07T06:00").exit_code == 0
+    expect files_in("machines/p1") == ["BOTTL8YR.SET", "LID.SET"]
+  })
+}
+
+test "two machines can't share a folder" with scenarios {
+  with_plant(() => {
+    main_host().run_function(() => {
+      io.remove("machines/p2")
+      file_details.make_symlink("p1", "machines/p2")
+    })
+
+    result = run_command("apply --machine p1")
+    expect result
+      == CommandResult { exit_code: 3, stderr: "recipes: p1: its folder is also p2's\n" }
+  })
+}
+
+table Concurrent | arguments: Str {
+  plan           | "plan"
+  morning        | "apply --shift 2030-01-07T06:00"
+  evening        | "apply --shift 2030-01-07T14:00"
+}
+
+test "two commands at once act as if one ran after the other" (
+  first: Concurrent,
+  second: Concurrent,
+) with scenarios {
+  with_plant(() => {
+    _ = apply_at("05:50")
+    write_file("machines/p1/LID.SET", "melt = 209\n")
+    check_concurrent(first.arguments, second.arguments)
   })
 }

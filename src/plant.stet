@@ -22,6 +22,31 @@ fn read_table<T: Owned>(path: Path, parse: fn(Str) -> T fails schedule.BadRow) -
   }
 }
 
+// Waits for any `apply` that's running, and unless it's `shared`, for any preview too.
+pub fn lock(shared: Bool) -> io.Lock {
+  io.lock("machines/", shared: shared) catch e { fail BadInput { message: e.unquoted() } }
+}
+
+pub data SharedFolder { used_by: Text }
+
+// Refuses a machine's folder that a link or a mount has made part of something else, whose files
+// would then be unloaded.
+pub fn check_folder(machine: Machine, all: [Machine]) {
+  folder: Path = "machines/{machine.name}"
+  if io.is_within(folder, "library") { fail SharedFolder { used_by: "in the library" } }
+
+  own = io.stat(folder) else fail io.error(folder, :missing)
+  for other in all {
+    if other.name == machine.name { continue }
+
+    // A folder that can't be reached isn't this one, and is reported in its own turn.
+    theirs = io.stat("machines/{other.name}") catch _ { continue }
+    if theirs is some(stat) and stat.is_same_file(own) {
+      fail SharedFolder { used_by: "{other.name}'s" }
+    }
+  }
+}
+
 // The time on the plant's clocks, in the same form as a shift's start.
 pub fn now() -> Moment {
   here = zone.local(system.time_zone()) catch e { fail BadInput { message: "{e}" } }

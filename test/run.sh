@@ -26,3 +26,11 @@ printf 'melt = 209\n' > ../mounts/p1/LID.SET
 "$PROGRAM" apply --shift '2999-01-07 14:00' > /dev/null
 test "$(ls -A ../mounts/p1)" = TUB.SET
 grep -q 'melt = 209' review/p1/2999-01-07T1400_LID.SET
+
+# A link that makes the library a machine's folder is refused, or its masters would be unloaded.
+rm machines/p1
+ln -s ../library machines/p1
+code=0
+MACHINE_MOUNTS="$PWD/library" "$PROGRAM" apply 2> err || code=$?
+test "$code" = 3
+grep -q 'its folder is also in the library' err

@@ -1,9 +1,10 @@
 // These tests run the real main on a simulated plant.
 import file_details
 import io
+import sim
 import server/scenarios {
-  CommandResult, check_concurrent, main_host, move_clock, read_file, remove_file, run_command,
-  write_file,
+  CommandResult, check_concurrent, power_loss, main_host, move_clock, read_file, read_file_bytes,
+  remove_file, run_command, write_file,
 }
 import ./schedule
 
@@ -361,5 +362,110 @@ test "two commands at once act as if one ran after the other" (
     _ = apply_at("05:50")
     write_file("machines/p1/LID.SET", "melt = 209\n")
     check_concurrent(first.arguments, second.arguments)
+  })
+}
+
+const tuned = "melt = 209\n"
+const revised_cap = "melt = 215\n"
+const evening = "apply --machine p1 --shift 2030-01-07T14:00"
+
+// A full machine whose next batch has each kind of step: it rescues and unloads the lid, reloads
+// the cap, and loads the tub.
+fn with_busy_swap(scene: fn()) {
+  with_plant(() => {
+    _ = apply_at("05:50")
+    write_file("schedule.csv", "{day}\n2030-01-07 14:00,p1,J6,caps/bottle-cap-28mm.set")
+    write_file("machines/p1/LID.SET", tuned)
+    write_file("library/caps/bottle-cap-28mm.set", revised_cap)
+    scene()
+  })
+}
+
+fn has_copy(folder: Str, contents: Str) -> Bool {
+  files_in(folder).any(file => read_file_bytes("{folder}/{file}") == contents.bytes)
+}
+
+// What has to be true at every moment of that swap.
+fn expect_safe() {
+  expect files_in("machines/p1").size <= 2
+  expect has_copy("machines/p1", tuned) or has_copy("review/p1", tuned)
+  expect (read_file("machines/p1/TUB.SET") else tub) == tub
+  expect [cap, revised_cap].has(read_file("machines/p1/BOTTL8YR.SET") else cap)
+}
+
+fn expect_swapped() {
+  expect files_in("machines/p1") == ["BOTTL8YR.SET", "TUB.SET"]
+  expect read_file("machines/p1/BOTTL8YR.SET") == revised_cap
+  expect read_file("machines/p1/TUB.SET") == tub
+  expect read_file("review/p1/2030-01-07T1400_LID.SET") == tuned
+}
+
+// More than the swap's number of file operations, as the tests that use it confirm.
+const operations = 400
+
+test "the rules hold before each file operation of a swap" with scenarios {
+  with_busy_swap(() => {
+    operation = each(1..=operations)
+    (result, paused) =
+      sim.pause_at_file_operation(operation, 1m, () => run_command(evening), _ => expect_safe())
+    if operation == operations { expect paused is none }
+    expect result.exit_code == 0
+    expect_swapped()
+  })
+}
+
+test "after a kill, a power cut or a failing disk, the rules hold and apply finishes the swap"
+    with scenarios {
+  with_busy_swap(() => {
+    result = simulate(() => run_command(evening))
+    expect_safe()
+    if result.exit_code == 0 { expect_swapped() }
+
+    expect run_command(evening).exit_code == 0
+    power_loss()
+    expect_swapped()
+  })
+}
+
+test "a review folder whose sync failed is synced by the next run" with scenarios {
+  with_busy_swap(() => {
+    result =
+      simulate(replay: "error(Disk.sync_yielding, 11, failed(other))", () => run_command(evening))
+    expect result.exit_code == 3 and result.stderr.starts_with("recipes: p1: review: ")
+    expect result.stdout.ends_with("NOT READY.\n")
+    expect run_command(evening).exit_code == 0
+    main_host().edit_disk(disk => disk.restart(each(0..10)))
+    expect_swapped()
+  })
+}
+
+test "a first apply that's interrupted leaves no file that the next one doesn't know"
+    with scenarios {
+  with_plant(() => {
+    _ = simulate(() => run_command("apply --machine p2 --shift 2030-01-07T06:00"))
+    expect files_in("machines/p2").size <= 1
+    expect run_command("apply --machine p2 --shift 2030-01-07T06:00").exit_code == 0
+    power_loss()
+    expect files_in("machines/p2") == ["TUB.SET"] and read_file("machines/p2/TUB.SET") == tub
+    expect read_file("records/p2/originals/TUB") == tub and files_in("review").is_empty()
+  })
+}
+
+test "an edit that's saved at any moment of a swap is kept" with scenarios {
+  with_busy_swap(() => {
+    operation = each(1..=operations)
+    late = "melt = 999\n"
+    (_, saved) = sim.pause_at_file_operation(
+      operation,
+      1m,
+      () => run_command(evening),
+      _ => { write_file("machines/p1/LID.SET", late) },
+    )
+    if operation == operations { expect saved is none }
+
+    // The operator's save may have taken a slot again, and a second run deals with that.
+    expect run_command(evening).exit_code == 0
+    expect files_in("machines/p1") == ["BOTTL8YR.SET", "TUB.SET"]
+    expect has_copy("review/p1", if saved is none { tuned } else { late })
   })
 }

@@ -26,6 +26,7 @@ pub fn read_names(machine: Str) -> Map<Text, Text> {
 
 pub fn save_names(machine: Str, setups: Map<Text, Text>) {
   saved = SavedNames { setups: Map.of_pairs(setups.map((stem, setup) => (Stem(stem), copy setup))) }
+  io.make_folders("records")  // This syncs it, in case an interrupted run made it.
   io.make_folders("records/{machine}")
   io.save("records/{machine}/names.json", "{json.pretty(json.encode(saved))}\n")
 }

@@ -14,6 +14,10 @@ pub fn save(source: Source, contents: [u8]) -> Text {
   }
 
   (machine, file) = (source.machine, source.file)
+
+  // An interrupted run may have made either folder without syncing it, and a call only makes up for
+  // that for the deepest.
+  io.make_folders("review")
   io.make_folders("review/{machine}")
   stamp = source.shift.label().replace(" ", "T").replace(":", "")
   var name = "{stamp}_{file}", copies = 1

@@ -469,3 +469,113 @@ test "an edit that's saved at any moment of a swap is kept" with scenarios {
     expect has_copy("review/p1", if saved is none { tuned } else { late })
   })
 }
+
+test "a file that arrives during a swap is left alone, and the machine isn't called ready"
+    with scenarios {
+  with_busy_swap(() => {
+    (result, added) = sim.pause_at_file_operation(
+      each(1..=operations),
+      1m,
+      () => run_command(evening),
+      _ => {
+        write_file("machines/p1/MINE.SET", "mine")
+        files_in("machines/p1")
+      },
+    )
+    then = added else return
+    expect read_file("machines/p1/MINE.SET") == "mine"
+
+    // Only one that arrives when the work is over can go unnoticed.
+    expect result.exit_code != 0 or then == ["BOTTL8YR.SET", "MINE.SET", "TUB.SET"]
+  })
+}
+
+// The model names its setups so that their files on the machine are A.SET, B.SET and so on.
+type Setup = a | b | c | d
+type Slots = Int where 1 <= it <= 3
+type Step = run_shift(Setup, Setup) | adjust(Setup) | revise(Setup) | toggle_own_file
+type Steps = List<Step> where it.size <= 12
+
+fn on_machine(setup: Setup) -> Text { "machines/p1/{setup.name.upper_ascii()}.SET" }
+
+const own_file = "machines/p1/CONFIG.SYS"
+
+type Model {
+  edits: Map<Setup, Text> = Map(),  // those on the machine
+  stale: Set<Setup> = Set(),        // on the machine since before their masters were revised
+  rescued: Size = 0,
+  has_own_file: Bool = false,
+}
+
+fn Model.run_shift(edit self, minute: Int, needed: Set<Setup>, slots: Slots) {
+  before = files_in("machines/p1")
+  result = run_command("apply --shift 2030-01-07T06:{minute.zero_pad(2)}")
+  expect (read_file(own_file) == "own") == @has_own_file
+  if needed.size + Int(@has_own_file) > slots {
+    expect result.exit_code == 1 and files_in("machines/p1") == before
+    return
+  }
+
+  expect result.exit_code == 0 and files_in("machines/p1").size <= slots
+  for setup in Setup.all {
+    contents = read_file(on_machine(setup))
+    if contents is none or (needed.has(setup) and @stale.has(setup)) {
+      @stale.swap_remove(setup)
+      if @edits.swap_remove(setup) is some(removed) {
+        expect has_copy("review/p1", removed)
+        @rescued += 1
+      }
+    }
+
+    if @edits.get(setup) is some(edited) {
+      expect contents == edited
+    } else if needed.has(setup) {
+      expect contents == read_file("library/{setup.name}.set")
+    }
+  }
+
+  expect files_in("review/p1").count(file => file.ends_with(".SET")) == @rescued
+}
+
+test "a plant's life agrees with a model of the rules" (slots: Slots, steps: Steps, is_fat: Bool)
+    with scenarios {
+  with_plant(() => {
+    main_host().edit_disk(disk => {
+      (disk.ignores_case, disk.supports_links, disk.supports_swaps) =
+        (is_fat, not is_fat, not is_fat)
+    })
+
+    write_file("machines.csv", "machine,slots\np1,{slots}\n")
+    var rows = "shift,machine,job,setup\n"
+    for minute, step in steps {
+      :run_shift(first, second) = step else continue
+      for setup in [first, second] {
+        rows.add("2030-01-07 06:{minute.zero_pad(2)},p1,J,{setup.name}.set\n")
+      }
+    }
+
+    write_file("schedule.csv", rows)
+    for setup in Setup.all {
+      write_file("library/{setup.name}.set", "master {setup.name}")
+    }
+
+    var model = Model {}
+    for minute, step in steps {
+      match step {
+        :adjust(setup) => if read_file(on_machine(setup)) is not none {
+          write_file(on_machine(setup), "edit {minute}")
+          model.edits[setup] = "edit {minute}"
+        }
+        :revise(setup) => {
+          write_file("library/{setup.name}.set", "revision {minute}")
+          if read_file(on_machine(setup)) is not none { model.stale.add(setup) }
+        }
+        :toggle_own_file => {
+          model.has_own_file = not model.has_own_file
+          if model.has_own_file { write_file(own_file, "own") } else { remove_file(own_file) }
+        }
+        :run_shift(first, second) => model.run_shift(minute, Set.of([first, second]), slots)
+      }
+    }
+  })
+}

@@ -106,13 +106,14 @@ fn load(folder: io.Folder, slots: Size, stem: Str, file: Str, master: [u8]) {
   folder.stage(file, master, at: names.incoming(stem))
 
   // `rename_new` would look and rename in one step, but on NFS it makes a second link to do so,
-  // which takes one slot too many.
+  // which takes one slot too many. So the sync is put off, to keep the look and the rename close.
   if folder.exists(file) {
     folder.remove(names.incoming(stem))
     fail Disturbed { message: "another program has just saved {file}" }
   }
 
-  folder.rename(names.incoming(stem), file)
+  folder.rename(names.incoming(stem), file, durable: false)
+  folder.sync()
 }
 
 // Looks at the folder again, so that "ready" is never said on trust.

@@ -1,0 +1,39 @@
+#!/bin/sh
+# A large plant: 40 machines of 20 slots, 2,000 setups, and a year of shifts with two jobs each.
+set -eu
+
+mkdir library machines
+awk 'BEGIN {
+  srand(1)
+  for (s = 0; s < 2000; s++) {
+    file = "library/bottle-cap-" s ".set"
+    for (n = 0; n < 200; n++) print "setting_" n " = " s > file
+    close(file)
+  }
+
+  print "machine,slots" > "machines.csv"
+  for (m = 0; m < 40; m++) print "p" m ",20" > "machines.csv"
+
+  print "shift,machine,job,setup" > "schedule.csv"
+  for (shift = 0; shift < 12 * 28 * 3; shift++) {
+    start = sprintf("2999-%02d-%02d %02d:00", int(shift / 84) + 1, int(shift / 3) % 28 + 1, shift % 3 * 8)
+    for (job = 0; job < 80; job++) {
+      m = int(job / 2)
+      print start ",p" m ",J" shift "-" job ",bottle-cap-" (m * 45 + int(rand() * 200)) ".set" > "schedule.csv"
+    }
+  }
+}'
+for m in $(seq 0 39); do mkdir "machines/p$m"; done
+
+"$PROGRAM" plan > plan.txt
+test "$(grep -c '^  2999-' plan.txt)" = 40320
+
+# Replays the printed swaps, and checks that no machine goes over its slots.
+awk '
+  /slots in use$/ { used = 0 }
+  $1 == "unload" { used-- }
+  $1 == "load" && ++used > 20 { exit 1 }
+' plan.txt
+
+"$PROGRAM" apply > apply.txt
+test "$(grep -c '^  Ready.$' apply.txt)" = 40

@@ -579,3 +579,18 @@ test "a plant's life agrees with a model of the rules" (slots: Slots, steps: Ste
     }
   })
 }
+
+test "a setup that's open for writing isn't unloaded" with scenarios {
+  with_busy_swap(() => {
+    var writer: io.File? = main_host().run_function(() => io.open_to_write("machines/p1/LID.SET"))
+    result = run_command(evening)
+    expect result.exit_code == 3
+      and result.stderr
+        == "recipes: p1: LID.SET is being written by another program. Run apply again\n"
+    expect read_file("machines/p1/LID.SET") == tuned
+
+    main_host().run_function(() => { _ = writer.take() })
+    expect run_command(evening).exit_code == 0
+    expect_swapped()
+  })
+}

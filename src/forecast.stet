@@ -26,7 +26,7 @@ fn needs_of(jobs: [Job], names: Names, library: Library, room: Size) -> Needs {
   }
 
   // A shift isn't called impossible without cause.
-  claim if jobs.size <= room and every job in jobs {
+  claim if Set.of(jobs.map(job => job.setup)).size <= room and every job in jobs {
     library.masters.has(job.setup) and names.stem_of(job.setup) is not none
   } {
     result.obstacles.is_empty()

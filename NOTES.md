@@ -18,7 +18,25 @@
 3. An operator's edit is never lost: it's saved for review before it's removed.
 4. When room is needed, the setups that go are those whose next use is furthest away, and no more go
    than have to.
-5. A short name on a machine never comes to mean another setup, so an old lookup sheet never points
-   at the wrong one.
+5. Once a batch is applied, a short name on that machine never comes to mean another setup, so an
+   old lookup sheet never points at the wrong one.
 6. A machine never sees half a setup under a setup's name.
-7. A preview changes nothing, and nothing ever changes the library or a file that we didn't load.
+7. A preview changes nothing, and nothing ever changes the library or a file that isn't a setup.
+
+## Other rules
+- A setup keeps its own name, in capitals, if that fits and is free. Any other gets its first letters
+  and a three-character code. Its extension is cut to three characters.
+- A name that no `apply` has recorded yet can still change, if a new setup or file claims it first.
+- A file is taken to be a setup if it has that setup's recorded name, in either case, or is an exact
+  copy of the master under the name that it would get.
+- Every entry in a machine's folder takes a slot, even a subfolder or a hidden file.
+- A job whose master is missing or unreadable makes its shift impossible, even if the machine has a
+  copy. Links inside the library aren't followed.
+- The planner keeps no setup for the sake of an impossible shift.
+- A setup whose master was revised is reloaded when it's next needed, and is the first to make room.
+- Where next uses tie, an unedited setup goes before an edited one.
+- A machine with no job in a shift isn't touched, even if it's over its slots.
+- A shift is the next one until its first minute is over.
+- A bad row in either CSV file, such as a job for an unknown machine, stops the whole run.
+- A setup that another program has open for writing isn't unloaded, where the disk can tell.
+- During a swap, a file is briefly named NAME.~IN or NAME.~RM, in its own slot.

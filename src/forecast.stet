@@ -35,6 +35,17 @@ fn needs_of(jobs: [Job], names: Names, library: Library, room: Size) -> Needs {
   setups = Set.of(jobs.map(job => job.setup))
   var needs = Needs { stems: Set(), obstacles: [] }
   for setup in setups {
+    // The prover can find these by itself, but not reliably.
+    invariant needs.stems.size + _rest.size() <= setups.size
+    invariant if needs.obstacles.is_empty() {
+      every done in setups {
+        _rest.has(done)
+          or (library.masters.has(done)
+            and names.stem_of(done) is some(stem)
+            and needs.stems.has(stem))
+      }
+    }
+
     if not library.masters.has(setup) {
       needs.obstacles.push(:no_master(setup))
     } else if names.stem_of(setup) is some(stem) {

@@ -151,6 +151,7 @@ pub fn plan(take memory: Memory, room: Size, shifts: [Set<Text>]) -> List<Batch>
       memory.held.has(name) == is_held_after((old memory).held, batches, name)
     }
 
+    // Each shift that has been planned had its setups once its own batch was done.
     invariant every done in 0..at {
       every name in shifts[done] { is_held_after((old memory).held, batches[..=done], name) }
     }

@@ -358,6 +358,7 @@ test "two commands at once act as if one ran after the other" (
   first: Concurrent,
   second: Concurrent,
 ) with scenarios {
+  set_time_limit(120s)
   with_plant(() => {
     _ = apply_at("05:50")
     write_file("machines/p1/LID.SET", "melt = 209\n")

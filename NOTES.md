@@ -34,6 +34,8 @@
   copy. Links inside the library aren't followed.
 - The planner keeps no setup for the sake of an impossible shift.
 - A setup whose master was revised is reloaded when it's next needed, and is the first to make room.
+- A copy that matches the library's master isn't an edit, and isn't saved for review, whether or not
+  a job still needs it.
 - Where next uses tie, an unedited setup goes before an edited one.
 - A machine with no job in a shift isn't touched, even if it's over its slots.
 - A shift is the next one until its first minute is over.

@@ -303,6 +303,28 @@ test "an edit that's taken into the library is no longer an edit" with scenarios
   })
 }
 
+test "an edit that's taken into the library counts the same when no job needs it" with scenarios {
+  with_plant(() => {
+    _ = apply_at("05:50")
+    for path in ["machines/p1/LID.SET", "library/lid.set"] { write_file(path, "melt = 209\n") }
+    set_time("2030-01-07 13:50")  // The lid's last job is over.
+    plan = run_command("plan")
+    expect plan.exit_code == 0 and not plan.stdout.contains("edited")
+    expect apply_at("13:51").contains("unloaded  LID.SET") and files_in("review").is_empty()
+  })
+}
+
+test "an edit that no job needs is rescued if its master is gone or unreadable" with scenarios {
+  with_plant(() => {
+    _ = apply_at("05:50")
+    write_file("machines/p1/LID.SET", "melt = 209\n")
+    remove_file("library/lid.set")
+    if each(false, true) { write_file("library/lid.set/now-a-folder", "melt = 209\n") }
+    _ = apply_at("13:50")
+    expect read_file("review/p1/2030-01-07T1400_LID.SET") == "melt = 209\n"
+  })
+}
+
 test "without the record of what was loaded, a setup that differs is rescued" with scenarios {
   with_plant(() => {
     _ = apply_at("05:50")

@@ -72,3 +72,12 @@ pub fn read_library(jobs: [Job]) -> Library {
 
   library
 }
+
+// What the library has now for a setup, whether or not a job needs it. Returns none if that can't
+// be read, and a changed copy on a machine then counts as an edit, which is the safe side.
+pub fn Library.current_master(self, setup: Text) -> List<u8>? {
+  claim if @masters.has(setup) { result == @masters.get(setup) }
+
+  if @masters.has(setup) or @unreadable.has(setup) { return @masters.get(setup) }
+  (io.Folder.open_to_read("library").read(setup)) catch _ { none }
+}

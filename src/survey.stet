@@ -11,7 +11,7 @@ pub data Held {
   file: Text,
   contents: List<u8>,
   original: List<u8>?,  // what was loaded, unless the record of that is lost
-  master: List<u8>?,    // what the library has now, if a coming job needs it
+  master: List<u8>?,    // what the library has now, unless that can't be read
 }
 
 // A file that matches its master has nothing to review, as after an edit was taken into the
@@ -73,7 +73,7 @@ pub fn survey(folder: io.Folder, machine: Machine, jobs: [Job], library: Library
         file,
         contents: folder.read(file),
         original: records.read_original(machine.name, stem),
-        master: library.masters.get(setup),
+        master: library.current_master(setup),
       }
     } else {
       found.foreign.push(file)

@@ -33,10 +33,14 @@
 - A job whose master is missing or unreadable makes its shift impossible, even if the machine has a
   copy. Links inside the library aren't followed.
 - The planner keeps no setup for the sake of an impossible shift.
-- A setup whose master was revised is reloaded when it's next needed, and is the first to make room.
+- A setup whose master was revised is reloaded when it's next needed. Its old copy will never run,
+  so for rule 4 it counts as never needed: it goes before any copy that a job will use, and ties with
+  a setup that has no job left. With a.set and b.set in two slots, a.set revised, and c.set and then
+  a.set to come, b.set goes.
 - A copy that matches the library's master isn't an edit, and isn't saved for review, whether or not
   a job still needs it.
-- Where next uses tie, an unedited setup goes before an edited one.
+- Where next uses tie, an unedited setup goes before an edited one, and after that the short name
+  that sorts last.
 - A machine with no job in a shift isn't touched, even if it's over its slots.
 - A shift is the next one until its first minute is over.
 - A bad row in either CSV file, such as a job for an unknown machine, stops the whole run.

@@ -292,6 +292,28 @@ test "a revised master isn't mistaken for an edit" with scenarios {
   })
 }
 
+test "a revised setup isn't the first to go if another has no job left" with scenarios {
+  with_plant(() => {
+    for name in ["a", "b", "c"] { write_file("library/{name}.set", name) }
+    write_file(
+      "schedule.csv",
+      """
+        shift,machine,job,setup
+        2030-01-07 06:00,p1,J1,a.set
+        2030-01-07 06:00,p1,J2,b.set
+        2030-01-07 14:00,p1,J3,c.set
+        2030-01-07 22:00,p1,J4,a.set
+        """,
+    )
+    _ = apply_at("05:50")
+    write_file("library/a.set", "revised")
+    _ = apply_at("13:50")
+    expect files_in("machines/p1") == ["A.SET", "C.SET"] and read_file("machines/p1/A.SET") == "a"
+    _ = apply_at("21:50")
+    expect read_file("machines/p1/A.SET") == "revised" and files_in("review").is_empty()
+  })
+}
+
 test "an edit that's taken into the library is no longer an edit" with scenarios {
   with_plant(() => {
     _ = apply_at("05:50")

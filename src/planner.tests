@@ -27,10 +27,19 @@ test "in a tie, an edited setup stays" {
   expect swaps(Memory { held: setups("ab"), edited: setups("b") }, 2, "c ab") == "-a+c -c+a"
 }
 
-test "an outdated setup is reloaded once, and is the first to make room" {
+test "an outdated setup is reloaded once, and goes before one that will be used" {
   memory = Memory { held: setups("ab"), outdated: setups("a") }
   expect swaps(memory, 2, "a a") == "-a+a -+"
   expect swaps(memory, 2, "c a b") == "-a+c -c+a -+"
+}
+
+test "an outdated setup ties with one that's never needed" {
+  memory = Memory { held: setups("ab"), outdated: setups("a") }
+  expect swaps(memory, 2, "c a") == "-b+c -a+a"
+
+  // The tie is settled like any other, by edits and then by names.
+  expect swaps(Memory { ..memory, edited: setups("b") }, 2, "c a") == "-a+c -c+a"
+  expect swaps(Memory { ..memory, outdated: setups("b") }, 2, "c b") == "-b+c -c+b"
 }
 
 // A set of five setups, with a bit for each.

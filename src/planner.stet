@@ -19,6 +19,11 @@ spec fn Batch.leaves(self, name: Text, was_held: Bool) -> Bool {
 
 fn Memory.after(self, batch: Batch) -> Memory {
   claim every name: Text { result.held.has(name) == batch.leaves(name, @held.has(name)) }
+  claim every name: Text {
+    result.edited.has(name) == (@edited.has(name) and not batch.unloads.has(name))
+      and result.outdated.has(name) == (@outdated.has(name) and not batch.unloads.has(name))
+  }
+
   claim if @held.has_all(batch.unloads)
       and every name in batch.loads { not @held.has(name) or batch.unloads.has(name) } {
     result.held.size == @held.size - batch.unloads.size + batch.loads.size
@@ -46,14 +51,18 @@ fn Memory.next_use(self, name: Text, later: [Set<Text>]) -> Int {
   later.find_where(needed => needed.has(name)) else later.size
 }
 
+// Whether it's right to unload one spare setup and keep another.
+spec fn Memory.may_go_before(self, gone: Text, kept: Text, later: [Set<Text>]) -> Bool {
+  (gone_wait, kept_wait) = (@next_use(gone, later), @next_use(kept, later))
+  kept_wait < gone_wait or (kept_wait == gone_wait and (@edited.has(kept) or not @edited.has(gone)))
+}
+
 // Picks which of the spare setups to unload, so that only `keep` of them are left.
 fn Memory.furthest(self, spare: Set<Text>, keep: Size, later: [Set<Text>]) -> Set<Text> {
   claim spare.has_all(result)
   claim result.size == max(spare.size - keep, 0)
   claim every gone in result {
-    every kept in spare {
-      result.has(kept) or @next_use(kept, later) <= @next_use(gone, later)
-    }
+    every kept in spare { result.has(kept) or @may_go_before(gone, kept, later) }
   }
 
   if spare.size <= keep { return Set() }
@@ -95,7 +104,7 @@ fn Memory.batch_for(self, needed: Set<Text>, room: Size, later: [Set<Text>]) -> 
       needed.has(gone)
         or needed.has(kept)
         or result.unloads.has(kept)
-        or @next_use(kept, later) <= @next_use(gone, later)
+        or @may_go_before(gone, kept, later)
     }
   }
 
@@ -122,14 +131,98 @@ proof fn sizes_add_up(whole: Set<Text>, first: Set<Text>, second: Set<Text>) {
 }
 
 // Whether a setup is in the folder once these batches have been carried out, in order.
-spec fn is_held_after(held: Set<Text>, batches: [Batch], name: Text) -> Bool {
+pub spec fn is_held_after(held: Set<Text>, batches: [Batch], name: Text) -> Bool {
   batch = batches.last() else return held.has(name)
   batch.leaves(name, is_held_after(held, batches[..batches.size - 1], name))
 }
 
 // How many files these batches add to the folder.
-spec fn growth(batches: [Batch]) -> Int {
+pub spec fn growth(batches: [Batch]) -> Int {
   batches.sum(batch => batch.loads.size - batch.unloads.size)
+}
+
+// One shift change of a plan. The folder is described only by how it began and the batches since,
+// so these rules don't depend on the planner's own account of it.
+spec data Change {
+  start: Memory,
+  earlier: List<Batch>,
+  batch: Batch,
+  needed: Set<Text>,
+  later: List<Set<Text>>,
+}
+
+spec fn Change.holds(self, name: Text) -> Bool { is_held_after(@start.held, @earlier, name) }
+
+spec fn Change.is_first_copy(self, name: Text) -> Bool {
+  every batch in @earlier { not batch.unloads.has(name) }
+}
+
+spec fn Change.is_edited(self, name: Text) -> Bool {
+  @start.edited.has(name) and @is_first_copy(name)
+}
+
+spec fn Change.is_outdated(self, name: Text) -> Bool {
+  @start.outdated.has(name) and @is_first_copy(name)
+}
+
+// How many shifts go by before this copy runs.
+spec fn Change.wait(self, name: Text) -> Int {
+  if @is_outdated(name) { return @later.size }
+  @later.find_where(needed => needed.has(name)) else @later.size
+}
+
+// It loads exactly those of the shift's setups that are missing or outdated, and never over a file.
+spec fn Change.loads_what_it_must(self) -> Bool {
+  every name: Text {
+    @batch.loads.has(name) == (@needed.has(name) and (not @holds(name) or @is_outdated(name)))
+      and (not @batch.loads.has(name) or not @holds(name) or @batch.unloads.has(name))
+  }
+}
+
+// A setup only goes to be reloaded, or because the folder ends up full without it.
+spec fn Change.unloads_only_what_it_must(self, room: Int) -> Bool {
+  size = @start.held.size + growth(@earlier) - @batch.unloads.size + @batch.loads.size
+  every name in @batch.unloads {
+    @holds(name) and (@batch.loads.has(name) or (not @needed.has(name) and size == room))
+  }
+}
+
+// No spare setup stays while one goes that runs sooner, or as soon and is the only one edited.
+spec fn Change.unloads_the_furthest(self) -> Bool {
+  every gone in @batch.unloads {
+    every kept: Text {
+      if not @needed.has(gone)
+          and @holds(kept)
+          and not @needed.has(kept)
+          and not @batch.unloads.has(kept) {
+        @wait(kept) < @wait(gone)
+          or (@wait(kept) == @wait(gone) and (@is_edited(kept) or not @is_edited(gone)))
+      }
+    }
+  }
+}
+
+spec fn Change.is_thrifty(self, room: Int) -> Bool {
+  opaque
+  @loads_what_it_must() and @unloads_only_what_it_must(room) and @unloads_the_furthest()
+}
+
+spec fn change_at(start: Memory, shifts: [Set<Text>], batches: [Batch], at: Int) -> Change {
+  require 0 <= at < batches.size <= shifts.size
+
+  Change {
+    start,
+    earlier: batches[..at],
+    batch: batches[at],
+    needed: shifts[at],
+    later: shifts[at + 1..],
+  }
+}
+
+// Whether these batches, one for each shift, make just the swaps that rule 4 of NOTES.md allows.
+pub spec fn is_thrifty(start: Memory, room: Int, shifts: [Set<Text>], batches: [Batch]) -> Bool {
+  batches.size == shifts.size
+    and every at in 0..shifts.size { change_at(start, shifts, batches, at).is_thrifty(room) }
 }
 
 // Returns a batch for each shift, given the setups that each needs. An impossible shift has to be
@@ -142,6 +235,7 @@ pub fn plan(take memory: Memory, room: Size, shifts: [Set<Text>]) -> List<Batch>
   }
 
   claim every at in 0..shifts.size { (old memory).held.size + growth(result[..=at]) <= room }
+  claim is_thrifty(old memory, room, shifts, result)
 
   var batches = List<Batch>()
   for at, needed in shifts {
@@ -156,9 +250,41 @@ pub fn plan(take memory: Memory, room: Size, shifts: [Set<Text>]) -> List<Batch>
       every name in shifts[done] { is_held_after((old memory).held, batches[..=done], name) }
     }
 
+    invariant every name: Text {
+      is_first_copy = every batch in batches { not batch.unloads.has(name) }
+      memory.edited.has(name) == ((old memory).edited.has(name) and is_first_copy)
+        and memory.outdated.has(name) == ((old memory).outdated.has(name) and is_first_copy)
+    }
+
+    invariant every done in 0..at {
+      change_at(old memory, shifts, batches, done).is_thrifty(room)
+    }
+
     batch = memory.batch_for(needed, room, shifts[at + 1..])
+    spec change = Change {
+      start: old memory,
+      earlier: batches,
+      batch,
+      needed,
+      later: shifts[at + 1..],
+    }
+
+    prove every name: Text { change.is_edited(name) == memory.edited.has(name) }
+    prove every name: Text { change.is_outdated(name) == memory.outdated.has(name) }
+    prove every name: Text { change.wait(name) == memory.next_use(name, shifts[at + 1..]) }
+    prove change.loads_what_it_must()
+    prove change.unloads_only_what_it_must(room)
+    prove change.unloads_the_furthest()
+    prove change.is_thrifty(room)
     memory = memory.after(batch)
     batches.push(batch)
+    prove identical(change, change_at(old memory, shifts, batches, at))
+    prove every done in 0..at {
+      identical(
+        change_at(old memory, shifts, batches, done),
+        change_at(old memory, shifts, change.earlier, done),
+      )
+    }
   }
 
   batches

@@ -177,7 +177,7 @@ fn load_machine(machine: Machine, jobs: [Job], library: Library, edit text: Text
         fail e
       }
 
-      text.add(report.progress(found, events) + report.ready(found, plan.jobs, batch))
+      text.add(report.progress(found, events) + report.ready(found, plan.stems, batch))
       :done
     }
   }

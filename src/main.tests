@@ -167,6 +167,31 @@ test "an impossible shift is reported with its reasons, and the later ones are p
   })
 }
 
+test "no setup is kept for an impossible shift, and those around it get their own batches"
+    with scenarios {
+  with_plant(() => {
+    write_file(
+      "schedule.csv",
+      "{day}\n2030-01-07 18:00,p1,J6,lid.set\n2030-01-07 18:00,p1,J7,gone.set",
+    )
+    result = run_command("plan --machine p1")
+    expect result.exit_code == 1
+    expect result.stdout.cut_text("\n\n").0 == """
+      p1: 0 of 2 slots in use
+        2030-01-07 06:00, for J1, J2
+          load  BOTTL8YR.SET  caps/bottle-cap-28mm.set
+          load  LID.SET       lid.set
+        2030-01-07 14:00, for J4
+          unload  LID.SET  lid.set
+          load    TUB.SET  tub.set
+        2030-01-07 18:00, for J6, J7
+          IMPOSSIBLE: library/gone.set: no such file or folder
+        2030-01-07 22:00, for J5
+          no swaps
+      """
+  })
+}
+
 test "a job can't name a file outside the library" with scenarios {
   with_plant(() => {
     write_file(

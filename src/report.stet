@@ -118,8 +118,7 @@ pub fn progress(found: Survey, events: [Event]) -> Text {
 }
 
 // The last word on a shift whose batch has been carried out.
-pub fn ready(found: Survey, jobs: [Job], batch: Batch) -> Text {
-  needed = Set.of(jobs.filter_map(job => found.names.stem_of(job.setup)))
+pub fn ready(found: Survey, needed: Set<Text>, batch: Batch) -> Text {
   var text = ""
   for stem, held in found.held {
     if held.is_edited() and needed.has(stem) and not batch.loads.has(stem) {

@@ -93,8 +93,15 @@ fn parse_length(text: Str) -> names.Length? {
   if text.is_empty() { default_name_length } else { names.Length.of(try text.to_int()) }
 }
 
-// Returns the jobs in order of their shifts.
+pub spec fn is_in_order(jobs: [Job]) -> Bool {
+  every later in 0..jobs.size {
+    every earlier in 0..later { jobs[earlier].shift.start <= jobs[later].shift.start }
+  }
+}
+
 pub fn read_jobs(text: Str, machines: [Machine]) -> List<Job> {
+  claim if succeeds { is_in_order(result) }
+
   known = Set.of(machines.map(machine => machine.name))
   var jobs = List<Job>()
   each_row(text, ["shift", "machine", "job", "setup"], [], (line, cells) => {
@@ -113,6 +120,43 @@ pub fn read_jobs(text: Str, machines: [Machine]) -> List<Job> {
 
   jobs.sort_by(job => job.shift.start)
   jobs
+}
+
+// Splits jobs that are in order into a list for each shift.
+pub fn by_shift(jobs: [Job]) -> List<List<Job>> {
+  claim are_shifts_of(result, jobs)
+
+  proof runs_are_shifts(jobs)
+  shifts = jobs.chunks_by(job => job.shift).map(group => group.map(job => job))
+  prove every at, group in shifts { identical(group, jobs.chunks_by(job => job.shift)[at]) }
+  prove identical(shifts, jobs.chunks_by(job => job.shift))
+  shifts
+}
+
+// Whether these lists share out the jobs, with one shift to a list, and none split in two.
+pub spec fn are_shifts_of(shifts: [List<Job>], jobs: [Job]) -> Bool {
+  shifts.flat_map(group => group) == jobs
+    and (every group in shifts {
+      group.size > 0 and every job in group { job.shift == group[0].shift }
+    })
+    and if is_in_order(jobs) {
+      every at in 1..shifts.size { shifts[at - 1][0].shift.start < shifts[at][0].shift.start }
+    }
+}
+
+proof fn runs_are_shifts(jobs: [Job]) {
+  decreases jobs.size
+  claim are_shifts_of(jobs.chunks_by(job => job.shift), jobs)
+
+  if jobs.size > 0 {
+    runs = jobs.chunks_by(job => job.shift)
+    rest = jobs[runs[0].size..]
+    runs_are_shifts(rest)
+    prove identical(runs, [jobs[..runs[0].size]] + rest.chunks_by(job => job.shift))
+    prove runs.flat_map(group => group) == jobs
+    prove every job in runs[0] { job.shift == jobs[0].shift }
+    prove if rest.size > 0 { runs[1][0] == rest[0] and rest[0].shift != jobs[0].shift }
+  }
 }
 
 // The first shift that starts in this minute or later. `now` is the time on the plant's clocks.

@@ -102,6 +102,30 @@ test "another file's name is avoided, unless it's a copy of the master" with sce
   })
 }
 
+test "a subfolder, a hidden file and a setup's namesakes each take a slot, and stay"
+    with scenarios {
+  with_plant(() => {
+    write_file("machines.csv", "machine,slots\np1,3\np2,1\n")
+    _ = apply_at("05:50")
+    other = each("LOGS/TODAY", ".hidden", "LID.BAK", "MINE.~IN", "MINE.~RM")
+    write_file("machines/p1/{other}", "not ours")
+    _ = apply_at("13:50")
+    expect Set.of(files_in("machines/p1")) == Set.of<Text>(["BOTTL8YR.SET", "TUB.SET", other])
+    expect read_file("machines/p1/{other}") == "not ours"
+  })
+}
+
+test "a short name isn't given to another setup, even after its own is gone" with scenarios {
+  with_plant(() => {
+    _ = apply_at("05:50")
+    expect apply_at("13:50").contains("unloaded  LID.SET")
+    remove_file("library/lid.set")
+    write_file("library/Lid.set", "another mold")
+    write_file("schedule.csv", "shift,machine,job,setup\n2030-01-07 22:00,p1,J6,Lid.set")
+    expect apply_at("21:50").contains("loaded    LIDB0D.SET  Lid.set")
+  })
+}
+
 test "bad input is refused" with scenarios {
   with_plant(() => {
     expect run_command("sheet --machine p9") == refusal("machines.csv has no machine named p9")

@@ -16,9 +16,20 @@ pub data Held {
 
 // A file that matches its master has nothing to review, as after an edit was taken into the
 // library.
-pub fn Held.is_edited(self) -> Bool { @original != @contents and @master != @contents }
+pub fn Held.is_edited(self) -> Bool {
+  // It's an edit if, and only if, we have these bytes nowhere else.
+  claim result == every known in [@original, @master] { known != @contents }
+
+  @original != @contents and @master != @contents
+}
 
 pub fn Held.is_outdated(self) -> Bool {
+  // A job never runs on a copy that's neither the master nor an operator's edit of that master.
+  claim if @master is some(master) and not result { @contents == master or @original == master }
+
+  // An edit isn't replaced by the master that it was made from, and nor is any copy for no gain.
+  claim if @master is none or @master == @original or @master == @contents { not result }
+
   @master is some(master) and master != @contents and @original != master
 }
 
@@ -40,9 +51,56 @@ pub fn Survey.setup_of(self, stem: Text) -> Text {
 
 pub fn Survey.file_of(self, stem: Text) -> Text { names.file_name(stem, @setup_of(stem)) }
 
+spec fn Survey.file_count(self) -> Int {
+  @held.size + @half_loaded.size + @half_unloaded.size + @foreign.size
+}
+
+// Whether each file that a swap may touch has a name that was given to a setup.
+pub spec fn Survey.takes_only_ours(self) -> Bool {
+  (every stem, held in @held {
+    @names.setups.get(stem) is some(setup)
+      and held.file.equals_no_case_ascii(names.file_name(stem, setup))
+  })
+    and (every file in @half_loaded {
+      @names.setups.has(names.stem_of_file(file))
+        and file.equals_no_case_ascii(names.incoming(names.stem_of_file(file)))
+    })
+    and every file in @half_unloaded {
+      @names.setups.has(names.stem_of_file(file))
+        and file.equals_no_case_ascii(names.outgoing(names.stem_of_file(file)))
+    }
+}
+
 // `jobs` are this machine's coming jobs.
 pub fn survey(folder: io.Folder, machine: Machine, jobs: [Job], library: Library) -> Survey {
   claim never uses files except [files.read]
+  claim if succeeds { result.machine == machine and result.takes_only_ours() }
+
+  // Every entry in the folder is counted against the slots.
+  claim if succeeds {
+    last io.Folder.list_names returned listed and result.file_count() == listed.size
+  }
+
+  // Each recorded name keeps its meaning.
+  claim if succeeds {
+    last records.read_names(machine.name) returned recorded
+      and every stem, setup in recorded { result.names.setups.get(stem) == setup }
+  }
+
+  // A copy is compared with its own record and its own master, whether or not a job needs it.
+  claim if succeeds {
+    every stem, held in result.held {
+      (any io.Folder.read(_, file, _) returned contents {
+        file == held.file and contents == held.contents
+      })
+        and (any records.read_original(name, asked) returned original {
+          name == machine.name and asked == stem and original == held.original
+        })
+        and any Library.current_master(_, setup) returned master {
+          result.names.setups.get(stem) == setup and master == held.master
+        }
+    }
+  }
 
   files = folder.list_names()
   var found = Survey {
@@ -51,13 +109,17 @@ pub fn survey(folder: io.Folder, machine: Machine, jobs: [Job], library: Library
   }
 
   for job in jobs {
+    invariant found.held.is_empty() and found.file_count() == 0
+
     master = library.masters.get(job.setup) else continue
 
     // A setup that gets no stem makes its shifts impossible.
     _ = found.names.assign(job.setup, stem => is_blocked(folder, files, stem, job.setup, master))
   }
 
-  for file in files {
+  for at, file in files {
+    invariant found.file_count() == at
+
     stem = names.stem_of_file(file)
     setup = found.names.setups.get(stem) else {
       found.foreign.push(file)

@@ -16,6 +16,27 @@ pub type Event = rescued(stem: Text, saved_as: Text) | unloaded(stem: Text) | lo
 // Somebody else has used the folder since it was surveyed.
 pub data Disturbed { message: Text }
 
+spec fn master_of(found: Survey, library: Library, stem: Str) -> List<u8>? {
+  library.masters.get(try found.names.setups.get(stem))
+}
+
+spec fn is_file_of(found: Survey, stem: Str, file: Str) -> Bool {
+  found.names.setups.get(stem) is some(setup) and file == names.file_name(stem, setup)
+}
+
+// Whether what was last read is this file, and we have its bytes elsewhere.
+spec fn is_backed_up(machine: Str, file: Str) -> Bool {
+  last io.Folder.read(_, read, _) returned contents
+    and read == file
+    and ((last records.read_original(name, stem) returned original
+        and name == machine
+        and stem == names.stem_of_file(file)
+        and original == contents)
+      or any review.save(source, saved) returned _ {
+        source.machine == machine and saved == contents
+      })
+}
+
 // Adds to `events` as it goes, so that they can be reported after a failure too.
 pub fn carry_out(
   folder: io.Folder,
@@ -25,6 +46,91 @@ pub fn carry_out(
   library: Library,
   edit events: List<Event>,
 ) {
+  // These are its only ways to change a file, so the rules below cover every one.
+  claim never uses files except [
+    files.read,
+    io.Folder.remove,
+    io.Folder.rename,
+    io.Folder.stage,
+    io.Folder.sync,
+    records.save_names,
+    records.save_original,
+    review.save,
+  ]
+
+  // What's removed is a draft of ours, or a setup that was moved aside and is backed up.
+  claim before io.Folder.remove(_, file, _) {
+    found.half_loaded.has(file)
+      or (last io.Folder.stage(at: draft) returned _ and draft == file)
+      or (is_backed_up(found.machine.name, file)
+        and (found.half_unloaded.has(file)
+          or any stem in batch.unloads { file == names.outgoing(stem) }))
+  }
+
+  // Only a master is recorded as what was loaded, so an edit can't be passed off as backed up.
+  claim before records.save_original(name, stem, contents) {
+    name == found.machine.name
+      and ((found.held.get(stem) is some(held) and held.master == contents)
+        or master_of(found, library, stem) == contents)
+  }
+
+  // A file is only renamed to a name that was just seen to be free.
+  claim before io.Folder.rename(_, _, to) {
+    last io.Folder.exists(_, seen) returned false
+      and seen == to
+      and after io.Folder.rename returned _ { io.Folder.exists called }
+  }
+
+  // It's a setup that the batch unloads, or a draft that was written in full.
+  claim before io.Folder.rename(_, from, to) {
+    (any stem in batch.unloads {
+      found.held.get(stem) is some(held) and from == held.file and to == names.outgoing(stem)
+    })
+      or (last io.Folder.stage(path: file, at: draft, durable: is_synced) returned _
+        and from == draft
+        and to == file
+        and is_synced)
+  }
+
+  // A file is only added if the folder was seen to have a free slot since the last one was.
+  claim before io.Folder.stage {
+    last io.Folder.list_names returned files
+      and files.size < found.machine.slots
+      and after io.Folder.stage returned _ { io.Folder.list_names called }
+  }
+
+  // It's the master of a setup that the batch loads, under its draft's name.
+  claim before io.Folder.stage(_, file, contents, draft) {
+    any stem in batch.loads {
+      draft == names.incoming(stem)
+        and is_file_of(found, stem, file)
+        and master_of(found, library, stem) == contents
+    }
+  }
+
+  // The next run will know the file, and what it held.
+  claim before io.Folder.stage(_, _, contents, draft) {
+    (any records.save_names(name, setups) returned _ {
+      name == found.machine.name and identical(setups, found.names.setups)
+    })
+      and last records.save_original(_, stem, original) returned _
+      and draft == names.incoming(stem)
+      and original == contents
+  }
+
+  // None of the batch is left out.
+  claim if succeeds {
+    every stem in batch.unloads {
+      any io.Folder.remove(_, file, _) returned _ { file == names.outgoing(stem) }
+    }
+  }
+
+  claim if succeeds {
+    every stem in batch.loads {
+      any io.Folder.rename(_, _, to) returned _ { is_file_of(found, stem, to) }
+    }
+  }
+
   machine = found.machine
   records.save_names(machine.name, found.names.setups)
   folder.sync()  // A run that was killed may have left changes that a power cut would undo.
@@ -38,10 +144,7 @@ pub fn carry_out(
   }
 
   for stem in batch.unloads.keys().sorted() {
-    // Moving it aside before it's read means that no last-moment edit can be removed unseen.
-    file = found.held[stem].file
-    refuse_if_open(folder, file)
-    folder.rename(file, names.outgoing(stem))
+    move_aside(folder, found.held[stem].file, names.outgoing(stem))
     discard(folder, found, shift, names.outgoing(stem), edit events)
   }
 
@@ -51,6 +154,16 @@ pub fn carry_out(
     load(folder, machine.slots, stem, found.file_of(stem), master)
     events.push(:loaded(stem))
   }
+}
+
+// Moving a setup aside before it's read means that no last-moment edit can be removed unseen.
+fn move_aside(folder: io.Folder, file: Str, aside: Str) {
+  refuse_if_open(folder, file)
+  if folder.exists(aside) {
+    fail Disturbed { message: "another program has just saved {aside}" }
+  }
+
+  folder.rename(file, aside)
 }
 
 // Removes a setup that has been moved aside.
@@ -118,6 +231,15 @@ fn load(folder: io.Folder, slots: Size, stem: Str, file: Str, master: [u8]) {
 
 // Looks at the folder again, so that "ready" is never said on trust.
 pub fn confirm(folder: io.Folder, found: Survey, jobs: [Job]) {
+  claim never uses files except [files.read]
+  claim succeeds
+    == (last io.Folder.list_names returned listed
+      and listed.size <= found.machine.slots
+      and every job in jobs {
+        found.names.stem_of(job.setup) is some(stem)
+          and any file in listed { file.equals_no_case_ascii(names.file_name(stem, job.setup)) }
+      })
+
   files = folder.list_names()
   if files.size > found.machine.slots {
     fail Disturbed { message: "another file has been added, and the folder is over its slots" }

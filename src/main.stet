@@ -10,6 +10,28 @@ import ./schedule { Job, Machine, Shift }
 import ./survey
 import ./swap
 
+// Only a swap changes any file, so the claims on `carry_out` hold for the whole program.
+claim never uses files except [files.read, io.lock, io.Folder.open_to_edit, swap.carry_out]
+
+// A swap carries out the first batch that was planned from the survey, once the lock was taken.
+claim before swap.carry_out(_, found, shift, batch) {
+  plant.lock(shared: false) returned _
+    and (last survey.survey returned surveyed and identical(surveyed, found))
+    and (last forecast.forecast(from) returned plans
+      and identical(from, found)
+      and plans.first() is some(plan)
+      and plan.shift == shift
+      and plan.outcome is :ready(planned)
+      and identical(planned, batch))
+}
+
+// No run drops a short name from a machine's record, or changes what it means.
+claim before records.save_names(machine, setups) {
+  last records.read_names(read) returned recorded
+    and read == machine
+    and every stem, setup in recorded { setups.get(stem) == setup }
+}
+
 // Loads setups on molding machines that have few memory slots. Run it in the plant's folder, which
 // holds machines.csv, schedule.csv, library/ and machines/.
 type Command =
@@ -54,8 +76,25 @@ fn first_shift(whole: Plant, options: Options) -> Shift? {
 }
 
 fn jobs_from(whole: Plant, first: Shift?) -> List<Job> {
+  claim if schedule.is_in_order(whole.jobs) { schedule.is_in_order(result) }
+  claim every job: Job {
+    result.has(job)
+      == (whole.jobs.has(job) and first is some(from) and job.shift.start >= from.start)
+  }
+
   shift = first else return []
+  proof schedule.filter_keeps_order(whole.jobs, job => job.shift.start >= shift.start)
   whole.jobs.filter(job => job.shift.start >= shift.start)
+}
+
+fn jobs_on(machine: Machine, jobs: [Job]) -> List<Job> {
+  claim if schedule.is_in_order(jobs) { schedule.is_in_order(result) }
+  claim every job: Job {
+    result.has(job) == (jobs.has(job) and job.machine == machine.name)
+  }
+
+  proof schedule.filter_keeps_order(jobs, job => job.machine == machine.name)
+  jobs.filter(job => job.machine == machine.name)
 }
 
 fn complain(status: Status, message: Str) -> u8 {
@@ -78,7 +117,7 @@ fn each_machine(
   var code: u8 = 0, sections = List<Text>()
   for machine in machines {
     var text = ""
-    own = jobs.filter(job => job.machine == machine.name)
+    own = jobs_on(machine, jobs)
     status = work(machine, own, library, edit text) catch e {
       message = match e {
         io.Error(failure) => failure.unquoted()
@@ -141,6 +180,19 @@ fn shift_to_apply(whole: Plant, options: Options) -> Shift {
 }
 
 fn apply(options: Options) -> u8 {
+  // A machine is loaded for the chosen shift, looking ahead at all its own jobs and no others.
+  claim before load_machine(machine, jobs) {
+    last plant.load returned whole
+      and last shift_to_apply returned shift
+      and jobs.first()?.shift == shift
+      and every job: Job {
+        jobs.has(job)
+          == (whole.jobs.has(job)
+            and job.machine == machine.name
+            and job.shift.start >= shift.start)
+      }
+  }
+
   whole = plant.load()
   machines = chosen_machines(whole, options)
   _turn = plant.lock(shared: false)
@@ -158,6 +210,21 @@ fn apply(options: Options) -> u8 {
 
 // Gets a machine ready for the first of its jobs' shifts.
 fn load_machine(machine: Machine, jobs: [Job], library: Library, edit text: Text) -> Status {
+  proved require schedule.is_in_order(jobs)
+
+  // It's only done if the folder was confirmed after the swap, for every job of that shift.
+  claim if succeeds and result is :done {
+    swap.carry_out returned _
+      and (after swap.carry_out returned _ { swap.confirm returned _ })
+      and last swap.confirm(_, _, confirmed) returned _
+      and every job in jobs { job.shift != jobs[0].shift or confirmed.has(job) }
+  }
+
+  // Otherwise the shift is called impossible, and the machine is left as it was.
+  claim if succeeds and result is not :done {
+    result is :impossible and swap.carry_out never called
+  }
+
   folder = io.Folder.open_to_edit("machines/{machine.name}")
   found = survey.survey(folder, machine, jobs, library)
   plan = forecast.forecast(found, jobs, library)[0]

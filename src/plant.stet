@@ -10,6 +10,8 @@ pub data BadInput { message: Text }
 pub data Plant { machines: List<Machine>, jobs: List<Job> }
 
 pub fn load() -> Plant {
+  claim if succeeds { schedule.is_in_order(result.jobs) }
+
   machines = read_table("machines.csv", text => schedule.read_machines(text))
   jobs = read_table("schedule.csv", text => schedule.read_jobs(text, machines))
   Plant { machines, jobs }

@@ -11,11 +11,12 @@ SavedNames is Json { is_saved = true }
 
 pub data Damaged { message: Text }
 
+fn names_path(machine: Str) -> Path { "records/{machine}/names.json" }
+fn original_path(machine: Str, stem: Str) -> Path { "records/{machine}/originals/{stem}" }
+
 // Returns the setup that each of the machine's stems stands for.
 pub fn read_names(machine: Str) -> Map<Text, Text> {
-  saved = io.read("records/{machine}/names.json") catch io.Error { reason: :missing, .. } {
-    return Map()
-  }
+  saved = io.read(names_path(machine)) catch io.Error { reason: :missing, .. } { return Map() }
 
   read = json.decode_saved<SavedNames>(saved) catch e {
     fail Damaged { message: "records/{machine}/names.json is damaged: {e}" }
@@ -25,19 +26,30 @@ pub fn read_names(machine: Str) -> Map<Text, Text> {
 }
 
 pub fn save_names(machine: Str, setups: Map<Text, Text>) {
+  claim never uses files except [io.make_folders, io.save]
+  claim before io.save(path, _, durable) { path == names_path(machine) and durable }
+  claim if succeeds { io.save returned _ }
+
   saved = SavedNames { setups: Map.of_pairs(setups.map((stem, setup) => (Stem(stem), copy setup))) }
   io.make_folders("records")  // This syncs it, in case an interrupted run made it.
   io.make_folders("records/{machine}")
-  io.save("records/{machine}/names.json", "{json.pretty(json.encode(saved))}\n")
+  io.save(names_path(machine), "{json.pretty(json.encode(saved))}\n")
 }
 
 // Returns the master as it was when it was last loaded under this stem. Comparing with that, and
 // not with the library, tells an operator's edit from a revision of the master.
 pub fn read_original(machine: Str, stem: Str) -> List<u8>? {
-  io.read("records/{machine}/originals/{stem}") catch io.Error { reason: :missing, .. } { none }
+  io.read(original_path(machine, stem)) catch io.Error { reason: :missing, .. } { none }
 }
 
 pub fn save_original(machine: Str, stem: Str, master: [u8]) {
+  claim never uses files except [io.make_folders, io.save]
+  claim before io.save(path, saved, durable) {
+    path == original_path(machine, stem) and saved == master and durable
+  }
+
+  claim if succeeds { io.save returned _ }
+
   io.make_folders("records/{machine}/originals")
-  io.save("records/{machine}/originals/{stem}", master)
+  io.save(original_path(machine, stem), master)
 }

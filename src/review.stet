@@ -9,8 +9,25 @@ pub data Source { machine: Text, shift: Shift, file: Text, setup: Text, original
 // Saves an edited setup durably, beside a note of what changed, and returns where. It never
 // replaces different contents, and reuses the copy that an interrupted run made.
 pub fn save(source: Source, contents: [u8]) -> Text {
+  claim never uses files except [files.read, io.make_folders, io.save]
   claim if succeeds {
     any io.save(_, saved, durable) returned _ { saved == contents and durable }
+  }
+
+  // It writes only in this machine's review folder.
+  claim before io.save(path) {
+    any name: Text { path == path_of(source.machine, name) }
+  }
+
+  // The edit goes where nothing else was, and all that follows it is its note.
+  claim before io.save(path, saved) {
+    (saved == contents
+        and last holds_other(seen, compared) returned false
+        and seen == path
+        and compared == contents)
+      or (last io.save(first) returned _ and any name: Text {
+        first == path_of(source.machine, name) and path == path_of(source.machine, note_name(name))
+      })
   }
 
   (machine, file) = (source.machine, source.file)
@@ -21,15 +38,18 @@ pub fn save(source: Source, contents: [u8]) -> Text {
   io.make_folders("review/{machine}")
   stamp = source.shift.label().replace(" ", "T").replace(":", "")
   var name = "{stamp}_{file}", copies = 1
-  while holds_other("review/{machine}/{name}", contents) {
+  while holds_other(path_of(machine, name), contents) {
     copies += 1
     name = "{stamp}-{copies}_{file}"
   }
 
-  io.save("review/{machine}/{name}", contents)
-  io.save("review/{machine}/{name}.notes.txt", note(source, contents))
+  io.save(path_of(machine, name), contents)
+  io.save(path_of(machine, note_name(name)), note(source, contents))
   "review/{machine}/{name}"
 }
+
+fn path_of(machine: Str, name: Str) -> Path { "review/{machine}/{name}" }
+fn note_name(name: Str) -> Text { "{name}.notes.txt" }
 
 fn note(source: Source, contents: [u8]) -> Text {
   """
@@ -43,6 +63,11 @@ fn note(source: Source, contents: [u8]) -> Text {
 }
 
 fn holds_other(path: Path, contents: [u8]) -> Bool {
+  claim if succeeds and not result {
+    (last io.read(read) returned held and read == path and held == contents)
+      or io.read(path) failed io.Error { reason: :missing, .. }
+  }
+
   there = io.read(path) catch io.Error { reason: :missing, .. } { return false }
   there != contents
 }

@@ -99,6 +99,12 @@ pub spec fn is_in_order(jobs: [Job]) -> Bool {
   }
 }
 
+pub proof fn filter_keeps_order(jobs: [Job], keep: fn(Job) -> Bool) {
+  claim if is_in_order(jobs) { is_in_order(jobs.filter(keep)) }
+
+  if jobs.size > 0 { filter_keeps_order(jobs[..jobs.size - 1], keep) }
+}
+
 pub fn read_jobs(text: Str, machines: [Machine]) -> List<Job> {
   claim if succeeds { is_in_order(result) }
 
@@ -140,7 +146,10 @@ pub spec fn are_shifts_of(shifts: [List<Job>], jobs: [Job]) -> Bool {
       group.size > 0 and every job in group { job.shift == group[0].shift }
     })
     and if is_in_order(jobs) {
-      every at in 1..shifts.size { shifts[at - 1][0].shift.start < shifts[at][0].shift.start }
+      (every at in 1..shifts.size { shifts[at - 1][0].shift.start < shifts[at][0].shift.start })
+        and every job in jobs {
+          job.shift != jobs[0].shift or (shifts.size > 0 and shifts[0].has(job))
+        }
     }
 }
 

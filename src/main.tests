@@ -93,6 +93,15 @@ test "the clock or --shift says where the schedule begins" with scenarios {
   })
 }
 
+test "the next shift goes by the local clock" with scenarios {
+  with_plant(() => {
+    // It's 05:50 in UTC, and so 13:50 in a plant that's eight hours ahead.
+    expect run_command("TZ=CST-8 apply").stdout.starts_with("p1: 2030-01-07 14:00, for J4\n")
+    expect run_command("TZ=Nowhere/Known apply").exit_code == 2
+    expect files_in("machines") == ["p1/TUB.SET"]
+  })
+}
+
 test "another file's name is avoided, unless it's a copy of the master" with scenarios {
   with_plant(() => {
     write_file("machines/p2/tub.set", tub)

@@ -170,12 +170,24 @@ proof fn runs_are_shifts(jobs: [Job]) {
 
 // The first shift that starts in this minute or later. `now` is the time on the plant's clocks.
 pub fn next_shift(jobs: [Job], now: Moment) -> Shift? {
-  jobs.filter(job => job.shift.start + 1m > now).min_by(job => job.shift.start)?.shift
+  claim if result is some(next) {
+    now - next.start < 1m and any job in jobs { job.shift == next }
+  }
+
+  // No shift that's still to come is passed over.
+  claim every job in jobs {
+    if now - job.shift.start < 1m { result is some(next) and next.start <= job.shift.start }
+  }
+
+  jobs.filter(job => now - job.shift.start < 1m).min_by(job => job.shift.start)?.shift
 }
 
 // The shift that may be harmed if the machines are loaded for `next` now. Whoever applies a batch
 // over an hour early may really be late for the shift that has just started.
 pub fn shift_under_way(jobs: [Job], next: Shift, now: Moment) -> Shift? {
+  claim (result is none)
+    == (next.start - now <= 1h or every job in jobs { job.shift.start >= next.start })
+
   if next.start - now <= 1h { return none }
   jobs.filter(job => job.shift.start < next.start).max_by(job => job.shift.start)?.shift
 }

@@ -158,6 +158,68 @@ test "a machine that can't be read doesn't hold up the others" with scenarios {
   })
 }
 
+test "a fault outranks an impossible shift, whichever machine comes first" with scenarios {
+  with_plant(() => {
+    write_file("machines.csv", "machine,slots\n{each("p0,1\np1,1", "p1,1\np0,1")}\np2,1\n")
+    write_file("schedule.csv", "{day}\n2030-01-07 06:00,p0,J6,lid.set")
+    result = run_command(each("plan", "apply"))
+    expect result.exit_code == 3 and result.stdout.contains("IMPOSSIBLE: it needs 2 setups")
+  })
+}
+
+test "a shift is impossible if no short name is left for its setup" with scenarios {
+  with_plant(() => {
+    write_file("machines.csv", "machine,slots,name_length\np1,2,8\np2,1,1\n")
+    taken = "0123456789ABCDEFGHJKMNPQRSTVWXYZ".char_list().map(stem => "\"{stem}\": \"old {stem}\"")
+    write_file("records/p2/names.json", `{"setups": {` + taken.join(", ") + "}}")
+    expect run_command("apply --machine p2") == CommandResult {
+      exit_code: 1,
+      stdout: "p2: 2030-01-07 06:00, for J3\n  IMPOSSIBLE: no short name is left for tub.set\n",
+    }
+  })
+}
+
+test "a setup whose name has become too long is rescued, and loaded under a shorter one"
+    with scenarios {
+  with_plant(() => {
+    _ = apply_at("05:50")
+    write_file("machines/p2/TUB.SET", "melt = 244\n")
+    write_file("machines.csv", "machine,slots,name_length\np1,2,8\np2,1,2\n")
+    _ = apply_at("05:51")
+    expect files_in("machines/p2") == ["ZG.SET"] and read_file("machines/p2/ZG.SET") == tub
+    expect read_file("review/p2/2030-01-07T0600_TUB.SET") == "melt = 244\n"
+  })
+}
+
+test "a subfolder under a setup's recorded name stops its machine, and is left alone"
+    with scenarios {
+  with_plant(() => {
+    _ = apply_at("05:50")
+    remove_file("machines/p1/LID.SET")
+    write_file("machines/p1/LID.SET/MINE", "mine")
+    expect run_command("apply --shift 2030-01-07T14:00").exit_code == 3
+    expect files_in("machines/p1") == ["BOTTL8YR.SET", "LID.SET/MINE"]
+  })
+}
+
+test "what an interrupted swap left is shown in the plan, and cleared by apply" with scenarios {
+  with_plant(() => {
+    _ = apply_at("05:50")
+    for file in ["BOTTL8YR.SET", "LID.SET"] { remove_file("machines/p1/{file}") }
+    write_file("machines/p1/lid.~rm", "melt = 209\n")
+    write_file("machines/p1/tub.~in", "mel")
+    expect run_command("plan").stdout.lines()[..3] == [
+      "p1: 2 of 2 slots in use",
+      "  tub.~in is from an interrupted swap, and goes with the next batch.",
+      "  lid.~rm is from an interrupted swap, and goes with the next batch.",
+    ]
+
+    _ = apply_at("13:50")
+    expect files_in("machines/p1") == ["TUB.SET"]
+    expect read_file("review/p1/2030-01-07T1400_LID.SET") == "melt = 209\n"
+  })
+}
+
 test "the plan shows every shift's swaps, and the sheet" with scenarios {
   with_plant(() => {
     swaps = """
@@ -391,6 +453,17 @@ test "an edit that's taken into the library counts the same when no job needs it
     plan = run_command("plan")
     expect plan.exit_code == 0 and not plan.stdout.contains("edited")
     expect apply_at("13:51").contains("unloaded  LID.SET") and files_in("review").is_empty()
+  })
+}
+
+test "an edit that's taken into the library is what the next edit is compared with" with scenarios {
+  with_plant(() => {
+    _ = apply_at("05:50")
+    for path in ["machines/p1/LID.SET", "library/lid.set"] { write_file(path, "melt = 209\n") }
+    _ = apply_at("05:51")
+    write_file("machines/p1/LID.SET", "melt = 211\n")
+    expect run_command("plan").stdout.contains("- line 1: melt = 209\n    + line 1: melt = 211\n")
+    expect apply_at("05:52").contains("LID.SET will run with an operator's edits.")
   })
 }
 

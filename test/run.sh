@@ -27,6 +27,16 @@ printf 'melt = 209\n' > ../mounts/p1/LID.SET
 test "$(ls -A ../mounts/p1)" = TUB.SET
 grep -q 'melt = 209' review/p1/2999-01-07T1400_LID.SET
 
+# A link can't lead a rescue into the library, and the edit stays on the machine until it's saved.
+printf 'melt = 244\n' > ../mounts/p1/TUB.SET
+rm -r review/p1
+ln -s ../library review/p1
+code=0
+"$PROGRAM" apply > /dev/null 2>&1 || code=$?
+test "$code" = 3
+test "$(ls -A library | tr '\n' ' ')" = 'lid.set tub.set '
+grep -q 'melt = 244' '../mounts/p1/TUB.~RM'
+
 # A link that makes the library a machine's folder is refused, or its masters would be unloaded.
 rm machines/p1
 ln -s ../library machines/p1

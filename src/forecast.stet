@@ -43,10 +43,6 @@ fn needs_of(jobs: [Job], names: Names, library: Library, room: Size) -> Needs {
   for setup in setups {
     // The prover can find these by itself, but not reliably.
     invariant needs.stems.size + _rest.size() <= setups.size
-    invariant every stem in needs.stems {
-      any job in jobs { names.stem_of(job.setup) == stem }
-    }
-
     invariant if needs.obstacles.is_empty() {
       every done in setups {
         _rest.has(done)
@@ -199,6 +195,4 @@ proof fn place_among_possible(needs: [Needs], at: Int) {
   spec possible = needs.filter(shift => shift.obstacles.is_empty())
   spec place = needs[..at].count(shift => shift.obstacles.is_empty())
   claim place < possible.size and identical(possible[place], needs[at])
-
-  filter_join(needs[..=at], needs[at + 1..], shift => shift.obstacles.is_empty())
 }

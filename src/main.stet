@@ -83,7 +83,6 @@ fn jobs_from(whole: Plant, first: Shift?) -> List<Job> {
   }
 
   shift = first else return []
-  proof schedule.filter_keeps_order(whole.jobs, job => job.shift.start >= shift.start)
   whole.jobs.filter(job => job.shift.start >= shift.start)
 }
 
@@ -93,7 +92,6 @@ fn jobs_on(machine: Machine, jobs: [Job]) -> List<Job> {
     result.has(job) == (jobs.has(job) and job.machine == machine.name)
   }
 
-  proof schedule.filter_keeps_order(jobs, job => job.machine == machine.name)
   jobs.filter(job => job.machine == machine.name)
 }
 

@@ -99,12 +99,6 @@ pub spec fn is_in_order(jobs: [Job]) -> Bool {
   }
 }
 
-pub proof fn filter_keeps_order(jobs: [Job], keep: fn(Job) -> Bool) {
-  claim if is_in_order(jobs) { is_in_order(jobs.filter(keep)) }
-
-  if jobs.size > 0 { filter_keeps_order(jobs[..jobs.size - 1], keep) }
-}
-
 pub fn read_jobs(text: Str, machines: [Machine]) -> List<Job> {
   claim if succeeds { is_in_order(result) }
 
@@ -133,10 +127,7 @@ pub fn by_shift(jobs: [Job]) -> List<List<Job>> {
   claim are_shifts_of(result, jobs)
 
   proof runs_are_shifts(jobs)
-  shifts = jobs.chunks_by(job => job.shift).map(group => group.map(job => job))
-  prove every at, group in shifts { identical(group, jobs.chunks_by(job => job.shift)[at]) }
-  prove identical(shifts, jobs.chunks_by(job => job.shift))
-  shifts
+  jobs.chunks_by(job => job.shift).map(group => group.map(job => job))
 }
 
 // Whether these lists share out the jobs, with one shift to a list, and none split in two.
@@ -161,7 +152,6 @@ proof fn runs_are_shifts(jobs: [Job]) {
     runs = jobs.chunks_by(job => job.shift)
     rest = jobs[runs[0].size..]
     runs_are_shifts(rest)
-    prove identical(runs, [jobs[..runs[0].size]] + rest.chunks_by(job => job.shift))
     prove runs.flat_map(group => group) == jobs
     prove every job in runs[0] { job.shift == jobs[0].shift }
     prove if rest.size > 0 { runs[1][0] == rest[0] and rest[0].shift != jobs[0].shift }

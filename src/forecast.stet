@@ -120,6 +120,11 @@ pub fn forecast(found: Survey, jobs: [Job], library: Library) -> List<ShiftPlan>
     }
   }
 
+  // It's never called so without a reason to give.
+  claim every plan in result {
+    if plan.outcome is :impossible(obstacles) { not obstacles.is_empty() }
+  }
+
   // Once its own batch is done, any other shift has each job's setup, beside the other files.
   claim every at, plan in result {
     if plan.outcome is :ready(_) {

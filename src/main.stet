@@ -210,6 +210,9 @@ fn apply(options: Options) -> u8 {
 fn load_machine(machine: Machine, jobs: [Job], library: Library, edit text: Text) -> Status {
   proved require schedule.is_in_order(jobs)
 
+  claim before forecast.forecast(found, planned) { found.machine == machine and planned == jobs }
+  claim before report.ready { swap.confirm returned _ }
+
   // It's only done if the folder was confirmed after the swap, for every job of that shift.
   claim if succeeds and result is :done {
     swap.carry_out returned _

@@ -29,16 +29,17 @@
 - A name that no `apply` has recorded yet can still change, if a new setup or file claims it first.
 - A file is taken to be a setup if it has that setup's recorded name, in either case, or is an exact
   copy of the master under the name that it would get.
-- Every entry in a machine's folder takes a slot, even a subfolder or a hidden file.
+- Every entry in a machine's folder takes a slot, even a subfolder or a hidden file. But a subfolder
+  or a link under a setup's recorded name stops that machine as unreadable, until it's moved.
 - A job whose master is missing or unreadable makes its shift impossible, even if the machine has a
   copy. Links inside the library aren't followed.
 - The planner keeps no setup for the sake of an impossible shift.
 - A setup whose master was revised is reloaded when it's next needed. Its old copy will never run,
-  so for rule 4 it counts as never needed: it goes before any copy that a job will use, and ties with
-  a setup that has no job left. With a.set and b.set in two slots, a.set revised, and c.set and then
-  a.set to come, b.set goes.
+  so for rule 4 it counts as never needed: it goes before any copy that a job will use, and ties
+  with a setup that has no job left. With a.set and b.set in two slots, a.set revised, and c.set and
+  then a.set to come, b.set goes.
 - A copy that matches the library's master isn't an edit, and isn't saved for review, whether or not
-  a job still needs it.
+  a job still needs it. The next swap records it as what was loaded.
 - Where next uses tie, an unedited setup goes before an edited one, and after that the short name
   that sorts last.
 - A machine with no job in a shift isn't touched, even if it's over its slots.

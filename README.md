@@ -83,31 +83,56 @@ press-1: 2030-01-07 14:00, for J3
 
 ## What's proved, and what's only tested
 
-Proved, for all inputs:
-- The check of a shift passes if, and only if, each of its jobs has a master and a short name, and
-  they fit in the room that's left for setups.
-- The planner's batches, taken in order, leave each shift with all its setups, within that room.
-- A batch unloads a setup that its shift doesn't need only to make room, and never keeps a spare one
-  that's needed later than one that goes. A copy whose master was revised counts as never needed.
-- Giving out a short name never changes what an earlier one means.
-- The code that unloads a setup deletes it only if what it just read matches the record of what was
-  loaded, or has been saved for review.
-- `plan` and `sheet` write no file.
+Proved of a plan, for any jobs, library and folder as they were read:
+- Each shift is planned once, in order, with its own jobs. It's called impossible, with a reason,
+  only if a job has no master or no short name, or its setups don't fit beside the other files.
+- The batches, taken in order, leave every other shift with all its setups, within the slots that
+  the other files leave.
+- A batch loads just those of its jobs' setups that are missing or whose master was revised. It
+  unloads a setup only to reload it or to make room, and no more than it has to.
+- At every shift, no spare setup stays while one that's needed sooner goes, and in a tie an unedited
+  one goes first. Impossible shifts aren't counted. A copy whose master was revised counts as never
+  needed, so it ties with a setup that has no job left.
+- Every entry that a folder lists is counted. A copy counts as edited if, and only if, it matches
+  neither the record of what was loaded nor its master, whether or not a job needs it.
+- The next shift is the earliest whose first minute isn't over.
+
+Proved of the file operations that the whole program asks for:
+- Only a swap changes any file, so `plan` and `sheet` write none. A swap is the first batch planned
+  from that machine's jobs, and one that succeeds has left none of it out.
+- A setup is removed only if what was just read from it matches the record of what was loaded, or
+  has been saved for review. Only a master is ever put in that record. The only other file that's
+  removed is a setup's NAME.~IN.
+- An edit isn't saved where review/ was seen to hold something else.
+- A file is added to a machine only after a new listing showed a free slot. It's the setup's master,
+  written in full as NAME.~IN before it gets its real name.
+- Nothing is renamed but such a file or a setup that the batch unloads, and only to a name that was
+  just seen to be free.
+- The short names are saved before any setup is loaded, and those that are saved include all that
+  were read, with the same meanings.
+- A machine's swap counts as done only if a listing after it is within the slots, and has the file
+  name of each of the shift's setups.
 
 Checked on every run:
-- The folder is listed just before each load, which goes ahead only if a slot is free. It's listed
-  again before the machine is called ready.
 - Nothing outside machines/, `MACHINE_MOUNTS`, records/ and review/ can be written.
+- The looks at the folder above are checks. What's proved is that they're made and obeyed, and not
+  that they'll pass or that the folder then stays as it was seen.
 
 Only tested:
-- What feeds the proved parts: reading the schedule and the folders, counting other files against
-  the slots, telling an edit from a revised master, giving each batch the shifts that follow it, and
-  keeping the records between runs.
-- What uses their answers: carrying out the batch, and what's printed.
-- A plan makes the fewest loads possible, by comparison with a search of every choice.
+- What feeds the proofs: reading the CSV files, the local clock and the masters, opening the right
+  machine's folder, and reading back the records that were saved.
+- How names and paths are spelled, which the claims share with the code: that short names are legal,
+  that temporary names differ from real ones, and that records and rescues go in their own folders.
+- That every file of ours is recognized, and not taken for somebody else's.
+- That an undisturbed swap succeeds, that every machine gets its turn, and that `plan` shows what
+  `apply` will do. A model of a plant checks one machine's swaps through random shifts, edits and
+  revisions.
+- What's printed, which reason is given for an impossible shift, and the exit code.
+- A plan makes the fewest loads possible, by comparison with a search of every choice. The name
+  settles a tie that's left.
 - The slot count holds, no edit is lost and no half-written setup shows, at each file operation of a
   swap and after a simulated kill, power cut or disk failure. Two runs at once take turns.
 
 A machine takes no lock, so two things can't be ruled out. A file that an operator adds during a swap
-can overfill the folder, and one that's saved under a setup's name in the instant that setup is
-renamed into place is replaced. Nothing has been tried on a real controller or network share.
+can overfill the folder, and one that's saved under a name in the instant that a setup is renamed to
+it is replaced. Nothing has been tried on a real controller or network share.

@@ -269,6 +269,7 @@ pub fn plan(take memory: Memory, room: Size, shifts: [Set<Text>]) -> List<Batch>
       later: shifts[at + 1..],
     }
 
+    // `memory` is a true account of the folder, so what `batch_for` claims holds of the plan.
     prove every name: Text { change.is_edited(name) == memory.edited.has(name) }
     prove every name: Text { change.is_outdated(name) == memory.outdated.has(name) }
     prove every name: Text { change.wait(name) == memory.next_use(name, shifts[at + 1..]) }

@@ -102,12 +102,12 @@ Proved of the file operations that the whole program asks for:
   from that machine's jobs, and one that succeeds has left none of it out.
 - A setup is removed only if what was just read from it matches the record of what was loaded, or
   has been saved for review. Only a master is ever put in that record. The only other file that's
-  removed is a setup's NAME.~IN.
+  removed from a machine is a setup's NAME.~IN.
 - An edit isn't saved where review/ was seen to hold something else.
 - A file is added to a machine only after a new listing showed a free slot. It's the setup's master,
   written in full as NAME.~IN before it gets its real name.
-- Nothing is renamed but such a file or a setup that the batch unloads, and only to a name that was
-  just seen to be free.
+- Nothing on a machine is renamed but such a file or a setup that the batch unloads, and only to a
+  name that was just seen to be free.
 - The short names are saved before any setup is loaded, and those that are saved include all that
   were read, with the same meanings.
 - A machine's swap counts as done only if a listing after it is within the slots, and has the file

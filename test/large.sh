@@ -37,3 +37,12 @@ awk '
 
 "$PROGRAM" apply > apply.txt
 test "$(grep -c '^  Ready.$' apply.txt)" = 40
+
+# A plan that's left open in a pager doesn't hold up a swap. It's far more than a pipe holds, so
+# `plan` is still printing while `apply` runs.
+"$PROGRAM" plan | {
+  read -r _first_line
+  timeout 60 "$PROGRAM" apply > again.txt
+  cat > /dev/null
+}
+test "$(grep -c '^  Ready.$' again.txt)" = 40

@@ -13,6 +13,9 @@ import ./swap
 // Only a swap changes any file, so the claims on `carry_out` hold for the whole program.
 claim never uses files except [files.read, io.lock, io.Folder.open_to_edit, swap.carry_out]
 
+// The lock is only held within `run`, which prints nothing.
+claim never uses io.lock except [run]
+
 // A swap carries out the first batch that was planned from the survey, once the lock was taken.
 claim before swap.carry_out(_, found, shift, batch) {
   plant.lock(shared: false) returned _
@@ -252,6 +255,13 @@ fn load_machine(machine: Machine, jobs: [Job], library: Library, edit text: Text
 }
 
 fn run(command: Command) -> u8 {
+  // Output that nobody is reading, as in a pager, can't hold up this swap or a later one. All
+  // that's logged is a wait for the lock.
+  claim never uses Stdout
+  claim never uses Console
+  claim never uses Stderr
+  claim never uses Log except [io.lock]
+
   match command {
     :plan(options) => preview(options, has_swaps: true)
     :apply(options) => apply(options)

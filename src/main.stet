@@ -58,6 +58,13 @@ table Status | code: u8 {
   fault      | 3
 }
 
+// What a run has to print once it's over, and its exit code.
+data Output {
+  code: u8 = 0,
+  sections: List<Text> = [],
+  faults: List<Text> = [],  // for standard error
+}
+
 fn chosen_machines(whole: Plant, options: Options) -> List<Machine> {
   name = options.machine else return whole.machines
   [
@@ -98,12 +105,7 @@ fn jobs_on(machine: Machine, jobs: [Job]) -> List<Job> {
   jobs.filter(job => job.machine == machine.name)
 }
 
-fn complain(status: Status, message: Str) -> u8 {
-  io.report(status.code, "recipes: {system.unquoted_line(message)}")
-}
-
-// Does `work` for each machine, given its jobs, and returns the exit code. A fault on one machine
-// doesn't hold up the others.
+// Does `work` for each machine, given its jobs. A fault on one machine doesn't hold up the others.
 fn each_machine(
   machines: [Machine],
   jobs: [Job],
@@ -113,9 +115,9 @@ fn each_machine(
     Library,
     edit Text,
   ) -> Status fails io.Error | plant.SharedFolder | records.Damaged | swap.Disturbed,
-) -> u8 {
+) -> Output {
   library = plant.read_library(jobs)
-  var code: u8 = 0, sections = List<Text>()
+  var output = Output {}
   for machine in machines {
     var text = ""
     own = jobs_on(machine, jobs)
@@ -127,23 +129,18 @@ fn each_machine(
         swap.Disturbed(disturbance) => "{disturbance.message}. Run apply again"
       }
 
-      _ = complain(:fault, "{machine.name}: {message}")
+      output.faults.push("{machine.name}: {message}")
       Status.fault
     }
 
-    code = max(code, status.code)
-    if not text.is_empty() { sections.push(text) }
+    output.code = max(output.code, status.code)
+    if not text.is_empty() { output.sections.push(text) }
   }
 
-  // Nothing is printed until the end, so that a slow or closed pipe can't stop a swap.
-  io.write_stdout(sections.join("\n")) catch e {
-    return complain(:fault, "the report was lost: {e.unquoted()}")
-  }
-
-  code
+  output
 }
 
-fn preview(options: Options, has_swaps: Bool) -> u8 {
+fn preview(options: Options, has_swaps: Bool) -> Output {
   claim never uses files except [files.read, io.lock]
 
   whole = plant.load()
@@ -180,7 +177,7 @@ fn shift_to_apply(whole: Plant, options: Options) -> Shift {
   shift
 }
 
-fn apply(options: Options) -> u8 {
+fn apply(options: Options) -> Output {
   // A machine is loaded for the chosen shift, looking ahead at all its own jobs and no others.
   claim before load_machine(machine, jobs) {
     last plant.load returned whole
@@ -254,7 +251,7 @@ fn load_machine(machine: Machine, jobs: [Job], library: Library, edit text: Text
   }
 }
 
-fn run(command: Command) -> u8 {
+fn run(command: Command) -> Output {
   // Output that nobody is reading, as in a pager, can't hold up this swap or a later one. All
   // that's logged is a wait for the lock.
   claim never uses Stdout
@@ -269,7 +266,17 @@ fn run(command: Command) -> u8 {
   }
 }
 
+fn complain(status: Status, message: Str) -> u8 {
+  io.report(status.code, "recipes: {system.unquoted_line(message)}")
+}
+
 fn main() -> u8 {
   command = cli.read<Command>("recipes") catch e { return cli.report(e) }
-  run(command) catch e { complain(:bad_input, e.message) }
+  output = run(command) catch e { return complain(:bad_input, e.message) }
+  for fault in output.faults { _ = complain(:fault, fault) }
+  io.write_stdout(output.sections.join("\n")) catch e {
+    return complain(:fault, "the report was lost: {e.unquoted()}")
+  }
+
+  output.code
 }

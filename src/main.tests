@@ -135,6 +135,25 @@ test "a short name isn't given to another setup, even after its own is gone" wit
   })
 }
 
+test "a sheet for a later shift doesn't send a job to an earlier job's setup" with scenarios {
+  with_plant(() => {
+    for revision in ["rev1", "rev2"] { write_file("library/cap.{revision}", revision) }
+    write_file(
+      "schedule.csv",
+      """
+        shift,machine,job,setup
+        2030-01-07 06:00,p1,J1,cap.rev1
+        2030-01-07 14:00,p1,J2,cap.rev2
+        """,
+    )
+    sheet = run_command("sheet --machine p1 --shift 2030-01-07T14:00").stdout
+    [file, "cap.rev2", "J2"] = sheet.lines()[2].words().list() else panic("that's J2's row")
+    _ = apply_at("05:50")
+    _ = apply_at("13:50")
+    expect read_file("machines/p1/{file}") == "rev2"
+  })
+}
+
 test "bad input is refused" with scenarios {
   with_plant(() => {
     expect run_command("sheet --machine p9") == refusal("machines.csv has no machine named p9")

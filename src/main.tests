@@ -154,6 +154,64 @@ test "a sheet for a later shift doesn't send a job to an earlier job's setup" wi
   })
 }
 
+// Setups that would all like to be called CAP.
+table Rival | setup: Str {
+  first     | "cap.rev1"
+  second    | "cap.rev2"
+  upper     | "Cap.rev1"
+  plain     | "cap"
+}
+
+// A shift with one job. Its `apply` may never be run, or may find the shift impossible.
+data Turn { rival: Rival, fate: Fate }
+type Fate = applied | skipped | impossible
+type Turns = List<Turn> where 1 <= it.size <= 5
+type NameLength = Int where 1 <= it <= 8
+
+test "a sheet stays right while the plant is unchanged, whenever it was printed" (
+  turns: Turns,
+  name_length: NameLength,
+  printed: u8,
+  is_by_clock: Bool,
+) with scenarios {
+  set_time_limit(120s)
+  with_plant(() => {
+    write_file("machines.csv", "machine,slots,name_length\np1,2,{name_length}\n")
+    for rival in Rival.all { write_file("library/{rival.setup}", rival.setup) }
+    var rows = "shift,machine,job,setup\n"
+    for at, turn in turns {
+      rows.add("2030-01-07 06:0{at},p1,J,{turn.rival.setup}\n")
+      if turn.fate is :impossible { rows.add("2030-01-07 06:0{at},p1,J,gone.set\n") }
+    }
+
+    write_file("schedule.csv", rows)
+    var sheet = Map<Text, Text>()  // each setup's file
+    for at, turn in turns {
+      // The sheet is printed ahead of its first shift, or when that's the next.
+      first = Int(printed) % turns.size
+      if at == (if is_by_clock { first } else { 0 }) {
+        set_time("2030-01-07 06:0{at}")
+        command = if is_by_clock { "sheet" } else { "sheet --shift 2030-01-07T06:0{first}" }
+        for row in run_command(command).stdout.lines()[2..] {
+          [file, setup, ..] = row.words().list() else panic("a row has a file and a setup")
+          sheet[setup] = file
+        }
+
+        expect turns[first..].all(coming => sheet.has(coming.rival.setup))
+      }
+
+      if turn.fate is :skipped { continue }
+      result = run_command("apply --shift 2030-01-07T06:0{at}")
+      expect result.exit_code == Int(turn.fate is :impossible)
+      for setup, file in sheet {
+        contents = read_file("machines/p1/{file}")
+        is_loaded = turn.fate is :applied and setup == turn.rival.setup
+        expect contents == setup or (contents is none and not is_loaded)
+      }
+    }
+  })
+}
+
 test "bad input is refused" with scenarios {
   with_plant(() => {
     expect run_command("sheet --machine p9") == refusal("machines.csv has no machine named p9")

@@ -26,9 +26,11 @@
 ## Other rules
 - A setup keeps its own name, in capitals, if that fits and is free. Any other gets its first letters
   and a three-character code. Its extension is cut to three characters.
-- A name that no `apply` has recorded yet can still change, if a new setup or file claims it first.
-- A file is taken to be a setup if it has that setup's recorded name, in either case, or is an exact
-  copy of the master under the name that it would get.
+- Names are given in the order of the machine's whole schedule, past shifts included, so they don't
+  depend on the clock or on `--shift`. One that no `apply` has recorded yet can still change, if the
+  schedule, the library or the machine's folder does.
+- A file is taken to be a setup if it has that setup's recorded name, in either case. So is an exact
+  copy of the master under the name that it would get, if the schedule lists it for that machine.
 - Every entry in a machine's folder takes a slot, even a subfolder or a hidden file. But a subfolder
   or a link under a setup's recorded name stops that machine as unreadable, until it's moved.
 - A job whose master is missing or unreadable makes its shift impossible, even if the machine has a

@@ -85,15 +85,14 @@ fn first_shift(whole: Plant, options: Options) -> Shift? {
   shift
 }
 
-fn jobs_from(whole: Plant, first: Shift?) -> List<Job> {
-  claim if schedule.is_in_order(whole.jobs) { schedule.is_in_order(result) }
+fn jobs_from(first: Shift?, jobs: [Job]) -> List<Job> {
+  claim if schedule.is_in_order(jobs) { schedule.is_in_order(result) }
   claim every job: Job {
-    result.has(job)
-      == (whole.jobs.has(job) and first is some(from) and job.shift.start >= from.start)
+    result.has(job) == (jobs.has(job) and first is some(from) and job.shift.start >= from.start)
   }
 
   shift = first else return []
-  whole.jobs.filter(job => job.shift.start >= shift.start)
+  jobs.filter(job => job.shift.start >= shift.start)
 }
 
 fn jobs_on(machine: Machine, jobs: [Job]) -> List<Job> {
@@ -146,19 +145,20 @@ fn preview(options: Options, has_swaps: Bool) -> Output {
   whole = plant.load()
   machines = chosen_machines(whole, options)
   _turn = plant.lock(shared: true)
-  jobs = jobs_from(whole, first_shift(whole, options))
-  each_machine(machines, jobs, (machine, own, library, edit text) => {
+  first = first_shift(whole, options)
+  each_machine(machines, whole.jobs, (machine, own, library, edit text) => {
+    coming = jobs_from(first, own)
     plant.check_folder(machine, whole.machines)
     folder = io.Folder.open_to_read("machines/{machine.name}")
     found = survey.survey(folder, machine, own, library)
     var status = Status.done
     if has_swaps {
-      plans = forecast.forecast(found, own, library)
+      plans = forecast.forecast(found, coming, library)
       text.add(report.preview(found, plans, library) + "\n")
       if plans.any(plan => plan.outcome is :impossible(_)) { status = :impossible }
     }
 
-    text.add(report.sheet(found, own))
+    text.add(report.sheet(found, coming))
     status
   })
 }
@@ -179,7 +179,7 @@ fn shift_to_apply(whole: Plant, options: Options) -> Shift {
 
 fn apply(options: Options) -> Output {
   // A machine is loaded for the chosen shift, looking ahead at all its own jobs and no others.
-  claim before load_machine(machine, jobs) {
+  claim before load_machine(machine, _, jobs) {
     last plant.load returned whole
       and last shift_to_apply returned shift
       and jobs.first()?.shift == shift
@@ -195,19 +195,26 @@ fn apply(options: Options) -> Output {
   machines = chosen_machines(whole, options)
   _turn = plant.lock(shared: false)
   shift = shift_to_apply(whole, options)
-  each_machine(machines, jobs_from(whole, shift), (machine, own, library, edit text) => {
-    if own.first()?.shift != shift {
+  each_machine(machines, whole.jobs, (machine, own, library, edit text) => {
+    coming = jobs_from(shift, own)
+    if coming.first()?.shift != shift {
       text.add(report.line(0, "{machine.name}: no jobs at {shift.label()}"))
       return :done
     }
 
     plant.check_folder(machine, whole.machines)
-    load_machine(machine, own, library, edit text)
+    load_machine(machine, own, coming, library, edit text)
   })
 }
 
-// Gets a machine ready for the first of its jobs' shifts.
-fn load_machine(machine: Machine, jobs: [Job], library: Library, edit text: Text) -> Status {
+// Gets a machine ready for the first shift of `jobs`. `scheduled` has its earlier jobs too.
+fn load_machine(
+  machine: Machine,
+  scheduled: [Job],
+  jobs: [Job],
+  library: Library,
+  edit text: Text,
+) -> Status {
   proved require schedule.is_in_order(jobs)
 
   claim before forecast.forecast(found, planned) { found.machine == machine and planned == jobs }
@@ -227,7 +234,7 @@ fn load_machine(machine: Machine, jobs: [Job], library: Library, edit text: Text
   }
 
   folder = io.Folder.open_to_edit("machines/{machine.name}")
-  found = survey.survey(folder, machine, jobs, library)
+  found = survey.survey(folder, machine, scheduled, library)
   plan = forecast.forecast(found, jobs, library)[0]
   text.add(report.line(0, "{machine.name}: {report.heading(plan)}"))
   match plan.outcome {

@@ -111,6 +111,16 @@ test "another file's name is avoided, unless it's a copy of the master" with sce
   })
 }
 
+test "a copy of a master is a setup if the schedule lists it there, even for a past shift"
+    with scenarios {
+  with_plant(() => {
+    for machine in ["p1", "p2"] { write_file("machines/{machine}/LID.SET", lid) }
+    write_file("machines/p1/CONFIG.SYS", "the machine's own")
+    expect apply_at("13:50").contains("unloaded  LID.SET")
+    expect run_command("plan --machine p2").stdout.contains("LID.SET wasn't loaded from")
+  })
+}
+
 test "a subfolder, a hidden file and a setup's namesakes each take a slot, and stay"
     with scenarios {
   with_plant(() => {

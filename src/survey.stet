@@ -1,5 +1,4 @@
-// Finds out what a machine's folder holds, and names the setups that are coming. It changes
-// nothing.
+// Finds out what a machine's folder holds, and names the setups of its jobs. It changes nothing.
 import io
 import ./names { Names }
 import ./plant { Library }
@@ -71,7 +70,8 @@ pub spec fn Survey.takes_only_ours(self) -> Bool {
     }
 }
 
-// `jobs` are this machine's coming jobs.
+// `jobs` are all that the schedule lists for this machine, even the past ones. Names go to the
+// first that asks, so they would otherwise depend on the shift at which a run begins.
 pub fn survey(folder: io.Folder, machine: Machine, jobs: [Job], library: Library) -> Survey {
   claim never uses files except [files.read]
   claim if succeeds { result.machine == machine and result.takes_only_ours() }

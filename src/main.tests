@@ -447,6 +447,19 @@ test "an edited setup is saved for review before it's unloaded" with scenarios {
   })
 }
 
+test "an edit is saved for review under the longest name that a machine can have" with scenarios {
+  with_plant(() => {
+    name = "{"L".repeat(251)}.SET"
+    write_file("machines.csv", "machine,slots,name_length\np1,2,251\np2,1,8\n")
+    write_file("schedule.csv", day.replace("lid.set", name))
+    write_file("library/{name}", lid)
+    _ = apply_at("05:50")
+    write_file("machines/p1/{name}", "melt = 209\n")
+    _ = apply_at("13:50")
+    expect has_copy("review/p1", "melt = 209\n")
+  })
+}
+
 test "an edit stays in use until its master is revised" with scenarios {
   with_plant(() => {
     _ = apply_at("05:50")

@@ -79,3 +79,27 @@ test "a machine isn't confirmed if a setup has gone, or it's over its slots" {
     message: "TUB.SET has gone missing",
   }
 }
+
+test "a name of any allowed length can be loaded, rescued again and again, and reloaded" {
+  name_length = names.Length(each(1..=251))
+  setup = "{"L".repeat(name_length)}.SET"
+  var library = Library {}
+  library.masters[setup] = "master".bytes
+  io.make_folders("machines/p1")
+  folder = io.Folder.open_to_edit("machines/p1")
+  machine = Machine { name: "p1", slots: 1, name_length }
+  stems = Set.of([names.stem_of_file(setup)])
+  for round in 0..3 {
+    found = survey.survey(folder, machine, jobs_for(setup), library)
+    batch = Batch { unloads: Set.of(found.held.keys()), loads: stems }
+    var events = List<Event>()
+    carry_out(folder, found, morning, batch, library, edit events)
+    expect folder.list_names() == [setup] and folder.read_text(setup) == "master"
+    folder.save(setup, "edit {round}")
+  }
+
+  rescues = io.Folder.open_to_read("review/p1")
+  saved = rescues.list_names().map(name => rescues.read_text(name))
+  expect saved.has("edit 0") and saved.has("edit 1")
+  expect saved.count(note => note.contains("Machine:  p1, as {setup}\n")) == 2
+}

@@ -48,4 +48,5 @@
 - A shift is the next one until its first minute is over.
 - A bad row in either CSV file, such as a job for an unknown machine, stops the whole run.
 - A setup that another program has open for writing isn't unloaded, where the disk can tell.
+- A rescued file keeps only the last 200 characters of its name. Its note has all of it.
 - During a swap, a file is briefly named NAME.~IN or NAME.~RM, in its own slot.

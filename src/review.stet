@@ -6,6 +6,10 @@ import ./schedule { Shift }
 // Where an edited setup came from. `shift` is the one that it made way for.
 pub data Source { machine: Text, shift: Shift, file: Text, setup: Text, original: List<u8>? }
 
+// How much of a file's name is kept in review/. The rest of a 255-byte name is left for the shift,
+// the copy's number and the note's ending.
+const max_name_bytes = 200
+
 // Saves an edited setup durably, beside a note of what changed, and returns where. It never
 // replaces different contents, and reuses the copy that an interrupted run made.
 pub fn save(source: Source, contents: [u8]) -> Text {
@@ -30,7 +34,7 @@ pub fn save(source: Source, contents: [u8]) -> Text {
       })
   }
 
-  (machine, file) = (source.machine, source.file)
+  (machine, file) = (source.machine, source.file.last_bytes(max_name_bytes))
 
   // An interrupted run may have made either folder without syncing it, and a call only makes up for
   // that for the deepest.

@@ -1,12 +1,31 @@
 # Notes
 
 ## Open questions about the spec
+- **How do we know that a machine's share is mounted?** We don't: a bare mount point looks like an
+  empty machine, so `apply` fills it and says Ready. If it loaded a revised master there, the old
+  copy on the real machine then passes for an operator's edit, and runs. README.md says how to link
+  to avoid that. We could instead stop when a machine that we've loaded is found empty, but a wiped
+  one would then need a flag.
+- **Does the schedule keep the shift that's running?** We assume so. If its rows have been taken
+  out, or the next shift is within an hour, a late `apply` unloads the running jobs' setups without
+  asking. We could ask for `--shift` whenever the next shift is over an hour away.
+- **Are any machines on NFS?** We assume that some are, so a load looks and then renames, and an
+  edit that's saved under that name in between is lost, against rule 3. Most other disks can do both
+  in one step, but on NFS that takes an extra slot for an instant, against rule 2.
+- **May a sheet be printed before its names are recorded?** It may, with no warning. A rush job can
+  then take a printed name for another setup. We could mark such names on the sheet.
+- **Do all machines change shift together?** We assume so. With p1 at 06:00 and p2 at 06:05, an
+  `apply` at 05:50 loads p1 and says that p2 has no jobs then, even with `--machine p2`. We could go
+  by each machine's own next shift.
+- **How long may a machine take to answer?** There's no limit, so a share that hangs holds up the
+  machines after it, and every run that waits for the lock.
 - **Which batch is "the next"?** We take it to be the next shift to start by the local clock, so a
   second `apply` repeats the first and never runs ahead. `--shift` names another.
 - **Should a job run with an operator's edit, or with the master?** The edit stays in use until its
   slot is needed or the master is revised. It's saved for review then, and not before.
-- **May we remove a file that we didn't load?** We never do, since it may be the machine's own. It
-  takes a slot, so it can make a shift impossible.
+- **May we remove a file that we didn't load?** Only if it's taken to be a setup (see below), and
+  it's saved for review unless we have a copy. Any other may be the machine's own, even a copy of a
+  master that isn't scheduled there. It takes a slot, so it can make a shift impossible.
 - **Should part of an impossible shift be loaded?** We leave that machine as it is, and load the
   other machines.
 
@@ -33,6 +52,8 @@
   copy of the master under the name that it would get, if the schedule lists it for that machine.
 - Every entry in a machine's folder takes a slot, even a subfolder or a hidden file. But a subfolder
   or a link under a setup's recorded name stops that machine as unreadable, until it's moved.
+- If `name_length` is lowered, a setup whose name is now too long is loaded from its master under a
+  new one. The old copy, and any edit in it, is kept as a spare until its slot is needed.
 - A job whose master is missing or unreadable makes its shift impossible, even if the machine has a
   copy. Links inside the library aren't followed.
 - The planner keeps no setup for the sake of an impossible shift.
@@ -46,6 +67,7 @@
   that sorts last.
 - A machine with no job in a shift isn't touched, even if it's over its slots.
 - A shift is the next one until its first minute is over.
+- A column with an unknown name is ignored, even a misspelled `name_length`.
 - A bad row in either CSV file, such as a job for an unknown machine, stops the whole run.
 - A setup that another program has open for writing isn't unloaded, where the disk can tell.
 - A rescued file keeps only the last 200 characters of its name. Its note has all of it.

@@ -11,13 +11,18 @@ folder:
     recipes apply    # carry out the swaps for the next shift
     recipes sheet    # just the name lookup sheets
 
-Each takes `--machine NAME`, and `--shift "2030-01-07 14:00"` to begin at another shift than the next
-by the local clock. Run `apply` at the shift change. It's safe to run again, and that's also how to
-finish one that was interrupted. If the next shift is over an hour away and an earlier one may be
-running, it asks for `--shift`.
+Each takes `--machine NAME`, and `--shift "2030-01-07 14:00"` to begin at another shift than the
+next by the local clock. Run `apply` at the shift change. It's safe to run again, and that's also
+how to finish one that was interrupted. If the next shift is over an hour away and the schedule has
+an earlier one, which may be running, it asks for `--shift`. So keep the running shift in the
+schedule.
+
+A short name is only final once an `apply` on that machine has recorded it. So after a change to the
+schedule, print the lookup sheet again after the next `apply`.
 
 The exit code is 1 if a shift is impossible, 2 for bad input, and 3 if a machine couldn't be read or
-changed. The other machines still get their turn after a 1 or a 3.
+changed, or the report couldn't be printed. The other machines still get their turn after a 1 or a
+3.
 
 ## The plant's folder
 
@@ -29,6 +34,10 @@ changed. The other machines still get their turn after a 1 or a 3.
 | machines/NAME/ | Each machine's folder. Mount it here, or link to it and set `MACHINE_MOUNTS` to a folder that holds the links' targets, such as /mnt |
 | review/NAME/ | Written by `apply`: each rescued edit, with a note of what changed |
 | records/NAME/ | Written by `apply`: the short names, and a copy of what was loaded. Keep it |
+
+A share that isn't mounted looks like an empty machine, and `apply` would load it and say Ready. So
+where you can, link to a folder inside the share, which is then reported as missing. Mount shares so
+that they time out, since one that hangs holds up the other machines.
 
 ## Try it
 
@@ -97,7 +106,7 @@ Proved of a plan, for any jobs, library and folder as they were read:
   neither the record of what was loaded nor its master, whether or not a job needs it.
 - The next shift is the earliest whose first minute isn't over.
 
-Proved of the file operations that the whole program asks for:
+Proved of the operations that the whole program asks for:
 - Only a swap changes any file, so `plan` and `sheet` write none. A swap is the first batch planned
   from that machine's jobs, and one that succeeds has left none of it out.
 - A setup is removed only if what was just read from it matches the record of what was loaded, or
@@ -112,6 +121,8 @@ Proved of the file operations that the whole program asks for:
   were read, with the same meanings.
 - A machine's swap counts as done only if a listing after it is within the slots, and has the file
   name of each of the shift's setups.
+- Nothing is printed while a run has the lock, so output that's left in a pager can't hold up a
+  swap.
 
 Checked on every run:
 - Nothing outside machines/, `MACHINE_MOUNTS`, records/ and review/ can be written.
@@ -123,7 +134,10 @@ Only tested:
   machine's folder, and reading back the records that were saved.
 - How names and paths are spelled, which the claims share with the code: that short names are legal,
   that temporary names differ from real ones, and that records and rescues go in their own folders.
-- That every file of ours is recognized, and not taken for somebody else's.
+- That a setup gets a short name while any is left, and the same one whichever shift a run begins
+  at.
+- Telling our files from somebody else's, in both directions.
+- That a late `apply` asks for `--shift`.
 - That an undisturbed swap succeeds, that every machine gets its turn, and that `plan` shows what
   `apply` will do. A model of a plant checks one machine's swaps through random shifts, edits and
   revisions.

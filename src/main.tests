@@ -916,3 +916,36 @@ test "a setup that's open for writing isn't unloaded" with scenarios {
     expect_swapped()
   })
 }
+
+// Leaves a machine's folder empty, as a share does when it drops, and returns what it held.
+fn empty_out(machine: Str) -> Map<Text, Text> {
+  var held = Map<Text, Text>()
+  for file in files_in("machines/{machine}") {
+    held[file] = read_file("machines/{machine}/{file}") else panic("it was just listed")
+    remove_file("machines/{machine}/{file}")
+  }
+
+  held
+}
+
+fn put_back(machine: Str, held: Map<Text, Text>) {
+  for file, contents in held { write_file("machines/{machine}/{file}", contents) }
+}
+
+test "a share that has dropped isn't called ready, and gets its revised master once it's back"
+    with scenarios {
+  with_plant(() => {
+    write_file("schedule.csv", "{day}\n2030-01-07 14:00,p1,J6,lid.set")
+    _ = apply_at("05:50")
+    share = empty_out("p1")
+    write_file("library/lid.set", "melt = 200\n")
+    set_time("2030-01-07 13:50")
+    result = run_command("apply")
+    expect result.exit_code == 3 and not result.stdout.contains("Ready")
+    expect files_in("machines/p1").is_empty()
+
+    put_back("p1", share)
+    expect not apply_at("13:55").contains("operator's edits")
+    expect read_file("machines/p1/LID.SET") == "melt = 200\n" and files_in("review").is_empty()
+  })
+}

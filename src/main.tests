@@ -949,3 +949,77 @@ test "a share that has dropped isn't called ready, and gets its revised master o
     expect read_file("machines/p1/LID.SET") == "melt = 200\n" and files_in("review").is_empty()
   })
 }
+
+// Every file that a run may write, with its contents.
+fn written_files() -> List<(Text, List<u8>?)> {
+  ["machines", "records", "review"].flat_map(
+    folder => files_in(folder).map(file => ("{folder}/{file}", read_file_bytes("{folder}/{file}")))
+  )
+}
+
+fn empty_fault(machine: Str) -> Text {
+  "recipes: {machine}: its folder is empty, and may not be mounted. If the machine really was "
+    + "wiped, use --machine {machine} --emptied\n"
+}
+
+// p2 has one slot, a job in each of three shifts, and no master for the last.
+const lone_day = """
+  shift,machine,job,setup
+  2030-01-07 06:00,p2,J1,tub.set
+  2030-01-07 14:00,p2,J2,lid.set
+  2030-01-07 22:00,p2,J3,gone.set
+  """
+
+table Request | arguments: Str                   | is_swap: Bool | exit_code: Int {
+  plan        | "plan"                           | false         | 1
+  sheet       | "sheet"                          | false         | 0
+  load_tub    | "apply --shift 2030-01-07T06:00" | true          | 0
+  load_lid    | "apply --shift 2030-01-07T14:00" | true          | 0
+  impossible  | "apply --shift 2030-01-07T22:00" | false         | 1
+}
+
+data Visit { finds_it_emptied: Bool, request: Request, says_emptied: Bool }
+type Visits = List<Visit> where it.size <= 8
+
+test "a machine is refused just when it was left ready, is empty, and isn't said to be emptied" (
+  visits: Visits,
+) with scenarios {
+  set_time_limit(120s)
+  with_plant(() => {
+    write_file("schedule.csv", lone_day)
+    var was_left_ready = false
+    for visit in visits {
+      if visit.finds_it_emptied { _ = empty_out("p2") }
+      (before, is_empty) = (written_files(), files_in("machines/p2").is_empty())
+      option = if visit.says_emptied { " --emptied" } else { "" }
+      result = run_command("{visit.request.arguments} --machine p2{option}")
+      if was_left_ready and is_empty and not visit.says_emptied {
+        expect result == CommandResult { exit_code: 3, stderr: empty_fault("p2") }
+        expect written_files() == before
+      } else {
+        expect result.exit_code == visit.request.exit_code and result.stderr == ""
+        expect result.stdout.ends_with("  Ready.\n") == visit.request.is_swap
+        if visit.request.is_swap { was_left_ready = true } else { expect written_files() == before }
+      }
+    }
+  })
+}
+
+test "a swap that's killed at any moment needs no option, and is guarded once it's finished"
+    with scenarios {
+  set_time_limit(120s)
+  with_plant(() => {
+    write_file("schedule.csv", lone_day)
+    if each(false, true) { _ = apply_at("05:50") }
+    command = "apply --machine p2 --shift 2030-01-07T14:00"
+    operation = each(1..=operations)
+    (_, killed) =
+      sim.pause_at_file_operation(operation, 1m, () => run_command(command), run => sim.kill(run))
+    if operation == operations { expect killed is none }
+
+    expect run_command(command).exit_code == 0 and files_in("machines/p2") == ["LID.SET"]
+    power_loss()
+    _ = empty_out("p2")
+    expect run_command(command) == CommandResult { exit_code: 3, stderr: empty_fault("p2") }
+  })
+}

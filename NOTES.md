@@ -1,11 +1,6 @@
 # Notes
 
 ## Open questions about the spec
-- **How do we know that a machine's share is mounted?** We don't: a bare mount point looks like an
-  empty machine, so `apply` fills it and says Ready. If it loaded a revised master there, the old
-  copy on the real machine then passes for an operator's edit, and runs. README.md says how to link
-  to avoid that. We could instead stop when a machine that we've loaded is found empty, but a wiped
-  one would then need a flag.
 - **Does the schedule keep the shift that's running?** We assume so. If its rows have been taken
   out, or the next shift is within an hour, a late `apply` unloads the running jobs' setups without
   asking. We could ask for `--shift` whenever the next shift is over an hour away.
@@ -41,6 +36,8 @@
    old lookup sheet never points at the wrong one.
 6. A machine never sees half a setup under a setup's name.
 7. A preview changes nothing, and nothing ever changes the library or a file that isn't a setup.
+8. A machine that we left Ready and now find empty is never written to or called Ready, unless I say
+   that it was emptied. Running `apply` again still finishes an interrupted swap.
 
 ## Other rules
 - A setup keeps its own name, in capitals, if that fits and is free. Any other gets its first letters
@@ -65,7 +62,13 @@
   a job still needs it. The next swap records it as what was loaded.
 - Where next uses tie, an unedited setup goes before an edited one, and after that the short name
   that sorts last.
-- A machine with no job in a shift isn't touched, even if it's over its slots.
+- A machine with no job in a shift isn't touched, even if it's over its slots. `apply` doesn't look
+  at its folder, so it doesn't report one that's missing or empty.
+- A machine counts as left Ready if its records have an original and no file named `unfinished`,
+  which is there from the start of a swap until one ends Ready. Earlier versions wrote no such file,
+  so a machine that one of them left empty in mid-swap needs `--emptied`.
+- `--emptied` is only remembered by a swap. After a preview or an impossible shift, it's needed
+  again. The machine keeps its short names.
 - A shift is the next one until its first minute is over.
 - A column with an unknown name is ignored, even a misspelled `name_length`.
 - A bad row in either CSV file, such as a job for an unknown machine, stops the whole run.

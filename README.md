@@ -33,11 +33,19 @@ changed, or the report couldn't be printed. The other machines still get their t
 | library/ | The master setups, in any format. It's only ever read |
 | machines/NAME/ | Each machine's folder. Mount it here, or link to it and set `MACHINE_MOUNTS` to a folder that holds the links' targets, such as /mnt |
 | review/NAME/ | Written by `apply`: each rescued edit, with a note of what changed |
-| records/NAME/ | Written by `apply`: the short names, and a copy of what was loaded. Keep it |
+| records/NAME/ | Written by `apply`: the short names, a copy of what was loaded, and whether a swap is unfinished. Keep it |
 
-A share that isn't mounted looks like an empty machine, and `apply` would load it and say Ready. So
-where you can, link to a folder inside the share, which is then reported as missing. Mount shares so
-that they time out, since one that hangs holds up the other machines.
+A share that isn't mounted looks like a wiped machine. So if a machine's last swap ended Ready and
+its folder now has no entry at all, each command reports it with exit code 3 and leaves it alone.
+Mount it, or if it really was wiped, run the command with `--machine NAME --emptied`.
+
+That can't catch an unmounted share, which `apply` then loads and calls Ready, if:
+- the machine was never loaded, or its records are lost
+- its last swap didn't end Ready, as when the share dropped in the middle of it
+- the bare mount point has anything in it, such as files that an earlier `apply` put there.
+
+So where you can, link to a folder inside the share, which is then reported as missing. Mount shares
+so that they time out, since one that hangs holds up the other machines.
 
 ## Try it
 

@@ -10,8 +10,15 @@ import ./schedule { Job, Machine, Shift }
 import ./survey
 import ./swap
 
-// Only a swap changes any file, so the claims on `carry_out` hold for the whole program.
-claim never uses files except [files.read, io.lock, io.Folder.open_to_edit, swap.carry_out]
+// Only a swap changes any file, so the claims on `carry_out` hold for the whole program. All that
+// follows it is the removal of its mark from the records.
+claim never uses files except [
+  files.read,
+  io.lock,
+  io.Folder.open_to_edit,
+  swap.carry_out,
+  records.mark_ready,
+]
 
 // The lock is only held within `run`, which prints nothing.
 claim never uses io.lock except [run]
@@ -45,7 +52,8 @@ type Command =
 data Options {
   machine: Text?,  // work on this machine alone
   shift: Text?,  // begin at the shift that starts then, as in "2027-01-08 06:00", and not the next
-}
+  emptied: Bool,  // with --machine: its folder is empty because it really was wiped
+} where not emptied or machine is not none, "--emptied needs --machine, to say which was wiped"
 
 Command is cli.Cli
 Options is cli.Cli { machine as "--machine NAME", shift as "--shift START" }
@@ -113,7 +121,7 @@ fn each_machine(
     [Job],
     Library,
     edit Text,
-  ) -> Status fails io.Error | plant.SharedFolder | records.Damaged | swap.Disturbed,
+  ) -> Status fails io.Error | plant.SharedFolder | records.Damaged | survey.Empty | swap.Disturbed,
 ) -> Output {
   library = plant.read_library(jobs)
   var output = Output {}
@@ -125,6 +133,9 @@ fn each_machine(
         io.Error(failure) => failure.unquoted()
         plant.SharedFolder(folder) => "its folder is also {folder.used_by}"
         records.Damaged(damage) => damage.message
+        survey.Empty(_) =>
+          "its folder is empty, and may not be mounted. If the machine really was wiped, "
+            + "use --machine {machine.name} --emptied"
         swap.Disturbed(disturbance) => "{disturbance.message}. Run apply again"
       }
 
@@ -150,7 +161,7 @@ fn preview(options: Options, has_swaps: Bool) -> Output {
     coming = jobs_from(first, own)
     plant.check_folder(machine, whole.machines)
     folder = io.Folder.open_to_read("machines/{machine.name}")
-    found = survey.survey(folder, machine, own, library)
+    found = survey.survey(folder, machine, own, library, options.emptied)
     var status = Status.done
     if has_swaps {
       plans = forecast.forecast(found, coming, library)
@@ -203,7 +214,7 @@ fn apply(options: Options) -> Output {
     }
 
     plant.check_folder(machine, whole.machines)
-    load_machine(machine, own, coming, library, edit text)
+    load_machine(machine, own, coming, library, options.emptied, edit text)
   })
 }
 
@@ -213,6 +224,7 @@ fn load_machine(
   scheduled: [Job],
   jobs: [Job],
   library: Library,
+  is_emptied: Bool,
   edit text: Text,
 ) -> Status {
   proved require schedule.is_in_order(jobs)
@@ -234,7 +246,7 @@ fn load_machine(
   }
 
   folder = io.Folder.open_to_edit("machines/{machine.name}")
-  found = survey.survey(folder, machine, scheduled, library)
+  found = survey.survey(folder, machine, scheduled, library, is_emptied)
   plan = forecast.forecast(found, jobs, library)[0]
   text.add(report.line(0, "{machine.name}: {report.heading(plan)}"))
   match plan.outcome {
@@ -247,6 +259,7 @@ fn load_machine(
       {
         swap.carry_out(folder, found, plan.shift, batch, library, edit events)
         swap.confirm(folder, found, plan.jobs)
+        records.mark_ready(machine.name)
       } catch e {
         text.add(report.progress(found, events) + report.line(1, "NOT READY."))
         fail e

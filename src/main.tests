@@ -706,7 +706,7 @@ test "after a kill, a power cut or a failing disk, the rules hold and apply fini
 test "a review folder whose sync failed is synced by the next run" with scenarios {
   with_busy_swap(() => {
     result =
-      simulate(replay: "error(Disk.sync_yielding, 11, failed(other))", () => run_command(evening))
+      simulate(replay: "error(Disk.sync_yielding, 13, failed(other))", () => run_command(evening))
     expect result.exit_code == 3 and result.stderr.starts_with("recipes: p1: review: ")
     expect result.stdout.ends_with("NOT READY.\n")
     expect run_command(evening).exit_code == 0
@@ -1021,5 +1021,46 @@ test "a swap that's killed at any moment needs no option, and is guarded once it
     power_loss()
     _ = empty_out("p2")
     expect run_command(command) == CommandResult { exit_code: 3, stderr: empty_fault("p2") }
+  })
+}
+
+test "an empty machine doesn't hold up the others, and --emptied is for one machine"
+    with scenarios {
+  with_plant(() => {
+    _ = apply_at("05:50")
+    _ = empty_out("p1")
+    command = each("plan", "sheet", "apply")
+    others = run_command("{command} --machine p2").stdout
+    expect run_command(command)
+      == CommandResult { exit_code: 3, stdout: others, stderr: empty_fault("p1") }
+
+    unnamed = run_command("{command} --emptied")
+    expect unnamed.exit_code == 2 and unnamed.stdout == "" and unnamed.stderr.contains("--machine")
+    expect run_command("{command} --machine p2 --emptied") == CommandResult { stdout: others }
+    expect run_command(command).exit_code == 3 and files_in("machines/p1").is_empty()
+
+    main_host().run_function(() => io.remove("machines/p1"))
+    expect run_command("{command} --machine p1 --emptied").exit_code == 3
+  })
+}
+
+test "a folder with any entry at all isn't empty" with scenarios {
+  with_plant(() => {
+    write_file("machines.csv", "machine,slots\np1,2\np2,2\n")
+    _ = apply_at("05:50")
+    _ = empty_out("p2")
+    write_file("machines/p2/{each(".hidden", "LOGS/TODAY", "TUB.~IN")}", "")
+    expect apply_at("05:51").contains("loaded  TUB.SET")
+  })
+}
+
+test "a machine that an earlier version loaded is refused when it's found empty" with scenarios {
+  with_plant(() => {
+    write_file("records/p2/names.json", `{"setups": {"TUB": "tub.set"}}`)
+    write_file("records/p2/originals/TUB", tub)
+    expect run_command("apply --machine p2")
+      == CommandResult { exit_code: 3, stderr: empty_fault("p2") }
+    expect run_command("apply --machine p2 --emptied").exit_code == 0
+    expect read_file("machines/p2/TUB.SET") == tub
   })
 }

@@ -14,6 +14,9 @@ pub data Damaged { message: Text }
 fn names_path(machine: Str) -> Path { "records/{machine}/names.json" }
 fn original_path(machine: Str, stem: Str) -> Path { "records/{machine}/originals/{stem}" }
 
+// This file is there from the start of a swap until one ends with the machine ready.
+fn unfinished_path(machine: Str) -> Path { "records/{machine}/unfinished" }
+
 // Returns the setup that each of the machine's stems stands for.
 pub fn read_names(machine: Str) -> Map<Text, Text> {
   saved = io.read(names_path(machine)) catch io.Error { reason: :missing, .. } { return Map() }
@@ -52,4 +55,27 @@ pub fn save_original(machine: Str, stem: Str, master: [u8]) {
 
   io.make_folders("records/{machine}/originals")
   io.save(original_path(machine, stem), master)
+}
+
+// Call this after `save_names`, which makes the folder, and before the machine is changed.
+pub fn mark_unfinished(machine: Str) {
+  claim never uses files except [io.save]
+  claim before io.save(path, _, durable) { path == unfinished_path(machine) and durable }
+  claim if succeeds { io.save returned _ }
+
+  io.save(unfinished_path(machine), "The last swap on this machine hasn't ended Ready.\n")
+}
+
+pub fn mark_ready(machine: Str) {
+  claim never uses files except [io.remove]
+  claim before io.remove(path, durable) { path == unfinished_path(machine) and durable }
+  claim if succeeds { io.remove returned _ }
+
+  io.remove(unfinished_path(machine))
+}
+
+// Whether the machine's last swap ended ready. Every such swap leaves an original. It's the
+// unfinished swap that's marked, so that records from before there were marks count as ready.
+pub fn was_left_ready(machine: Str) -> Bool {
+  io.exists("records/{machine}/originals") and not io.exists(unfinished_path(machine))
 }

@@ -70,9 +70,19 @@ pub spec fn Survey.takes_only_ours(self) -> Bool {
     }
 }
 
+// A machine that we left ready has an empty folder, as it would if its share weren't mounted.
+pub data Empty {}
+
 // `jobs` are all that the schedule lists for this machine, even the past ones. Names go to the
 // first that asks, so they would otherwise depend on the shift at which a run begins.
-pub fn survey(folder: io.Folder, machine: Machine, jobs: [Job], library: Library) -> Survey {
+// `is_emptied` is the user's word that the machine was wiped.
+pub fn survey(
+  folder: io.Folder,
+  machine: Machine,
+  jobs: [Job],
+  library: Library,
+  is_emptied: Bool = false,
+) -> Survey {
   claim never uses files except [files.read]
   claim if succeeds { result.machine == machine and result.takes_only_ours() }
 
@@ -103,6 +113,8 @@ pub fn survey(folder: io.Folder, machine: Machine, jobs: [Job], library: Library
   }
 
   files = folder.list_names()
+  if files.is_empty() and not is_emptied and records.was_left_ready(machine.name) { fail Empty {} }
+
   var found = Survey {
     machine,
     names: Names(machine.name_length, records.read_names(machine.name)),

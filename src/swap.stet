@@ -53,6 +53,7 @@ pub fn carry_out(
     io.Folder.rename,
     io.Folder.stage,
     io.Folder.sync,
+    records.mark_unfinished,
     records.save_names,
     records.save_original,
     review.save,
@@ -133,6 +134,7 @@ pub fn carry_out(
 
   machine = found.machine
   records.save_names(machine.name, found.names.setups)
+  records.mark_unfinished(machine.name)
   folder.sync()  // A run that was killed may have left changes that a power cut would undo.
   for file in found.half_loaded { folder.remove(file) }
   for file in found.half_unloaded { discard(folder, found, shift, file, edit events) }

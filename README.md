@@ -129,6 +129,10 @@ Proved of the operations that the whole program asks for:
   were read, with the same meanings.
 - A machine's swap counts as done only if a listing after it is within the slots, and has the file
   name of each of the shift's setups.
+- No swap begins on a folder that was listed as empty, unless `--emptied` was given for that machine
+  or its records were read as not left Ready. Only an empty folder is refused for this.
+- A swap is marked as unfinished before it removes anything. The mark only goes once that last
+  listing has passed, and before Ready is said.
 - Nothing is printed while a run has the lock, so output that's left in a pager can't hold up a
   swap.
 
@@ -145,6 +149,8 @@ Only tested:
 - That a setup gets a short name while any is left, and the same one whichever shift a run begins
   at.
 - Telling our files from somebody else's, in both directions.
+- That the records say rightly whether a machine was left Ready, through random runs and wipes and
+  after a kill at each file operation, and that `plan` and `sheet` refuse an empty machine too.
 - That a late `apply` asks for `--shift`.
 - That an undisturbed swap succeeds, that every machine gets its turn, and that `plan` shows what
   `apply` will do. A model of a plant checks one machine's swaps through random shifts, edits and

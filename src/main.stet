@@ -20,6 +20,8 @@ claim never uses files except [
   records.mark_ready,
 ]
 
+claim never uses records.mark_ready except [load_machine]
+
 // The lock is only held within `run`, which prints nothing.
 claim never uses io.lock except [run]
 
@@ -202,6 +204,13 @@ fn apply(options: Options) -> Output {
       }
   }
 
+  // A machine that was left ready and is found empty isn't written to, except on the user's word.
+  claim before swap.carry_out(_, found) {
+    found.file_count() > 0
+      or (options.emptied and options.machine == found.machine.name)
+      or (last records.was_left_ready(name) returned false and name == found.machine.name)
+  }
+
   whole = plant.load()
   machines = chosen_machines(whole, options)
   _turn = plant.lock(shared: false)
@@ -230,7 +239,8 @@ fn load_machine(
   proved require schedule.is_in_order(jobs)
 
   claim before forecast.forecast(found, planned) { found.machine == machine and planned == jobs }
-  claim before report.ready { swap.confirm returned _ }
+  claim before report.ready { swap.confirm returned _ and records.mark_ready returned _ }
+  claim before records.mark_ready(name) { name == machine.name and swap.confirm returned _ }
 
   // It's only done if the folder was confirmed after the swap, for every job of that shift.
   claim if succeeds and result is :done {

@@ -50,7 +50,7 @@ pub fn Survey.setup_of(self, stem: Text) -> Text {
 
 pub fn Survey.file_of(self, stem: Text) -> Text { names.file_name(stem, @setup_of(stem)) }
 
-spec fn Survey.file_count(self) -> Int {
+pub spec fn Survey.file_count(self) -> Int {
   @held.size + @half_loaded.size + @half_unloaded.size + @foreign.size
 }
 
@@ -89,6 +89,18 @@ pub fn survey(
   // Every entry in the folder is counted against the slots.
   claim if succeeds {
     last io.Folder.list_names returned listed and result.file_count() == listed.size
+  }
+
+  // An empty folder is refused if, and only if, it was left ready and isn't said to be emptied.
+  claim if succeeds and result.file_count() == 0 and not is_emptied {
+    last records.was_left_ready(machine.name) returned false
+  }
+
+  claim if fails Empty(_) {
+    not is_emptied
+      and last io.Folder.list_names returned listed
+      and listed.is_empty()
+      and last records.was_left_ready(machine.name) returned true
   }
 
   // Each recorded name keeps its meaning.

@@ -119,6 +119,10 @@ pub fn carry_out(
       and original == contents
   }
 
+  // If the swap is interrupted with the folder empty, the next run will know why.
+  claim before io.Folder.remove { records.mark_unfinished(found.machine.name) returned _ }
+  claim before records.save_original { records.mark_unfinished(found.machine.name) returned _ }
+
   // None of the batch is left out.
   claim if succeeds {
     every stem in batch.unloads {
@@ -150,7 +154,13 @@ pub fn carry_out(
     discard(folder, found, shift, names.outgoing(stem), edit events)
   }
 
-  for stem in batch.loads.keys().sorted() {
+  loads = batch.loads.keys().sorted()
+  for at, stem in loads {
+    // The prover can find this by itself, but not reliably.
+    invariant every done in loads[..at] {
+      any io.Folder.rename(_, _, to) returned _ { is_file_of(found, done, to) }
+    }
+
     master = library.masters[found.setup_of(stem)]
     records.save_original(machine.name, stem, master)
     load(folder, machine.slots, stem, found.file_of(stem), master)
@@ -213,6 +223,9 @@ fn load(folder: io.Folder, slots: Size, stem: Str, file: Str, master: [u8]) {
   }
 
   claim io.Folder.stage.calls.size <= 1
+  claim if succeeds {
+    any io.Folder.rename(_, _, to) returned _ { to == file }
+  }
 
   if folder.list_names().size >= slots {
     fail Disturbed { message: "another file has taken the slot for {file}" }

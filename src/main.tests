@@ -1064,3 +1064,17 @@ test "a machine that an earlier version loaded is refused when it's found empty"
     expect read_file("machines/p2/TUB.SET") == tub
   })
 }
+
+test "a late apply asks for --shift when the running shift's rows have been taken out"
+    with scenarios {
+  with_plant(() => {
+    _ = apply_at("05:50")
+    write_file("schedule.csv", day.lines().filter(row => not row.contains("06:00")).join("\n"))
+    before = written_files()
+    set_time("2030-01-07 06:10")
+    expect run_command("apply") == refusal(
+      "the next shift, 2030-01-07 14:00, is over an hour away. Say which to load with --shift"
+    )
+    expect written_files() == before
+  })
+}

@@ -204,6 +204,12 @@ fn apply(options: Options) -> Output {
       }
   }
 
+  // Without --shift, no machine is changed over an hour before its shift.
+  claim before load_machine(_, _, jobs) {
+    options.shift is not none
+      or (last plant.now returned now and jobs.first() is some(job) and job.shift.start - now <= 1h)
+  }
+
   // A machine that was left ready and is found empty isn't written to, except on the user's word.
   claim before swap.carry_out(_, found) {
     found.file_count() > 0

@@ -1,9 +1,6 @@
 # Notes
 
 ## Open questions about the spec
-- **Does the schedule keep the shift that's running?** We assume so. If its rows have been taken
-  out, or the next shift is within an hour, a late `apply` unloads the running jobs' setups without
-  asking. We could ask for `--shift` whenever the next shift is over an hour away.
 - **Are any machines on NFS?** We assume that some are, so a load looks and then renames, and an
   edit that's saved under that name in between is lost, against rule 3. Most other disks can do both
   in one step, but on NFS that takes an extra slot for an instant, against rule 2.
@@ -38,6 +35,7 @@
 7. A preview changes nothing, and nothing ever changes the library or a file that isn't a setup.
 8. A machine that we left Ready and now find empty is never written to or called Ready, unless I say
    that it was emptied. Running `apply` again still finishes an interrupted swap.
+9. Without `--shift`, no machine is changed over an hour before its shift.
 
 ## Other rules
 - A setup keeps its own name, in capitals, if that fits and is free. Any other gets its first letters
@@ -70,6 +68,8 @@
 - `--emptied` is only remembered by a swap. After a preview or an impossible shift, it's needed
   again. The machine keeps its short names.
 - A shift is the next one until its first minute is over.
+- `apply` needs no `--shift` at exactly an hour before. Within that hour it goes ahead, even if it
+  unloads a running job's setup.
 - A column with an unknown name is ignored, even a misspelled `name_length`.
 - A bad row in either CSV file, such as a job for an unknown machine, stops the whole run.
 - A setup that another program has open for writing isn't unloaded, where the disk can tell.

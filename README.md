@@ -13,9 +13,8 @@ folder:
 
 Each takes `--machine NAME`, and `--shift "2030-01-07 14:00"` to begin at another shift than the
 next by the local clock. Run `apply` at the shift change. It's safe to run again, and that's also
-how to finish one that was interrupted. If the next shift is over an hour away and the schedule has
-an earlier one, which may be running, it asks for `--shift`. So keep the running shift in the
-schedule.
+how to finish one that was interrupted. If the next shift is over an hour away, `apply` changes
+nothing and asks for `--shift`, since an earlier one may be running.
 
 A short name is only final once an `apply` on that machine has recorded it. So after a change to the
 schedule, print the lookup sheet again after the next `apply`.
@@ -65,7 +64,7 @@ shift,machine,job,setup
 2030-01-07 22:00,press-1,J4,bottle-cap-28mm.set
 END
 
-recipes apply
+recipes apply --shift '2030-01-07 06:00'
 echo 'melt = 209' > machines/press-1/LID.SET    # an operator's adjustment
 recipes plan
 recipes apply --shift '2030-01-07 14:00'
@@ -129,6 +128,7 @@ Proved of the operations that the whole program asks for:
   were read, with the same meanings.
 - A machine's swap counts as done only if a listing after it is within the slots, and has the file
   name of each of the shift's setups.
+- Without `--shift`, no machine is loaded over an hour before its shift, by the clock as it was read.
 - No swap begins on a folder that was listed as empty, unless `--emptied` was given for that machine
   or its records were read as not left Ready. Only an empty folder is refused for this.
 - A swap is marked as unfinished before it removes anything. The mark only goes once that last
@@ -151,7 +151,6 @@ Only tested:
 - Telling our files from somebody else's, in both directions.
 - That the records say rightly whether a machine was left Ready, through random runs and wipes and
   after a kill at each file operation, and that `plan` and `sheet` refuse an empty machine too.
-- That a late `apply` asks for `--shift`.
 - That an undisturbed swap succeeds, that every machine gets its turn, and that `plan` shows what
   `apply` will do. A model of a plant checks one machine's swaps through random shifts, edits and
   revisions.

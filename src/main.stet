@@ -179,11 +179,16 @@ fn preview(options: Options, has_swaps: Bool) -> Output {
 fn shift_to_apply(whole: Plant, options: Options) -> Shift {
   shift = first_shift(whole, options)
     else fail BadInput { message: "schedule.csv has no shift to come" }
-  if options.shift is none
-      and schedule.shift_under_way(whole.jobs, shift, plant.now()) is some(running) {
+
+  // Whoever applies a batch over an hour early may really be late for a shift that has started,
+  // whether or not the schedule still lists it.
+  if options.shift is none and shift.start - plant.now() > 1h {
+    running = schedule.shift_before(whole.jobs, shift)
+        .map(earlier => ", and {earlier.label()} may still be running")
+      else ""
     fail BadInput {
-      message: "the next shift, {shift.label()}, is over an hour away, and {running.label()} may "
-        + "still be running. Say which to load with --shift",
+      message: "the next shift, {shift.label()}, is over an hour away{running}. "
+        + "Say which to load with --shift",
     }
   }
 

@@ -1078,3 +1078,14 @@ test "a late apply asks for --shift when the running shift's rows have been take
     expect written_files() == before
   })
 }
+
+test "apply may be exactly an hour early, and no more" with scenarios {
+  with_plant(() => {
+    (hour, wait) = (each("06", "14"), each(48h, 61m, 1h + 1s, 1h, 59m))
+    set_time("2030-01-07 {hour}:00")
+    move_clock(-wait)
+    result = run_command("apply")
+    expect result.exit_code == (if wait > 1h { 2 } else { 0 })
+    expect written_files().is_empty() == (wait > 1h)
+  })
+}

@@ -172,12 +172,9 @@ pub fn next_shift(jobs: [Job], now: Moment) -> Shift? {
   jobs.filter(job => now - job.shift.start < 1m).min_by(job => job.shift.start)?.shift
 }
 
-// The shift that may be harmed if the machines are loaded for `next` now. Whoever applies a batch
-// over an hour early may really be late for the shift that has just started.
-pub fn shift_under_way(jobs: [Job], next: Shift, now: Moment) -> Shift? {
-  claim (result is none)
-    == (next.start - now <= 1h or every job in jobs { job.shift.start >= next.start })
+// The last shift that's listed before `next`.
+pub fn shift_before(jobs: [Job], next: Shift) -> Shift? {
+  claim (result is none) == every job in jobs { job.shift.start >= next.start }
 
-  if next.start - now <= 1h { return none }
   jobs.filter(job => job.shift.start < next.start).max_by(job => job.shift.start)?.shift
 }

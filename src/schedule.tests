@@ -59,12 +59,9 @@ test "a shift is next until its first minute is over" {
   expect next_shift([], morning.start) is none
 }
 
-test "a shift is under way until an hour before the next" {
-  day = jobs("2027-01-08 06:00,p1,j,a\n2027-01-08 14:00,p1,j,a")
-  (morning, evening) = (day[0].shift, day[1].shift)
-  expect shift_under_way(day, morning, morning.start - 48h) is none
-  expect shift_under_way(day, evening, evening.start - 61m) == morning
-  expect shift_under_way(day, evening, evening.start - 1h) is none
+test "the shift before another is the latest of the earlier ones" {
+  day = jobs("2027-01-08 06:00,p1,j,a\n2027-01-08 14:00,p1,j,a\n2027-01-08 22:00,p1,j,a")
+  expect day.map(job => shift_before(day, job.shift)) == [none, day[0].shift, day[1].shift]
 }
 
 test "damaged input is read or refused" (position: u8, new_byte: u8?) {

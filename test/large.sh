@@ -35,14 +35,15 @@ awk '
   $1 == "load" && ++used > 20 { exit 1 }
 ' plan.txt
 
-"$PROGRAM" apply > apply.txt
+first='2999-01-01 00:00'
+"$PROGRAM" apply --shift "$first" > apply.txt
 test "$(grep -c '^  Ready.$' apply.txt)" = 40
 
 # A plan that's left open in a pager doesn't hold up a swap. It's far more than a pipe holds, so
 # `plan` is still printing while `apply` runs.
 "$PROGRAM" plan | {
   read -r _first_line
-  timeout 60 "$PROGRAM" apply > again.txt
+  timeout 60 "$PROGRAM" apply --shift "$first" > again.txt
   cat > /dev/null
 }
 test "$(grep -c '^  Ready.$' again.txt)" = 40

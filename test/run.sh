@@ -20,7 +20,13 @@ END
 "$PROGRAM" --help | grep -q usage
 "$PROGRAM" sheet | grep -q 'LID.SET  lid.set  J1'
 
-"$PROGRAM" apply > /dev/null
+code=0
+"$PROGRAM" apply 2> err || code=$?
+test "$code" = 2
+grep -q 'over an hour away' err
+
+morning='2999-01-07 06:00'
+"$PROGRAM" apply --shift "$morning" > /dev/null
 cmp library/lid.set ../mounts/p1/LID.SET
 printf 'melt = 209\n' > ../mounts/p1/LID.SET
 "$PROGRAM" apply --shift '2999-01-07 14:00' > /dev/null
@@ -32,7 +38,7 @@ printf 'melt = 244\n' > ../mounts/p1/TUB.SET
 rm -r review/p1
 ln -s ../library review/p1
 code=0
-"$PROGRAM" apply > /dev/null 2>&1 || code=$?
+"$PROGRAM" apply --shift "$morning" > /dev/null 2>&1 || code=$?
 test "$code" = 3
 test "$(ls -A library | tr '\n' ' ')" = 'lid.set tub.set '
 grep -q 'melt = 244' '../mounts/p1/TUB.~RM'
@@ -41,6 +47,6 @@ grep -q 'melt = 244' '../mounts/p1/TUB.~RM'
 rm machines/p1
 ln -s ../library machines/p1
 code=0
-MACHINE_MOUNTS="$PWD/library" "$PROGRAM" apply 2> err || code=$?
+MACHINE_MOUNTS="$PWD/library" "$PROGRAM" apply --shift "$morning" 2> err || code=$?
 test "$code" = 3
 grep -q 'its folder is also in the library' err

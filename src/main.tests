@@ -1089,3 +1089,21 @@ test "apply may be exactly an hour early, and no more" with scenarios {
     expect written_files().is_empty() == (wait > 1h)
   })
 }
+
+test "the hour before a shift is a real one, even when the clocks change" with scenarios {
+  with_plant(() => {
+    // The clocks change at 01:00 in UTC. Each shift is given with its start in UTC.
+    (shift, start) = each(
+      ("2030-10-27 03:00", "2030-10-27 02:00"),  // just after they go back
+      ("2030-10-27 02:30", "2030-10-27 00:30"),  // a time that comes twice
+      ("2030-03-31 03:00", "2030-03-31 01:00"),  // just after they go forward
+      ("2030-03-31 02:00", "2030-03-31 01:00"),  // a time that's skipped
+    )
+    write_file("schedule.csv", "shift,machine,job,setup\n{shift},p1,J1,lid.set")
+    wait = each(110m, 61m, 1h, 10m)
+    set_time(start)
+    move_clock(-wait)
+    result = run_command("TZ=CET-1CEST,M3.5.0,M10.5.0/3 apply")
+    expect result.exit_code == (if wait > 1h { 2 } else { 0 })
+  })
+}

@@ -70,6 +70,8 @@
 - A shift is the next one until its first minute is over.
 - `apply` needs no `--shift` at exactly an hour before. Within that hour it goes ahead, even if it
   unloads a running job's setup.
+- That hour is real time, even when the clocks change. A start that they show twice counts as the
+  first, and one that they skip counts as if they hadn't changed yet.
 - A column with an unknown name is ignored, even a misspelled `name_length`.
 - A bad row in either CSV file, such as a job for an unknown machine, stops the whole run.
 - A setup that another program has open for writing isn't unloaded, where the disk can tell.

@@ -128,7 +128,8 @@ Proved of the operations that the whole program asks for:
   were read, with the same meanings.
 - A machine's swap counts as done only if a listing after it is within the slots, and has the file
   name of each of the shift's setups.
-- Without `--shift`, no machine is loaded over an hour before its shift, by the clock as it was read.
+- Without `--shift`, no machine is loaded unless the time until its shift was found to be an hour or
+  less. Working that time out, across a change of the clocks too, is only tested.
 - No swap begins on a folder that was listed as empty, unless `--emptied` was given for that machine
   or its records were read as not left Ready. Only an empty folder is refused for this.
 - A swap is marked as unfinished before it removes anything. The mark only goes once that last

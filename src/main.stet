@@ -182,7 +182,7 @@ fn shift_to_apply(whole: Plant, options: Options) -> Shift {
 
   // Whoever applies a batch over an hour early may really be late for a shift that has started,
   // whether or not the schedule still lists it.
-  if options.shift is none and shift.start - plant.now() > 1h {
+  if options.shift is none and plant.time_until(shift) > 1h {
     running = schedule.shift_before(whole.jobs, shift)
         .map(earlier => ", and {earlier.label()} may still be running")
       else ""
@@ -212,7 +212,9 @@ fn apply(options: Options) -> Output {
   // Without --shift, no machine is changed over an hour before its shift.
   claim before load_machine(_, _, jobs) {
     options.shift is not none
-      or (last plant.now returned now and jobs.first() is some(job) and job.shift.start - now <= 1h)
+      or (last plant.time_until(shift) returned wait
+        and jobs.first()?.shift == shift
+        and wait <= 1h)
   }
 
   // A machine that was left ready and is found empty isn't written to, except on the user's word.

@@ -1,8 +1,9 @@
 // Reads what the planners keep in the plant's folder, which is the working folder.
 import io
 import system
+import time
 import zone
-import ./schedule { Job, Machine }
+import ./schedule { Job, Machine, Shift }
 
 // Something that the user has to correct before anything can be done.
 pub data BadInput { message: Text }
@@ -49,11 +50,22 @@ pub fn check_folder(machine: Machine, all: [Machine]) {
   }
 }
 
+fn local_zone() -> zone.Zone {
+  zone.local(system.time_zone()) catch e { fail BadInput { message: "{e}" } }
+}
+
 // The time on the plant's clocks, in the same form as a shift's start.
 pub fn now() -> Moment {
-  here = zone.local(system.time_zone()) catch e { fail BadInput { message: "{e}" } }
-  local = here.to_local(Clock.now())
+  local = local_zone().to_local(Clock.now())
   local.date.at(local.time)
+}
+
+// How long it really is until a shift starts, even if the clocks change on the way.
+pub fn time_until(shift: Shift) -> Duration {
+  local = zone.LocalTime { date: time.date(shift.start), time: time.time_of_day(shift.start) }
+  match local_zone().to_moment(local) {
+    :unique(start) | :ambiguous(start, _) | :skipped(_, start) => start - Clock.now()
+  }
 }
 
 // The masters that some jobs need. Each is read once, so all the machines get the same revision.

@@ -1107,3 +1107,29 @@ test "the hour before a shift is a real one, even when the clocks change" with s
     expect result.exit_code == (if wait > 1h { 2 } else { 0 })
   })
 }
+
+const staggered = """
+  shift,machine,job,setup
+  2030-01-07 06:00,p1,J1,lid.set
+  2030-01-07 06:05,p2,J2,tub.set
+  2030-01-07 14:00,p2,J3,cap.set
+  """
+
+// The same plant with a third machine, which has no jobs. Each machine has a file of its own.
+fn with_staggered_plant(scene: fn()) {
+  with_plant(() => {
+    write_file("machines.csv", "machine,slots\np1,3\np2,2\np3,2\n")
+    write_file("schedule.csv", staggered)
+    write_file("library/cap.set", cap)
+    for machine in ["p1", "p2", "p3"] { write_file("machines/{machine}/SYS.CFG", "x\n") }
+    scene()
+  })
+}
+
+test "apply --machine loads that machine's own next shift" with scenarios {
+  with_staggered_plant(() => {
+    expect run_command("apply --machine p2") == CommandResult {
+      stdout: "p2: 2030-01-07 06:05, for J2\n  loaded  TUB.SET  tub.set\n  Ready.\n",
+    }
+  })
+}

@@ -177,6 +177,11 @@ fn preview(options: Options, has_swaps: Bool) -> Output {
 }
 
 fn shift_to_apply(whole: Plant, options: Options) -> Shift {
+  // A machine that's asked for by name isn't passed over for another's shift.
+  claim if succeeds and options.shift is none and options.machine is some(name) {
+    any job in whole.jobs { job.machine == name and job.shift == result }
+  }
+
   shift = first_shift(whole, options)
     else fail BadInput { message: "schedule.csv has no shift to come" }
 

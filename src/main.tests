@@ -1133,3 +1133,76 @@ test "apply --machine loads that machine's own next shift" with scenarios {
     }
   })
 }
+
+type Press = p1 | p2 | p3
+
+// The clock stands at 05:50.
+table Start  | clock: Str | minutes_away: Int {
+  past       | "05:00"    | -50
+  soon       | "06:00"    | 10
+  just_after | "06:05"    | 15
+  in_an_hour | "06:50"    | 60
+  too_far    | "06:51"    | 61
+  afternoon  | "14:00"    | 490
+}
+
+fn Start.label(self) -> Text { "2030-01-07 {@clock}" }
+
+data Booking { press: Press, start: Start }
+type Bookings = List<Booking> where it.size <= 6
+
+fn earliest(bookings: [Booking], press: Press?, from_minutes: Int) -> Start? {
+  bookings
+    .filter(booking => (press else booking.press) == booking.press)
+    .map(booking => booking.start)
+    .filter(start => start.minutes_away >= from_minutes)
+    .min_by(start => start.minutes_away)
+}
+
+test "apply loads the right machines, and says when the rest are due, however shifts are staggered" (
+  bookings: Bookings,
+  only: Press?,
+  named: Start?,
+) with scenarios {
+  set_time_limit(120s)
+  with_staggered_plant(() => {
+    rows = bookings.map(booking => "{booking.start.label()},{booking.press.name},J,lid.set\n")
+    write_file("schedule.csv", "shift,machine,job,setup\n{rows.join("")}")
+    var command = "apply"
+    if only is some(press) { command.add(" --machine {press.name}") }
+    if named is some(start) { command.add(" --shift 2030-01-07T{start.clock}") }
+
+    before = written_files()
+    result = run_command(command)
+    chosen = if named is none {
+      earliest(bookings, only, 0)
+    } else {
+      bookings.first_where(booking => booking.start == named)?.start
+    }
+
+    if chosen is none or (named is none and chosen is some(next) and next.minutes_away > 60) {
+      expect result.exit_code == 2 and result.stdout == "" and written_files() == before
+      if chosen is some(far) {
+        expect result.stderr.contains("shift, {far.label()},") and result.stderr.contains("--shift")
+      }
+
+      return
+    }
+
+    start = chosen else panic("that was refused above")
+    var sections = List<Text>()
+    for press in Press.all {
+      (is_asked, due) = ((only else press) == press, earliest(bookings, press, start.minutes_away))
+      expect files_in("machines/{press.name}").has("LID.SET") == (is_asked and due == start)
+      if not is_asked { continue }
+      sections.push(match due {
+        none => "{press.name}: no jobs at {start.label()}\n"
+        some(later) if later != start =>
+          "{press.name}: no jobs at {start.label()}. Its next shift is {later.label()}.\n"
+        some(_) => "{press.name}: {start.label()}, for J\n  loaded  LID.SET  lid.set\n  Ready.\n"
+      })
+    }
+
+    expect result == CommandResult { stdout: sections.join("\n") }
+  })
+}

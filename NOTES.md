@@ -6,9 +6,6 @@
   in one step, but on NFS that takes an extra slot for an instant, against rule 2.
 - **May a sheet be printed before its names are recorded?** It may, with no warning. A rush job can
   then take a printed name for another setup. We could mark such names on the sheet.
-- **Do all machines change shift together?** We assume so. With p1 at 06:00 and p2 at 06:05, an
-  `apply` at 05:50 loads p1 and says that p2 has no jobs then, even with `--machine p2`. We could go
-  by each machine's own next shift.
 - **How long may a machine take to answer?** There's no limit, so a share that hangs holds up the
   machines after it, and every run that waits for the lock.
 - **Which batch is "the next"?** We take it to be the next shift to start by the local clock, so a
@@ -68,6 +65,9 @@
 - `--emptied` is only remembered by a swap. After a preview or an impossible shift, it's needed
   again. The machine keeps its short names.
 - A shift is the next one until its first minute is over.
+- `--shift` may name any machine's shift, even with `--machine`. If it isn't that machine's, `apply`
+  says that it has no jobs then, and exits with 0.
+- `plan` and `sheet` still show a machine that has no shift to come, even with `--machine`.
 - `apply` needs no `--shift` at exactly an hour before. Within that hour it goes ahead, even if it
   unloads a running job's setup.
 - That hour is real time, even when the clocks change. A start that they show twice counts as the

@@ -16,6 +16,10 @@ next by the local clock. Run `apply` at the shift change. It's safe to run again
 how to finish one that was interrupted. If the next shift is over an hour away, `apply` changes
 nothing and asks for `--shift`, since an earlier one may be running.
 
+One `apply` loads one start time. For a machine that has no jobs then, it gives that machine's next
+shift, if there is one. With `--machine`, the next shift is that machine's own, so where shifts are
+staggered, run `apply --machine NAME` for each. It exits with 2 if the machine has none to come.
+
 A short name is only final once an `apply` on that machine has recorded it. So after a change to the
 schedule, print the lookup sheet again after the next `apply`.
 
@@ -130,6 +134,7 @@ Proved of the operations that the whole program asks for:
   name of each of the shift's setups.
 - Without `--shift`, no machine is loaded unless the time until its shift was found to be an hour or
   less. Working that time out, across a change of the clocks too, is only tested.
+- With `--machine` and no `--shift`, `apply` picks a shift in which that machine has a job.
 - No swap begins on a folder that was listed as empty, unless `--emptied` was given for that machine
   or its records were read as not left Ready. Only an empty folder is refused for this.
 - A swap is marked as unfinished before it removes anything. The mark only goes once that last
@@ -150,6 +155,8 @@ Only tested:
 - That a setup gets a short name while any is left, and the same one whichever shift a run begins
   at.
 - Telling our files from somebody else's, in both directions.
+- That `apply` picks the earliest of the chosen machines' coming shifts, and isn't refused within
+  the hour, on random staggered schedules.
 - That the records say rightly whether a machine was left Ready, through random runs and wipes and
   after a kill at each file operation, and that `plan` and `sheet` refuse an empty machine too.
 - That an undisturbed swap succeeds, that every machine gets its turn, and that `plan` shows what

@@ -83,9 +83,13 @@ fn chosen_machines(whole: Plant, options: Options) -> List<Machine> {
   ]
 }
 
-// Returns none if the schedule has run out.
+fn chosen_jobs(whole: Plant, options: Options) -> List<Job> {
+  whole.jobs.filter(job => options.machine is none or options.machine == job.machine)
+}
+
+// Returns none if the chosen machines have no shift to come.
 fn first_shift(whole: Plant, options: Options) -> Shift? {
-  start = options.shift else return schedule.next_shift(whole.jobs, plant.now())
+  start = options.shift else return schedule.next_shift(chosen_jobs(whole, options), plant.now())
   shift = Shift.parse(start)
     else fail BadInput { message: "--shift takes a shift's start, such as \"2027-01-08 06:00\"" }
   if not whole.jobs.any(job => job.shift == shift) {
@@ -182,13 +186,15 @@ fn shift_to_apply(whole: Plant, options: Options) -> Shift {
     any job in whole.jobs { job.machine == name and job.shift == result }
   }
 
-  shift = first_shift(whole, options)
-    else fail BadInput { message: "schedule.csv has no shift to come" }
+  shift = first_shift(whole, options) else {
+    whose = options.machine.map(name => " for {name}") else ""
+    fail BadInput { message: "schedule.csv has no shift to come{whose}" }
+  }
 
   // Whoever applies a batch over an hour early may really be late for a shift that has started,
   // whether or not the schedule still lists it.
   if options.shift is none and plant.time_until(shift) > 1h {
-    running = schedule.shift_before(whole.jobs, shift)
+    running = schedule.shift_before(chosen_jobs(whole, options), shift)
         .map(earlier => ", and {earlier.label()} may still be running")
       else ""
     fail BadInput {
@@ -236,7 +242,7 @@ fn apply(options: Options) -> Output {
   each_machine(machines, whole.jobs, (machine, own, library, edit text) => {
     coming = jobs_from(shift, own)
     if coming.first()?.shift != shift {
-      text.add(report.line(0, "{machine.name}: no jobs at {shift.label()}"))
+      text.add(report.no_jobs(machine.name, shift, coming.first()?.shift))
       return :done
     }
 

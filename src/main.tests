@@ -1206,3 +1206,33 @@ test "apply loads the right machines, and says when the rest are due, however sh
     expect result == CommandResult { stdout: sections.join("\n") }
   })
 }
+
+test "a staggered plant is loaded one start time at a time" with scenarios {
+  with_staggered_plant(() => {
+    set_time("2027-01-08 06:00")
+    expect run_command("apply") == refusal(
+      "the next shift, 2030-01-07 06:00, is over an hour away. Say which to load with --shift"
+    )
+    expect run_command("apply --machine p2") == refusal(
+      "the next shift, 2030-01-07 06:05, is over an hour away. Say which to load with --shift"
+    )
+    expect run_command("apply --machine p3") == refusal("schedule.csv has no shift to come for p3")
+    expect run_command("plan --machine p3").exit_code == 0
+    expect run_command("apply --shift 2030-01-07T06:00") == CommandResult {
+      stdout: """
+        p1: 2030-01-07 06:00, for J1
+          loaded  LID.SET  lid.set
+          Ready.
+
+        p2: no jobs at 2030-01-07 06:00. Its next shift is 2030-01-07 06:05.
+
+        p3: no jobs at 2030-01-07 06:00
+
+        """,
+    }
+
+    expect run_command("apply --machine p2 --emptied --shift 2030-01-07T06:05") == CommandResult {
+      stdout: "p2: 2030-01-07 06:05, for J2\n  loaded  TUB.SET  tub.set\n  Ready.\n",
+    }
+  })
+}

@@ -6,7 +6,7 @@ import ./changes
 import ./forecast { Obstacle, ShiftPlan }
 import ./planner { Batch }
 import ./plant { Library }
-import ./schedule { Job }
+import ./schedule { Job, Shift }
 import ./survey { Survey }
 import ./swap { Event }
 
@@ -104,6 +104,12 @@ fn reason(found: Survey, obstacle: Obstacle, library: Library) -> Text {
       "it needs {setups.with_noun("setup", "setups")}, and the machine has {slots}{taken}"
     }
   }
+}
+
+// What `apply` says of a machine that sits this shift out.
+pub fn no_jobs(machine: Str, shift: Shift, next: Shift?) -> Text {
+  later = next.map(own => ". Its next shift is {own.label()}.") else ""
+  line(0, "{machine}: no jobs at {shift.label()}{later}")
 }
 
 // What `apply` has done.

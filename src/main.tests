@@ -1236,3 +1236,15 @@ test "a staggered plant is loaded one start time at a time" with scenarios {
     }
   })
 }
+
+test "a sheet warns of the names that a rush job could still take" with scenarios {
+  with_plant(() => {
+    expect run_command("sheet --machine p1").stdout
+      .ends_with("\n  Not final until applied: BOTTL8YR.SET, LID.SET, TUB.SET\n")
+
+    write_file("library/lid.dat", "another mold")
+    write_file("schedule.csv", "{day}\n2030-01-07 05:55,p1,RUSH,lid.dat")
+    expect apply_at("05:50").contains("loaded  LID.DAT  lid.dat")
+    expect not run_command("sheet --machine p1").stdout.contains("Not final")
+  })
+}

@@ -6,6 +6,7 @@ import server/scenarios {
   CommandResult, check_concurrent, power_loss, main_host, move_clock, read_file, read_file_bytes,
   remove_file, run_command, write_file,
 }
+import ./names
 import ./schedule
 
 const cap = "melt = 220\nhold = 4.5\n"
@@ -1246,5 +1247,79 @@ test "a sheet warns of the names that a rush job could still take" with scenario
     write_file("schedule.csv", "{day}\n2030-01-07 05:55,p1,RUSH,lid.dat")
     expect apply_at("05:50").contains("loaded  LID.DAT  lid.dat")
     expect not run_command("sheet --machine p1").stdout.contains("Not final")
+  })
+}
+
+const warning = "  Not final until applied: "
+
+// Something that happens in a plant just before a sheet is printed.
+type Change =
+  | reschedule(Rival, Rival)
+  | apply_first
+  | apply_impossible
+  | copy_by_hand(Rival)
+  | wipe
+  | set_length(NameLength)
+
+type Changes = List<Change> where it.size <= 8
+
+fn Change.make(self) {
+  match self {
+    :reschedule(early, late) => write_file(
+      "schedule.csv",
+      """
+        shift,machine,job,setup
+        2030-01-07 06:00,p1,J1,{early.setup}
+        2030-01-07 14:00,p1,J2,{late.setup}
+        2030-01-07 14:00,p1,J3,gone.set
+        """,
+    )
+    :apply_first => expect run_command("apply --machine p1 --emptied").exit_code == 0
+    :apply_impossible =>
+      expect run_command("apply --machine p1 --emptied --shift 2030-01-07T14:00").exit_code == 1
+    :copy_by_hand(rival) => if files_in("machines/p1").is_empty()
+        and read_file("records/p1/names.json") is none {
+      write_file("machines/p1/{names.file_name("CAP", rival.setup)}", rival.setup)
+    }
+    :wipe => _ = empty_out("p1")
+    :set_length(length) => write_file("machines.csv", "machine,slots,name_length\np1,2,{length}\n")
+  }
+}
+
+test "a name that's printed with no warning keeps its meaning, however the plant changes" (
+  changes: Changes,
+  is_plan: Bool,
+) with scenarios {
+  set_time_limit(120s)
+  with_plant(() => {
+    for rival in Rival.all { write_file("library/{rival.setup}", rival.setup) }
+    Change.reschedule(:first, :second).make()
+    var promised = Map<Text, Text>()  // the setup for each stem that had no warning
+    for change in changes {
+      change.make()
+      printed =
+        run_command("{if is_plan { "plan" } else { "sheet" }} --machine p1 --emptied").stdout
+      sheet = printed.cut_text("Name lookup sheet for p1\n").1 else panic("there's a sheet")
+      (rows, warned) = sheet.cut_text(warning)
+      recorded = read_file("records/p1/names.json") else ""
+      var unrecorded = List<Text>()
+      for row in rows.lines()[1..] {
+        [file, setup, ..] = row.words().list() else panic("a row has a file and a setup")
+        stem = file.cut('.').0
+        if promised.get(stem) is some(meaning) { expect meaning == setup }
+        if not (warned else "").trim().split_text(", ").has(file) { promised[stem] = setup }
+        if not recorded.contains("\"{stem}\": \"{setup}\"") { unrecorded.push(file) }
+      }
+
+      // The warning is the last line, and has no name that's final.
+      expect (warned else "")
+        == if unrecorded.is_empty() { "" } else { "{unrecorded.join(", ")}\n" }
+      expect (warned is none) == unrecorded.is_empty()
+      for file in files_in("machines/p1") {
+        if promised.get(file.cut('.').0) is some(setup) {
+          expect read_file("machines/p1/{file}") == setup
+        }
+      }
+    }
   })
 }

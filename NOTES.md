@@ -4,8 +4,6 @@
 - **Are any machines on NFS?** We assume that some are, so a load looks and then renames, and an
   edit that's saved under that name in between is lost, against rule 3. Most other disks can do both
   in one step, but on NFS that takes an extra slot for an instant, against rule 2.
-- **May a sheet be printed before its names are recorded?** It may, with no warning. A rush job can
-  then take a printed name for another setup. We could mark such names on the sheet.
 - **How long may a machine take to answer?** There's no limit, so a share that hangs holds up the
   machines after it, and every run that waits for the lock.
 - **Which batch is "the next"?** We take it to be the next shift to start by the local clock, so a
@@ -26,8 +24,8 @@
 3. An operator's edit is never lost: it's saved for review before it's removed.
 4. When room is needed, the setups that go are those whose next use is furthest away, and no more go
    than have to.
-5. Once a batch is applied, a short name on that machine never comes to mean another setup, so an
-   old lookup sheet never points at the wrong one.
+5. A name that a sheet prints with no warning never comes to mean another setup on that machine. Nor
+   does any name that an `apply` has recorded.
 6. A machine never sees half a setup under a setup's name.
 7. A preview changes nothing, and nothing ever changes the library or a file that isn't a setup.
 8. A machine that we left Ready and now find empty is never written to or called Ready, unless I say
@@ -40,6 +38,8 @@
 - Names are given in the order of the machine's whole schedule, past shifts included, so they don't
   depend on the clock or on `--shift`. One that no `apply` has recorded yet can still change, if the
   schedule, the library or the machine's folder does.
+- A swap records the names for that machine's whole schedule, even if it loads nothing. An `apply`
+  that finds its shift impossible, or finds no jobs for it, records none.
 - A file is taken to be a setup if it has that setup's recorded name, in either case. So is an exact
   copy of the master under the name that it would get, if the schedule lists it for that machine.
 - Every entry in a machine's folder takes a slot, even a subfolder or a hidden file. But a subfolder

@@ -20,8 +20,9 @@ One `apply` loads one start time. For a machine that has no jobs then, it gives 
 shift, if there is one. With `--machine`, the next shift is that machine's own, so where shifts are
 staggered, run `apply --machine NAME` for each. It exits with 2 if the machine has none to come.
 
-A short name is only final once an `apply` on that machine has recorded it. So after a change to the
-schedule, print the lookup sheet again after the next `apply`.
+A short name is only final once an `apply` on that machine has recorded it. Until then a rush job can
+take it, so the lookup sheet ends with a line such as `Not final until applied: LID.SET, TUB.SET`.
+Print that sheet again after the next `apply`.
 
 The exit code is 1 if a shift is impossible, 2 for bad input, and 3 if a machine couldn't be read or
 changed, or the report couldn't be printed. The other machines still get their turn after a 1 or a
@@ -152,6 +153,8 @@ Only tested:
   machine's folder, and reading back the records that were saved.
 - How names and paths are spelled, which the claims share with the code: that short names are legal,
   that temporary names differ from real ones, and that records and rescues go in their own folders.
+- That a sheet warns of just the unrecorded names, and that no other name changes its meaning,
+  through random changes to the plant.
 - That a setup gets a short name while any is left, and the same one whichever shift a run begins
   at.
 - Telling our files from somebody else's, in both directions.

@@ -75,10 +75,12 @@ test "the sheet gives each file's setup and jobs" with scenarios {
           BOTTL8YR.SET  caps/bottle-cap-28mm.set  J1, J5
           LID.SET       lid.set                   J2
           TUB.SET       tub.set                   J4
+          Not final until applied: BOTTL8YR.SET, LID.SET, TUB.SET
 
         Name lookup sheet for p2
           File     Setup    Jobs
           TUB.SET  tub.set  J3
+          Not final until applied: TUB.SET
 
         """,
     }
@@ -88,7 +90,8 @@ test "the sheet gives each file's setup and jobs" with scenarios {
 test "the clock or --shift says where the schedule begins" with scenarios {
   with_plant(() => {
     named = run_command("sheet --machine p1 --shift 2030-01-07T22:00")
-    expect named.stdout.lines()[2..] == ["  BOTTL8YR.SET  caps/bottle-cap-28mm.set  J5"]
+    expect named.stdout.lines()[2..]
+      == ["  BOTTL8YR.SET  caps/bottle-cap-28mm.set  J5", "  Not final until applied: BOTTL8YR.SET"]
     set_time("2030-01-07 14:05")
     expect run_command("sheet --machine p1") == named
   })
@@ -203,7 +206,7 @@ test "a sheet stays right while the plant is unchanged, whenever it was printed"
       if at == (if is_by_clock { first } else { 0 }) {
         set_time("2030-01-07 06:0{at}")
         command = if is_by_clock { "sheet" } else { "sheet --shift 2030-01-07T06:0{first}" }
-        for row in run_command(command).stdout.lines()[2..] {
+        for row in run_command(command).stdout.cut_text(warning).0.lines()[2..] {
           [file, setup, ..] = row.words().list() else panic("a row has a file and a setup")
           sheet[setup] = file
         }
@@ -1320,6 +1323,48 @@ test "a name that's printed with no warning keeps its meaning, however the plant
           expect read_file("machines/p1/{file}") == setup
         }
       }
+    }
+  })
+}
+
+test "each machine's sheet warns of just its own unrecorded names" with scenarios {
+  with_staggered_plant(() => {
+    _ = apply_at("05:50")
+    expect run_command("sheet") == CommandResult {
+      stdout: """
+        Name lookup sheet for p1
+          File     Setup    Jobs
+          LID.SET  lid.set  J1
+
+        Name lookup sheet for p2
+          File     Setup    Jobs
+          CAP.SET  cap.set  J3
+          TUB.SET  tub.set  J2
+          Not final until applied: CAP.SET, TUB.SET
+
+        Name lookup sheet for p3
+          File  Setup  Jobs
+
+        """,
+    }
+
+    write_file("schedule.csv", "{staggered}\n2030-01-07 14:00,p1,J4,cap.set")
+    expect run_command("plan --machine p1") == CommandResult {
+      stdout: """
+        p1: 2 of 3 slots in use
+          SYS.CFG wasn't loaded from the library. It stays, and takes a slot.
+          2030-01-07 06:00, for J1
+            no swaps
+          2030-01-07 14:00, for J4
+            load  CAP.SET  cap.set
+
+        Name lookup sheet for p1
+          File     Setup    Jobs
+          CAP.SET  cap.set  J4
+          LID.SET  lid.set  J1
+          Not final until applied: CAP.SET
+
+        """,
     }
   })
 }

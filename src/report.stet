@@ -144,10 +144,16 @@ pub fn sheet(found: Survey, jobs: [Job]) -> Text {
     jobs_by_stem.get_or_insert(stem, Set()).add(job.name)
   }
 
-  var rows: List<List<Text>> = [["File", "Setup", "Jobs"]]
+  var rows: List<List<Text>> = [["File", "Setup", "Jobs"]], unrecorded = List<Text>()
   for stem in jobs_by_stem.keys().sorted() {
     rows.push([found.file_of(stem), found.setup_of(stem), jobs_by_stem[stem].keys().join(", ")])
+    if not found.recorded.has(stem) { unrecorded.push(found.file_of(stem)) }
   }
 
-  line(0, "Name lookup sheet for {found.machine.name}") + columns(1, rows)
+  var text = line(0, "Name lookup sheet for {found.machine.name}") + columns(1, rows)
+  if not unrecorded.is_empty() {
+    text.add(line(1, "Not final until applied: {unrecorded.join(", ")}"))
+  }
+
+  text
 }

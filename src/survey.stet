@@ -35,6 +35,7 @@ pub fn Held.is_outdated(self) -> Bool {
 pub data Survey {
   machine: Machine,
   names: Names,
+  recorded: Set<Text>,            // the stems that an earlier swap has made final
   held: Map<Text, Held> = Map(),  // by stem
   half_loaded: List<Text> = [],   // temporary files that an interrupted run has left
   half_unloaded: List<Text> = [],
@@ -109,6 +110,12 @@ pub fn survey(
       and every stem, setup in recorded { result.names.setups.get(stem) == setup }
   }
 
+  // Just those names count as final.
+  claim if succeeds {
+    last records.read_names(machine.name) returned recorded
+      and every stem: Text { result.recorded.has(stem) == recorded.has(stem) }
+  }
+
   // A copy is compared with its own record and its own master, whether or not a job needs it.
   claim if succeeds {
     every stem, held in result.held {
@@ -127,9 +134,11 @@ pub fn survey(
   files = folder.list_names()
   if files.is_empty() and not is_emptied and records.was_left_ready(machine.name) { fail Empty {} }
 
+  setups = records.read_names(machine.name)
   var found = Survey {
     machine,
-    names: Names(machine.name_length, records.read_names(machine.name)),
+    names: Names(machine.name_length, setups),
+    recorded: Set.of(setups.keys()),
   }
 
   for job in jobs {

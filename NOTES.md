@@ -1,27 +1,16 @@
 # Notes
 
 ## Open questions about the spec
-- **Are any machines on NFS?** We assume that some are, so a load looks and then renames, and an
-  edit that's saved under that name in between is lost, against rule 3. Most other disks can do both
-  in one step, but on NFS that takes an extra slot for an instant, against rule 2.
-- **How long may a machine take to answer?** There's no limit, so a share that hangs holds up the
-  machines after it, and every run that waits for the lock.
-- **Which batch is "the next"?** We take it to be the next shift to start by the local clock, so a
-  second `apply` repeats the first and never runs ahead. `--shift` names another.
-- **Should a job run with an operator's edit, or with the master?** The edit stays in use until its
-  slot is needed or the master is revised. It's saved for review then, and not before.
-- **May we remove a file that we didn't load?** Only if it's taken to be a setup (see below), and
-  it's saved for review unless we have a copy. Any other may be the machine's own, even a copy of a
-  master that isn't scheduled there. It takes a slot, so it can make a shift impossible.
-- **Should part of an impossible shift be loaded?** We leave that machine as it is, and load the
-  other machines.
+None.
 
 ## Rules that must always hold
 1. Every job's setup is on its machine before its shift starts, or I'm told that the shift is
    impossible, and why.
 2. A machine's folder never holds more files than it has slots, even midway through a swap or after
    a crash.
-3. An operator's edit is never lost: it's saved for review before it's removed.
+3. An operator's edit is never lost: it's saved for review before it's removed. Rule 2 outranks this
+   for the instant between a load's look and its rename, since on NFS doing both in one step takes
+   an extra slot. An edit that's saved under that name just then is replaced.
 4. When room is needed, the setups that go are those whose next use is furthest away, and no more go
    than have to.
 5. A name that a sheet prints with no warning never comes to mean another setup on that machine. Nor
@@ -33,6 +22,14 @@
 9. Without `--shift`, no machine is changed over an hour before its shift.
 
 ## Other rules
+- The next shift goes by the local clock, so a second `apply` repeats the first and never runs ahead.
+- An operator's edit stays in use until its slot is needed or its master is revised. It's saved for
+  review then, and not before.
+- Other people's files stay, even a copy of a master that isn't scheduled on that machine. Each takes
+  a slot, so it can make a shift impossible.
+- An impossible shift leaves its machine alone, and the other machines are loaded.
+- There's no limit on how long a machine may take to answer. A share that hangs is for the mount's
+  timeout to end, and until then it holds up the later machines and every run that waits its turn.
 - A setup keeps its own name, in capitals, if that fits and is free. Any other gets its first letters
   and a three-character code. Its extension is cut to three characters.
 - Names are given in the order of the machine's whole schedule, past shifts included, so they don't

@@ -24,9 +24,9 @@ A short name is only final once an `apply` on that machine has recorded it. Unti
 take it, so the lookup sheet ends with a line such as `Not final until applied: LID.SET, TUB.SET`.
 Print that sheet again after the next `apply`.
 
-The exit code is 1 if a shift is impossible, 2 for bad input, and 3 if a machine couldn't be read or
-changed, or the report couldn't be printed. The other machines still get their turn after a 1 or a
-3.
+The exit code is 1 if a shift is impossible, 2 for bad input or a refused `apply`, and 3 if a machine
+was found empty or couldn't be read or changed, or the report couldn't be printed. The other machines
+still get their turn after a 1 or a 3.
 
 ## The plant's folder
 
@@ -173,4 +173,6 @@ Only tested:
 
 A machine takes no lock, so two things can't be ruled out. A file that an operator adds during a swap
 can overfill the folder, and one that's saved under a name in the instant that a setup is renamed to
-it is replaced. Nothing has been tried on a real controller or network share.
+it is replaced. A preview trusts the names that it reads, so if `apply` is stopped while it saves
+them and the power then fails before the disk catches up, a sheet printed in between may have lacked
+its warning. Nothing has been tried on a real controller or network share.

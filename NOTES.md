@@ -22,11 +22,12 @@ None.
 9. Without `--shift`, no machine is changed over an hour before its shift.
 
 ## Other rules
-- The next shift goes by the local clock, so a second `apply` repeats the first and never runs ahead.
+- The next shift goes by the local clock, so a second `apply` repeats the first and never runs
+  ahead.
 - An operator's edit stays in use until its slot is needed or its master is revised. It's saved for
   review then, and not before.
-- Other people's files stay, even a copy of a master that isn't scheduled on that machine. Each takes
-  a slot, so it can make a shift impossible.
+- Other people's files stay, even a copy of a master that isn't scheduled on that machine. Each
+  takes a slot, so it can make a shift impossible.
 - An impossible shift leaves its machine alone, and the other machines are loaded.
 - There's no limit on how long a machine may take to answer. A share that hangs is for the mount's
   timeout to end, and until then it holds up the later machines and every run that waits its turn.

@@ -20,13 +20,13 @@ One `apply` loads one start time. For a machine that has no jobs then, it gives 
 shift, if there is one. With `--machine`, the next shift is that machine's own, so where shifts are
 staggered, run `apply --machine NAME` for each. It exits with 2 if the machine has none to come.
 
-A short name is only final once an `apply` on that machine has recorded it. Until then a rush job can
-take it, so the lookup sheet ends with a line such as `Not final until applied: LID.SET, TUB.SET`.
-Print that sheet again after the next `apply`.
+A short name is only final once an `apply` on that machine has recorded it. Until then a rush job
+can take it, so the lookup sheet ends with a line such as
+`Not final until applied: LID.SET, TUB.SET`. Print that sheet again after the next `apply`.
 
-The exit code is 1 if a shift is impossible, 2 for bad input or a refused `apply`, and 3 if a machine
-was found empty or couldn't be read or changed, or the report couldn't be printed. The other machines
-still get their turn after a 1 or a 3.
+The exit code is 1 if a shift is impossible, 2 for bad input or a refused `apply`, and 3 if a
+machine was found empty or couldn't be read or changed, or the report couldn't be printed. The other
+machines still get their turn after a 1 or a 3.
 
 ## The plant's folder
 

@@ -1163,7 +1163,7 @@ fn earliest(bookings: [Booking], press: Press?, from_minutes: Int) -> Start? {
     .min_by(start => start.minutes_away)
 }
 
-test "apply loads the right machines, and says when the rest are due, however shifts are staggered" (
+test "apply loads the right machines of any staggered plant, and says when the rest are due" (
   bookings: Bookings,
   only: Press?,
   named: Start?,

@@ -152,6 +152,8 @@ proof fn runs_are_shifts(jobs: [Job]) {
     runs = jobs.chunks_by(job => job.shift)
     rest = jobs[runs[0].size..]
     runs_are_shifts(rest)
+
+    // The runs leave no job out, the first has one shift, and the second begins another.
     prove runs.flat_map(group => group) == jobs
     prove every job in runs[0] { job.shift == jobs[0].shift }
     prove if rest.size > 0 { runs[1][0] == rest[0] and rest[0].shift != jobs[0].shift }

@@ -1,7 +1,9 @@
 # Notes
 
 ## Open questions about the spec
-None.
+- An edit can be decided from its saved copy while its machine can't be read. Is a copy with the same
+  bytes, found there later, one that existed then or a repeat? Nothing can tell, so for rule 12 it
+  counts as decided, until a swap or a decision sees other bytes there or the setup is reloaded.
 
 ## Rules that must always hold
 1. Every job's setup is on its machine before its shift starts, or I'm told that the shift is
@@ -16,16 +18,21 @@ None.
 5. A name that a sheet prints with no warning never comes to mean another setup on that machine. Nor
    does any name that an `apply` has recorded.
 6. A machine never sees half a setup under a setup's name.
-7. A preview changes nothing, and nothing ever changes the library or a file that isn't a setup.
+7. A preview or a `review` changes nothing, and nothing ever changes a file that isn't a setup.
+   `accept` and `reject` never change a machine or remove a saved edit.
 8. A machine that we left Ready and now find empty is never written to or called Ready, unless I say
    that it was emptied. Running `apply` again still finishes an interrupted swap.
 9. Without `--shift`, no machine is changed over an hour before its shift.
+10. Only `accept` changes the library, and only to the bytes that its code stands for. Even after a
+    crash, the master is whole and the one that it replaced is kept.
+11. A saved edit stays listed until it's decided or matches its master.
+12. `apply` never says Ready for a job whose setup is a rejected copy.
 
 ## Other rules
 - The next shift goes by the local clock, so a second `apply` repeats the first and never runs
   ahead.
-- An operator's edit stays in use until its slot is needed or its master is revised. It's saved for
-  review then, and not before.
+- An operator's edit stays in use until its slot is needed, its master is revised or it's rejected.
+  It's saved for review when it's unloaded, and not before. An accepted one is no longer an edit.
 - Other people's files stay, even a copy of a master that isn't scheduled on that machine. Each
   takes a slot, so it can make a shift impossible.
 - An impossible shift leaves its machine alone, and the other machines are loaded.
@@ -50,9 +57,9 @@ None.
 - A setup whose master was revised is reloaded when it's next needed. Its old copy will never run,
   so for rule 4 it counts as never needed: it goes before any copy that a job will use, and ties
   with a setup that has no job left. With a.set and b.set in two slots, a.set revised, and c.set and
-  then a.set to come, b.set goes.
+  then a.set to come, b.set goes. A rejected copy counts the same, as an edited one.
 - A copy that matches the library's master isn't an edit, and isn't saved for review, whether or not
-  a job still needs it. The next swap records it as what was loaded.
+  a job still needs it, and even if it was once rejected. The next swap records it as what was loaded.
 - Where next uses tie, an unedited setup goes before an edited one, and after that the short name
   that sorts last.
 - A machine with no job in a shift isn't touched, even if it's over its slots. `apply` doesn't look
@@ -75,3 +82,23 @@ None.
 - A setup that another program has open for writing isn't unloaded, where the disk can tell.
 - A rescued file keeps only the last 200 characters of its name. Its note has all of it.
 - During a swap, a file is briefly named NAME.~IN or NAME.~RM, in its own slot.
+- An edit's code is the first eight hex digits of the SHA-256 of the machine's name, a newline, the
+  setup's path, a newline and the bytes. It has to be given in full, in lowercase.
+- `review` goes by machines.csv, then the setup's path, then the place. It shows an edit at the first
+  of its copies that waits: the machine's, and then the saved ones by name. That copy decides the
+  warning. An edit that an interrupted swap left as NAME.~RM is on the machine.
+- Every folder in review/ counts as a machine's. Those that machines.csv no longer has come last, by
+  name, and `--machine` can't name them.
+- A saved edit's setup is taken from the records, or else its note, or else its name. One that can't
+  be read, or whose setup can't be told, is reported with exit code 3. Other files are ignored.
+- A saved copy that's changed by hand is a new edit, from an unknown master.
+- A decided copy that's changed and then changed back is still decided, unless a swap or a decision
+  saw it in between.
+- `review` says "No edits are waiting." of an empty list even if a machine couldn't be read. It has no
+  `--emptied`. `accept` and `reject` only mention such a machine if the code isn't found.
+- A damaged records/NAME/edits.json makes its machine unreadable. Its saved edits are then all listed,
+  and deciding one is exit code 3, since the decision can't be recorded.
+- An `accept` that's run again after a failure may keep the old master twice, under two numbers. One
+  that stopped just after replacing the master leaves the edit undecided: it matches its master, so it
+  only waits again if that's revised.
+- A setup whose name leaves no room for .N in a file's name can't be accepted.

@@ -2,6 +2,7 @@
 import cli
 import io
 import system
+import ./edits { Edit, SetupCopy }
 import ./forecast
 import ./plant { BadInput, Library, Plant }
 import ./records
@@ -50,6 +51,11 @@ type Command =
   | plan(Options)   // preview every coming shift's swaps and the name lookup sheets
   | apply(Options)  // carry out the swaps for the next shift
   | sheet(Options)  // print just the name lookup sheets
+  | review(Scope)   // list the operators' edits that wait for a decision
+
+data Scope {
+  machine: Text?,  // list this machine's edits alone
+}
 
 data Options {
   machine: Text?,  // work on this machine alone
@@ -58,6 +64,7 @@ data Options {
 } where not emptied or machine is not none, "--emptied needs --machine, to say which was wiped"
 
 Command is cli.Cli
+Scope is cli.Cli { machine as "--machine NAME" }
 Options is cli.Cli { machine as "--machine NAME", shift as "--shift START" }
 
 // How a run ended. Where machines differ, the highest code counts.
@@ -75,8 +82,8 @@ data Output {
   faults: List<Text> = [],  // for standard error
 }
 
-fn chosen_machines(whole: Plant, options: Options) -> List<Machine> {
-  name = options.machine else return whole.machines
+fn chosen_machines(whole: Plant, only: Text?) -> List<Machine> {
+  name = only else return whole.machines
   [
     whole.machines.first_where(machine => machine.name == name)
       else fail BadInput { message: "machines.csv has no machine named {name}" },
@@ -129,7 +136,7 @@ fn each_machine(
     edit Text,
   ) -> Status fails io.Error | plant.SharedFolder | records.Damaged | survey.Empty | swap.Disturbed,
 ) -> Output {
-  library = plant.read_library(jobs)
+  library = plant.read_library(jobs.map(job => job.setup))
   var output = Output {}
   for machine in machines {
     var text = ""
@@ -160,7 +167,7 @@ fn preview(options: Options, has_swaps: Bool) -> Output {
   claim never uses files except [files.read, io.lock]
 
   whole = plant.load()
-  machines = chosen_machines(whole, options)
+  machines = chosen_machines(whole, options.machine)
   _turn = plant.lock(shared: true)
   first = first_shift(whole, options)
   each_machine(machines, whole.jobs, (machine, own, library, edit text) => {
@@ -236,7 +243,7 @@ fn apply(options: Options) -> Output {
   }
 
   whole = plant.load()
-  machines = chosen_machines(whole, options)
+  machines = chosen_machines(whole, options.machine)
   _turn = plant.lock(shared: false)
   shift = shift_to_apply(whole, options)
   each_machine(machines, whole.jobs, (machine, own, library, edit text) => {
@@ -305,6 +312,39 @@ fn load_machine(
   }
 }
 
+// The waiting edits, in the order that they're listed, and the faults that may have hidden some.
+data Findings { edits: List<Edit>, faults: List<Text> }
+
+fn find_edits(whole: Plant, machines: [Machine]) -> Findings {
+  // No jobs are passed, since only a file with a recorded name can be an edit.
+  var seen = Map<Text, List<SetupCopy>>()
+  surveyed = each_machine(machines, [], (machine, _, library, edit _text) => {
+    plant.check_folder(machine, whole.machines)
+    folder = io.Folder.open_to_read("machines/{machine.name}")
+    seen[machine.name] = edits.on_machine(folder, survey.survey(folder, machine, [], library))
+    :done
+  })
+
+  var findings = Findings { edits: [], faults: surveyed.faults }
+  for machine, copies in seen {
+    library = plant.read_library(copies.map(found => found.setup))
+    findings.edits.append(edits.waiting(machine, copies, library))
+  }
+
+  findings
+}
+
+fn list_edits(scope: Scope) -> Output {
+  claim never uses files except [files.read, io.lock]
+
+  whole = plant.load()
+  machines = chosen_machines(whole, scope.machine)
+  _turn = plant.lock(shared: true)
+  findings = find_edits(whole, machines)
+  status: Status = if findings.faults.is_empty() { :done } else { :fault }
+  Output { code: status.code, sections: [report.waiting(findings.edits)], faults: findings.faults }
+}
+
 fn run(command: Command) -> Output {
   // Output that nobody is reading, as in a pager, can't hold up this swap or a later one. All
   // that's logged is a wait for the lock.
@@ -317,6 +357,7 @@ fn run(command: Command) -> Output {
     :plan(options) => preview(options, has_swaps: true)
     :apply(options) => apply(options)
     :sheet(options) => preview(options, has_swaps: false)
+    :review(scope) => list_edits(scope)
   }
 }
 

@@ -1,6 +1,8 @@
 // These tests run the real main on a simulated plant.
+import codec
 import file_details
 import io
+import sha256
 import sim
 import server/scenarios {
   CommandResult, check_concurrent, power_loss, main_host, move_clock, read_file, read_file_bytes,
@@ -1366,5 +1368,90 @@ test "each machine's sheet warns of just its own unrecorded names" with scenario
 
         """,
     }
+  })
+}
+
+// The code of an edit to one of p1's setups.
+fn code_of(setup: Str, contents: Str) -> Text {
+  codec.hex(sha256.sha256("p1\n{setup}\n{contents}")).first_bytes(8)
+}
+
+// What `review` prints, when it finds no fault.
+fn listing() -> Text {
+  result = run_command("review")
+  expect result.exit_code == 0 and result.stderr == ""
+  result.stdout
+}
+
+const nothing_waits = "No edits are waiting.\n"
+const stale_warning = "  Made from an older or unknown master.\n"
+const tuned_changes = "  - line 1: melt = 205\n  + line 1: melt = 209\n"
+
+// The first line of the tuned lid's entry.
+fn tuned_at(place: Str) -> Text { "{code_of("lid.set", tuned)}  p1  lid.set  {place}\n" }
+
+// Both machines are loaded for the morning, and an operator has tuned p1's lid.
+fn with_tuned_lid(scene: fn()) {
+  with_plant(() => {
+    _ = apply_at("05:50")
+    write_file("machines/p1/LID.SET", tuned)
+    scene()
+  })
+}
+
+test "review lists the edits on machines, by machines.csv and then by setup" with scenarios {
+  with_tuned_lid(() => {
+    write_file("machines.csv", "machine,slots\np2,1\np1,2\n")
+    write_file("machines/p1/BOTTL8YR.SET", "melt = 220\nhold = 5\n")
+    write_file("machines/p2/TUB.SET", "melt\u{1b}[2J\n")
+    before = written_files()
+    expect listing().lines().map(line => copy line.cut_text("  p").1 else line) == [
+      "2  tub.set  on the machine as TUB.SET",
+      "  - line 1: melt = 240",
+      "  + line 1: melt\u{fffd}[2J",
+      "1  caps/bottle-cap-28mm.set  on the machine as BOTTL8YR.SET",
+      "  - line 2: hold = 4.5",
+      "  + line 2: hold = 5",
+      "1  lid.set  on the machine as LID.SET",
+      "  - line 1: melt = 205",
+      "  + line 1: melt = 209",
+    ]
+
+    expect run_command("review --machine p1").stdout.lines() == listing().lines()[3..]
+    expect run_command("review --machine p9") == refusal("machines.csv has no machine named p9")
+    expect written_files() == before
+  })
+}
+
+test "review compares an edit with today's master, and warns if it came from another"
+    with scenarios {
+  with_tuned_lid(() => {
+    first = tuned_at("on the machine as LID.SET")
+    expect listing() == first + tuned_changes
+    write_file("library/lid.set", "melt = 200\n")
+    expect listing() == first + stale_warning + tuned_changes.replace("205", "200")
+    write_file("library/lid.set", lid)
+    remove_file("records/p1/originals/LID")
+    expect listing() == first + stale_warning + tuned_changes
+    remove_file("library/lid.set")
+    expect listing() == first + "  Its master can't be read.\n"
+  })
+}
+
+test "a copy that matches its master, or what was loaded, doesn't wait" with scenarios {
+  with_tuned_lid(() => {
+    write_file("library/lid.set", tuned)
+    write_file("library/tub.set", "melt = 235\n")
+    write_file("machines/p1/MINE.SET", "not ours")
+    expect listing() == nothing_waits
+  })
+}
+
+test "an edit that an interrupted swap moved aside is listed, once" with scenarios {
+  with_tuned_lid(() => {
+    write_file("machines/p1/LID.~RM", tuned)
+    expect listing() == tuned_at("on the machine as LID.SET") + tuned_changes
+    remove_file("machines/p1/LID.SET")
+    expect listing() == tuned_at("on the machine as LID.~RM") + tuned_changes
   })
 }

@@ -68,16 +68,16 @@ pub fn time_until(shift: Shift) -> Duration {
   }
 }
 
-// The masters that some jobs need. Each is read once, so all the machines get the same revision.
+// The masters of some setups. Each is read once, so all the machines get the same revision.
 pub data Library {
   masters: Map<Text, List<u8>> = Map(),
   unreadable: Map<Text, Text> = Map(),  // why each of the others can't be read
 }
 
-pub fn read_library(jobs: [Job]) -> Library {
+pub fn read_library(setups: [Text]) -> Library {
   folder = io.Folder.open_to_read("library") catch e { fail BadInput { message: e.unquoted() } }
   var library = Library {}
-  for setup in Set.of(jobs.map(job => job.setup)) {
+  for setup in Set.of(setups) {
     library.masters[setup] = folder.read(setup) catch e {
       library.unreadable[setup] = e.unquoted()
       continue

@@ -3,6 +3,7 @@
 import printf
 import unicode
 import ./changes
+import ./edits { Edit }
 import ./forecast { Obstacle, ShiftPlan }
 import ./planner { Batch }
 import ./plant { Library }
@@ -155,5 +156,23 @@ pub fn sheet(found: Survey, jobs: [Job]) -> Text {
     text.add(line(1, "Not final until applied: {unrecorded.join(", ")}"))
   }
 
+  text
+}
+
+// What `review` prints.
+pub fn waiting(edits: [Edit]) -> Text {
+  if edits.is_empty() { line(0, "No edits are waiting.") } else { edits.map(entry).join("") }
+}
+
+fn entry(waiting: Edit) -> Text {
+  shown = waiting.shown
+  place = match shown.place {
+    :held(file) | :aside(file) => "on the machine as {file}"
+  }
+
+  var text = line(0, "{waiting.code()}  {waiting.machine}  {shown.setup}  {place}")
+  if waiting.master is none { return text + line(1, "Its master can't be read.") }
+  if not waiting.is_from_master() { text.add(line(1, "Made from an older or unknown master.")) }
+  for change in changes.describe(waiting.master, shown.contents) { text.add(line(1, change)) }
   text
 }

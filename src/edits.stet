@@ -5,12 +5,13 @@ import sha256
 import ./names
 import ./plant { Library }
 import ./records
+import ./review
 import ./survey { Survey }
 
 const code_length = 8
 
 // A file on the machine is `aside` if an interrupted swap was unloading it.
-pub type Place = held(file: Text) | aside(file: Text)
+pub type Place = held(file: Text) | aside(file: Text) | saved(name: Text)
 
 pub data SetupCopy { setup: Text, contents: List<u8>, place: Place, original: List<u8>? }
 
@@ -45,6 +46,16 @@ pub fn on_machine(folder: io.Folder, found: Survey) -> List<SetupCopy> {
   }
 
   copies
+}
+
+// The copies that were saved for review, by name.
+pub fn saved(machine: Str, edit faults: List<Text>) -> List<SetupCopy> {
+  review.read_all(machine, edit faults).map(file => SetupCopy {
+    setup: file.setup,
+    contents: file.contents,
+    place: :saved(file.name),
+    original: none,
+  })
 }
 
 // A machine's waiting edits, by setup. Each is shown at the first of `copies` that waits.

@@ -7,6 +7,7 @@ import ./forecast
 import ./plant { BadInput, Library, Plant }
 import ./records
 import ./report
+import ./review
 import ./schedule { Job, Machine, Shift }
 import ./survey
 import ./swap
@@ -315,7 +316,9 @@ fn load_machine(
 // The waiting edits, in the order that they're listed, and the faults that may have hidden some.
 data Findings { edits: List<Edit>, faults: List<Text> }
 
-fn find_edits(whole: Plant, machines: [Machine]) -> Findings {
+fn find_edits(whole: Plant, only: Text?) -> Findings {
+  machines = chosen_machines(whole, only)
+
   // No jobs are passed, since only a file with a recorded name can be an edit.
   var seen = Map<Text, List<SetupCopy>>()
   surveyed = each_machine(machines, [], (machine, _, library, edit _text) => {
@@ -326,7 +329,18 @@ fn find_edits(whole: Plant, machines: [Machine]) -> Findings {
   })
 
   var findings = Findings { edits: [], faults: surveyed.faults }
-  for machine, copies in seen {
+
+  // A machine's saved edits still wait after it has been taken out of machines.csv.
+  var owners = Set.of(machines.map(machine => machine.name))
+  if only is none {
+    owners.extend(review.machines() catch e {
+      findings.faults.push(e.unquoted())
+      []
+    })
+  }
+
+  for machine in owners {
+    copies = (seen.swap_remove(machine) else []) + edits.saved(machine, edit findings.faults)
     library = plant.read_library(copies.map(found => found.setup))
     findings.edits.append(edits.waiting(machine, copies, library))
   }
@@ -338,9 +352,8 @@ fn list_edits(scope: Scope) -> Output {
   claim never uses files except [files.read, io.lock]
 
   whole = plant.load()
-  machines = chosen_machines(whole, scope.machine)
   _turn = plant.lock(shared: true)
-  findings = find_edits(whole, machines)
+  findings = find_edits(whole, scope.machine)
   status: Status = if findings.faults.is_empty() { :done } else { :fault }
   Output { code: status.code, sections: [report.waiting(findings.edits)], faults: findings.faults }
 }

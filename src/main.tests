@@ -1455,3 +1455,87 @@ test "an edit that an interrupted swap moved aside is listed, once" with scenari
     expect listing() == tuned_at("on the machine as LID.~RM") + tuned_changes
   })
 }
+
+const old_rescue = "review/p1/2030-01-06T1400_LID.SET"
+
+// Saves an edit of the lid as an earlier version did.
+fn save_old_edit(path: Str, contents: Str) {
+  write_file(path, contents)
+  write_file(
+    "{path}.notes.txt",
+    "Setup:    lid.set\nMachine:  p1, as LID.SET\nUnloaded: before the 2030-01-06 14:00 shift\n",
+  )
+}
+
+fn old_entry() -> Text {
+  tuned_at("saved as {old_rescue}") + stale_warning + tuned_changes
+}
+
+test "an edit is shown at its first place: the machine, and then saved copies by name"
+    with scenarios {
+  with_tuned_lid(() => {
+    for path in ["review/p1/2030-01-06T2200_LID.SET", old_rescue] { save_old_edit(path, tuned) }
+    expect listing() == tuned_at("on the machine as LID.SET") + tuned_changes
+
+    write_file("machines/p1/LID.SET", "melt = 211\n")
+    expect listing().contains("on the machine") and listing().ends_with("= 211\n{old_entry()}")
+
+    write_file("library/lid.set", tuned)
+    expect not listing().contains("saved as")
+  })
+}
+
+test "a machine that can't be read is reported as by plan, and its saved edits are listed"
+    with scenarios {
+  with_tuned_lid(() => {
+    save_old_edit(old_rescue, tuned)
+    _ = empty_out("p1")
+    match each(0..3) {
+      0 => main_host().run_function(() => io.remove("machines/p1"))
+      1 => write_file("records/p1/names.json", "damaged")
+      else => {}
+    }
+
+    expect run_command("review")
+      == CommandResult { exit_code: 3, stdout: old_entry(), stderr: run_command("plan").stderr }
+  })
+}
+
+test "a saved edit stays listed without its note, its records or its row in machines.csv"
+    with scenarios {
+  with_plant(() => {
+    _ = apply_at("05:50")
+    save_old_edit(old_rescue, tuned)
+    match each(0..4) {
+      0 => remove_file("{old_rescue}.notes.txt")
+      1 => write_file("{old_rescue}.notes.txt", "Ask the night shift.\n")
+      2 => remove_file("records/p1/names.json")
+      else => {
+        write_file("machines.csv", "machine,slots\np2,1\n")
+        write_file("schedule.csv", lone_day)
+      }
+    }
+
+    expect listing() == old_entry()
+    expect run_command("review --machine p2").stdout == nothing_waits
+  })
+}
+
+test "other files in review/ are ignored, and a saved edit that can't be read hides no other"
+    with scenarios {
+  with_plant(() => {
+    _ = apply_at("05:50")
+    save_old_edit(old_rescue, tuned)
+    for path in ["review/TODO", "review/p1/TO_DO", "review/p1/done/x", "{old_rescue}.bak"] {
+      write_file(path, "not an edit")
+    }
+
+    expect listing() == old_entry()
+
+    path = each("review/p1/2030-01-05T0600_JAR.SET", "review/p1/2030-01-05T0600_LID.SET/x")
+    write_file(path, "unknown")
+    result = run_command("review")
+    expect result.exit_code == 3 and result.stdout == old_entry()
+    expect result.stderr.starts_with("recipes: p1: {path.trim_suffix("/x")}")
+  })
+}

@@ -7,6 +7,7 @@ import ./edits { Edit }
 import ./forecast { Obstacle, ShiftPlan }
 import ./planner { Batch }
 import ./plant { Library }
+import ./review
 import ./schedule { Job, Shift }
 import ./survey { Survey }
 import ./swap { Event }
@@ -168,6 +169,7 @@ fn entry(waiting: Edit) -> Text {
   shown = waiting.shown
   place = match shown.place {
     :held(file) | :aside(file) => "on the machine as {file}"
+    :saved(name) => "saved as {review.shown_path(waiting.machine, name)}"
   }
 
   var text = line(0, "{waiting.code()}  {waiting.machine}  {shown.setup}  {place}")

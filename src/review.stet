@@ -1,6 +1,9 @@
 // Keeps operators' edits in review/MACHINE, for an engineer to look at.
 import io
+import time
 import ./changes
+import ./names
+import ./records
 import ./schedule { Shift }
 
 // Where an edited setup came from. `shift` is the one that it made way for.
@@ -9,6 +12,8 @@ pub data Source { machine: Text, shift: Shift, file: Text, setup: Text, original
 // How much of a file's name is kept in review/. The rest of a 255-byte name is left for the shift,
 // the copy's number and the note's ending.
 const max_name_bytes = 200
+
+const note_ending = ".notes.txt"
 
 // Saves an edited setup durably, beside a note of what changed, and returns where. It never
 // replaces different contents, and reuses the copy that an interrupted run made.
@@ -49,11 +54,12 @@ pub fn save(source: Source, contents: [u8]) -> Text {
 
   io.save(path_of(machine, name), contents)
   io.save(path_of(machine, note_name(name)), note(source, contents))
-  "review/{machine}/{name}"
+  shown_path(machine, name)
 }
 
+pub fn shown_path(machine: Str, name: Str) -> Text { "review/{machine}/{name}" }
 fn path_of(machine: Str, name: Str) -> Path { "review/{machine}/{name}" }
-fn note_name(name: Str) -> Text { "{name}.notes.txt" }
+fn note_name(name: Str) -> Text { name + note_ending }
 
 fn note(source: Source, contents: [u8]) -> Text {
   """
@@ -74,4 +80,66 @@ fn holds_other(path: Path, contents: [u8]) -> Bool {
 
   there = io.read(path) catch io.Error { reason: :missing, .. } { return false }
   there != contents
+}
+
+pub data Saved { name: Text, setup: Text, contents: List<u8> }
+
+// The names in review/, which include machines that the plant no longer has.
+pub fn machines() -> List<Text> { names_in("review") }
+
+// A machine's saved edits, by name. One that can't be read adds to `faults`, and hides no other.
+pub fn read_all(machine: Str, edit faults: List<Text>) -> List<Saved> {
+  listed = names_in("review/{machine}") catch e {
+    faults.push("{machine}: {e.unquoted()}")
+    return []
+  }
+
+  var all = List<Saved>()
+  for name in listed {
+    if name.ends_with(note_ending) { continue }
+    {
+      if setup_of(machine, name) is some(setup) {
+        all.push(Saved { name, setup, contents: io.read(path_of(machine, name)) })
+      }
+    } catch e {
+      message = match e {
+        io.Error(failure) => failure.unquoted()
+        records.Damaged(damage) => damage.message
+      }
+
+      faults.push("{machine}: {message}")
+    }
+  }
+
+  all
+}
+
+fn names_in(folder: Path) -> List<Text> {
+  io.list_names(folder) catch io.Error { reason: :missing | :not_folder, .. } { [] }
+}
+
+// Returns none for a file that isn't a saved edit.
+fn setup_of(machine: Str, name: Str) -> Text? {
+  if noted_setup(machine, name) is some(setup) { return setup }
+
+  // A run can be stopped between an edit and its note.
+  (stamp, some(file)) = name.cut('_') else return none
+  is_named_by_us = time.Date.parse(stamp.cut('T').0) is not none
+    and file == names.file_name(names.stem_of_file(file), file)
+  if not is_named_by_us { return none }
+  for stem, setup in records.read_names(machine) {
+    if names.file_name(stem, setup).last_bytes(max_name_bytes) == file { return setup }
+  }
+
+  fail records.Damaged { message: "{shown_path(machine, name)} has no note to name its setup" }
+}
+
+fn noted_setup(machine: Str, name: Str) -> Text? {
+  note = io.read(path_of(machine, note_name(name))) catch io.Error { reason: :missing, .. } {
+    return none
+  }
+
+  text = note.utf8_lossy()
+  (first, some(_)) = text.cut_text("\nMachine:") else return none
+  (try first.strip_prefix("Setup:")).trim()
 }

@@ -2,6 +2,7 @@
 import codec
 import io
 import sha256
+import ./ledger { Digest, Ledger }
 import ./names
 import ./plant { Library }
 import ./records
@@ -13,7 +14,13 @@ const code_length = 8
 // A file on the machine is `aside` if an interrupted swap was unloading it.
 pub type Place = held(file: Text) | aside(file: Text) | saved(name: Text)
 
-pub data SetupCopy { setup: Text, contents: List<u8>, place: Place, original: List<u8>? }
+pub data SetupCopy {
+  setup: Text,
+  contents: List<u8>,
+  place: Place,
+  original: Digest?,  // the master that it was loaded from, if that's known
+  needs_decision: Bool,
+}
 
 // An edit, with the first of its copies that waits. `master` is none if it can't be read.
 pub data Edit { machine: Text, shown: SetupCopy, master: List<u8>? }
@@ -24,7 +31,9 @@ pub fn Edit.code(self) -> Text {
 }
 
 // Whether the edit is known to have been made from today's master.
-pub fn Edit.is_from_master(self) -> Bool { @master is not none and @shown.original == @master }
+pub fn Edit.is_from_master(self) -> Bool {
+  @master is some(master) and @shown.original == Digest.of(master)
+}
 
 // The copies of setups in a machine's folder, edited or not.
 pub fn on_machine(folder: io.Folder, found: Survey) -> List<SetupCopy> {
@@ -32,16 +41,19 @@ pub fn on_machine(folder: io.Folder, found: Survey) -> List<SetupCopy> {
     setup: found.setup_of(stem),
     contents: held.contents,
     place: :held(held.file),
-    original: held.original,
+    original: held.original.map(master => Digest.of(master)),
+    needs_decision: held.original != held.contents,
   })
 
   for file in found.half_unloaded {
     stem = names.stem_of_file(file)
+    (contents, original) = (folder.read(file), records.read_original(found.machine.name, stem))
     copies.push(SetupCopy {
       setup: found.setup_of(stem),
-      contents: folder.read(file),
+      contents,
       place: :aside(file),
-      original: records.read_original(found.machine.name, stem),
+      original: original.map(master => Digest.of(master)),
+      needs_decision: original != contents,
     })
   }
 
@@ -50,11 +62,22 @@ pub fn on_machine(folder: io.Folder, found: Survey) -> List<SetupCopy> {
 
 // The copies that were saved for review, by name.
 pub fn saved(machine: Str, edit faults: List<Text>) -> List<SetupCopy> {
-  review.read_all(machine, edit faults).map(file => SetupCopy {
+  known = ledger.read(machine) catch e {
+    message = match e {
+      io.Error(failure) => failure.unquoted()
+      records.Damaged(damage) => damage.message
+    }
+
+    faults.push_unique("{machine}: {message}")
+    Ledger {}
+  }
+
+  review.read_all(machine, known, edit faults).map(file => SetupCopy {
     setup: file.setup,
     contents: file.contents,
     place: :saved(file.name),
-    original: none,
+    original: known.rescue_of(file.name, file.contents)?.original,
+    needs_decision: true,
   })
 }
 
@@ -63,7 +86,7 @@ pub fn waiting(machine: Text, copies: [SetupCopy], library: Library) -> List<Edi
   var edits = List<Edit>(), seen = Set<(Text, List<u8>)>()
   for shown in copies {
     master: read List<u8>? = library.masters.get(shown.setup)
-    if shown.original == shown.contents or master == shown.contents { continue }
+    if not shown.needs_decision or master == shown.contents { continue }
     if seen.add((shown.setup, shown.contents)) { edits.push(Edit { machine, shown, master }) }
   }
 

@@ -1539,3 +1539,44 @@ test "other files in review/ are ignored, and a saved edit that can't be read hi
     expect result.stderr.starts_with("recipes: p1: {path.trim_suffix("/x")}")
   })
 }
+
+const rescue = "review/p1/2030-01-07T1400_LID.SET"
+
+test "a saved edit has the warning unless it was loaded from today's master" with scenarios {
+  with_tuned_lid(() => {
+    is_revised_first = each(false, true)
+    if is_revised_first { write_file("library/lid.set", "melt = 200\n") }
+    _ = apply_at("13:50")
+    write_file("library/lid.set", "melt = 200\n")
+    expect listing().starts_with(tuned_at("saved as {rescue}") + stale_warning)
+
+    // What was loaded under that name since makes no difference.
+    expect run_command("apply --shift 2030-01-07T06:00").exit_code == 0
+    expect listing().contains(stale_warning)
+    write_file("library/lid.set", lid)
+    expect listing() == tuned_at("saved as {rescue}") + tuned_changes
+
+    write_file(rescue, "melt = 208\n")
+    expect listing().contains(stale_warning)
+  })
+}
+
+test "a saved edit is listed, with the warning, if its ledger is damaged" with scenarios {
+  with_tuned_lid(() => {
+    _ = apply_at("13:50")
+    write_file("records/p1/edits.json", "damaged")
+    result = run_command("review")
+    expect result.stdout == tuned_at("saved as {rescue}") + stale_warning + tuned_changes
+    expect result.exit_code == 3 and result.stderr.lines().size == 1
+    expect result.stderr.starts_with("recipes: p1: records/p1/edits.json is damaged")
+  })
+}
+
+test "an edit is listed, with no warning, wherever its rescue is stopped" with scenarios {
+  with_busy_swap(() => {
+    _ = simulate(() => run_command(evening))
+    expect listing().starts_with(code_of("lid.set", tuned)) and listing().lines().size == 3
+    expect run_command("apply --shift 2030-01-07T22:00").exit_code == 0
+    expect listing().starts_with(code_of("lid.set", tuned)) and listing().lines().size == 3
+  })
+}

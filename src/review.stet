@@ -2,6 +2,7 @@
 import io
 import time
 import ./changes
+import ./ledger { Digest, Ledger, Rescue }
 import ./names
 import ./records
 import ./schedule { Shift }
@@ -23,14 +24,16 @@ pub fn save(source: Source, contents: [u8]) -> Text {
     any io.save(_, saved, durable) returned _ { saved == contents and durable }
   }
 
-  // It writes only in this machine's review folder.
+  // It writes only in this machine's review folder, and its ledger.
   claim before io.save(path) {
-    any name: Text { path == path_of(source.machine, name) }
+    path == ledger.path_of(source.machine)
+      or any name: Text { path == path_of(source.machine, name) }
   }
 
   // The edit goes where nothing else was, and all that follows it is its note.
   claim before io.save(path, saved) {
-    (saved == contents
+    (path == ledger.path_of(source.machine) and ledger.save never returned _)
+      or (saved == contents
         and last holds_other(seen, compared) returned false
         and seen == path
         and compared == contents)
@@ -52,6 +55,15 @@ pub fn save(source: Source, contents: [u8]) -> Text {
     name = "{stamp}-{copies}_{file}"
   }
 
+  // The ledger comes first, so that the copy is never there without its entry.
+  var known = ledger.read(machine)
+  known.rescues[name] = Rescue {
+    setup: source.setup,
+    contents: Digest.of(contents),
+    original: source.original.map(master => Digest.of(master)),
+  }
+
+  ledger.save(machine, known)
   io.save(path_of(machine, name), contents)
   io.save(path_of(machine, note_name(name)), note(source, contents))
   shown_path(machine, name)
@@ -88,7 +100,7 @@ pub data Saved { name: Text, setup: Text, contents: List<u8> }
 pub fn machines() -> List<Text> { names_in("review") }
 
 // A machine's saved edits, by name. One that can't be read adds to `faults`, and hides no other.
-pub fn read_all(machine: Str, edit faults: List<Text>) -> List<Saved> {
+pub fn read_all(machine: Str, known: Ledger, edit faults: List<Text>) -> List<Saved> {
   listed = names_in("review/{machine}") catch e {
     faults.push("{machine}: {e.unquoted()}")
     return []
@@ -98,7 +110,7 @@ pub fn read_all(machine: Str, edit faults: List<Text>) -> List<Saved> {
   for name in listed {
     if name.ends_with(note_ending) { continue }
     {
-      if setup_of(machine, name) is some(setup) {
+      if setup_of(machine, name, known) is some(setup) {
         all.push(Saved { name, setup, contents: io.read(path_of(machine, name)) })
       }
     } catch e {
@@ -119,10 +131,11 @@ fn names_in(folder: Path) -> List<Text> {
 }
 
 // Returns none for a file that isn't a saved edit.
-fn setup_of(machine: Str, name: Str) -> Text? {
+fn setup_of(machine: Str, name: Text, known: Ledger) -> Text? {
+  if known.rescues.get(name) is some(rescue) { return rescue.setup }
   if noted_setup(machine, name) is some(setup) { return setup }
 
-  // A run can be stopped between an edit and its note.
+  // An earlier version may have been stopped between an edit and its note.
   (stamp, some(file)) = name.cut('_') else return none
   is_named_by_us = time.Date.parse(stamp.cut('T').0) is not none
     and file == names.file_name(names.stem_of_file(file), file)

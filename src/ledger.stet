@@ -1,0 +1,45 @@
+// What we remember about a machine's edits, in records/MACHINE/edits.json.
+import codec
+import io
+import json { Json }
+import sha256
+import ./records { Damaged }
+
+// Stands for a file's bytes.
+pub data Digest { sha256: Text }
+
+pub fn Digest.of(contents: [u8]) -> Digest { Digest { sha256: codec.hex(sha256.sha256(contents)) } }
+
+// An edit that was saved for review. `original` is the master that it was loaded from, if known.
+pub data Rescue { setup: Text, contents: Digest, original: Digest? }
+
+pub data Ledger {
+  rescues: Map<Text, Rescue> = Map(),  // by name in review/MACHINE
+}
+
+pub Ledger is Json { is_saved = true }
+
+// What's known of a saved copy. Nothing is, if it has been changed since.
+pub fn Ledger.rescue_of(self, name: Text, contents: [u8]) -> Rescue? {
+  rescue = try @rescues.get(name)
+  if rescue.contents == Digest.of(contents) { rescue } else { none }
+}
+
+pub fn path_of(machine: Str) -> Path { "records/{machine}/edits.json" }
+
+pub fn read(machine: Str) -> Ledger {
+  saved = io.read(path_of(machine)) catch io.Error { reason: :missing, .. } { return Ledger {} }
+  json.decode_saved<Ledger>(saved) catch e {
+    fail Damaged { message: "records/{machine}/edits.json is damaged: {e}" }
+  }
+}
+
+pub fn save(machine: Str, ledger: Ledger) {
+  claim never uses files except [io.make_folders, io.save]
+  claim before io.save(path, _, durable) { path == path_of(machine) and durable }
+  claim if succeeds { io.save returned _ }
+
+  io.make_folders("records")  // This syncs it, in case an interrupted run made it.
+  io.make_folders("records/{machine}")
+  io.save(path_of(machine), "{json.pretty(json.encode(ledger))}\n")
+}

@@ -22,8 +22,12 @@ pub data SetupCopy {
   needs_decision: Bool,
 }
 
-// An edit, with the first of its copies that waits. `master` is none if it can't be read.
-pub data Edit { machine: Text, shown: SetupCopy, master: List<u8>? }
+pub data Edit {
+  machine: Text,
+  shown: SetupCopy,     // the first of its copies that waits
+  places: List<Place>,  // where all those are
+  master: List<u8>?,    // today's, unless that can't be read
+}
 
 pub fn Edit.code(self) -> Text {
   hash = sha256.sha256(concat(["{@machine}\n{@shown.setup}\n", @shown.contents]))
@@ -42,18 +46,20 @@ pub fn on_machine(folder: io.Folder, found: Survey) -> List<SetupCopy> {
     contents: held.contents,
     place: :held(held.file),
     original: held.original.map(master => Digest.of(master)),
-    needs_decision: held.original != held.contents,
+    needs_decision: held.original != held.contents and held.verdict is none,
   })
 
   for file in found.half_unloaded {
     stem = names.stem_of_file(file)
+    setup = found.setup_of(stem)
     (contents, original) = (folder.read(file), records.read_original(found.machine.name, stem))
     copies.push(SetupCopy {
-      setup: found.setup_of(stem),
+      setup,
       contents,
       place: :aside(file),
       original: original.map(master => Digest.of(master)),
-      needs_decision: original != contents,
+      needs_decision: original != contents
+        and ledger.read(found.machine.name).verdict_on(stem, setup, contents) is none,
     })
   }
 
@@ -72,24 +78,31 @@ pub fn saved(machine: Str, edit faults: List<Text>) -> List<SetupCopy> {
     Ledger {}
   }
 
-  review.read_all(machine, known, edit faults).map(file => SetupCopy {
-    setup: file.setup,
-    contents: file.contents,
-    place: :saved(file.name),
-    original: known.rescue_of(file.name, file.contents)?.original,
-    needs_decision: true,
+  review.read_all(machine, known, edit faults).map(file => {
+    rescue = known.rescue_of(file.name, file.contents)
+    SetupCopy {
+      setup: file.setup,
+      contents: file.contents,
+      place: :saved(file.name),
+      original: rescue?.original,
+      needs_decision: rescue?.is_decided != true,
+    }
   })
 }
 
 // A machine's waiting edits, by setup. Each is shown at the first of `copies` that waits.
 pub fn waiting(machine: Text, copies: [SetupCopy], library: Library) -> List<Edit> {
-  var edits = List<Edit>(), seen = Set<(Text, List<u8>)>()
+  var edits = Map<(Text, List<u8>), Edit>()
   for shown in copies {
     master: read List<u8>? = library.masters.get(shown.setup)
     if not shown.needs_decision or master == shown.contents { continue }
-    if seen.add((shown.setup, shown.contents)) { edits.push(Edit { machine, shown, master }) }
+    edits.get_or_insert((shown.setup, shown.contents), Edit {
+      machine,
+      shown,
+      places: [],
+      master,
+    }).places.push(shown.place)
   }
 
-  edits.sort_by(found => found.shown.setup)
-  edits
+  edits.values().sorted_by(found => found.shown.setup)
 }

@@ -11,13 +11,49 @@ pub data Digest { sha256: Text }
 pub fn Digest.of(contents: [u8]) -> Digest { Digest { sha256: codec.hex(sha256.sha256(contents)) } }
 
 // An edit that was saved for review. `original` is the master that it was loaded from, if known.
-pub data Rescue { setup: Text, contents: Digest, original: Digest? }
+pub data Rescue { setup: Text, contents: Digest, original: Digest?, is_decided: Bool = false }
+
+pub type Verdict = accepted | rejected
+
+// A verdict on a copy that's on the machine. `stem` is none if the machine couldn't be read then.
+pub data Decision { stem: Text?, setup: Text, contents: Digest, verdict: Verdict }
+
+fn Decision.is_about(self, stem: Text, setup: Text) -> Bool {
+  @setup == setup and (@stem is none or @stem == stem)
+}
+
+// What the machine has under a stem.
+pub data Loaded { stem: Text, setup: Text, contents: List<u8> }
 
 pub data Ledger {
+  on_machine: List<Decision> = [],
   rescues: Map<Text, Rescue> = Map(),  // by name in review/MACHINE
 }
 
 pub Ledger is Json { is_saved = true }
+
+// The latest verdict on this copy on the machine.
+pub fn Ledger.verdict_on(self, stem: Text, setup: Text, contents: [u8]) -> Verdict? {
+  @on_machine.last_where(
+    made => made.is_about(stem, setup) and made.contents == Digest.of(contents)
+  )?.verdict
+}
+
+// Drops each decision whose copy has given way to one of these, so that the same edit is a new one
+// if it's made again. One whose setup is just missing is kept, in case the file comes back.
+pub fn Ledger.keep_decisions_for(edit self, copies: [Loaded]) {
+  var kept = List<Decision>()
+  for made in @on_machine {
+    if not copies.any(now => made.is_about(now.stem, now.setup)) { kept.push(made) }
+    for now in copies {
+      if made.is_about(now.stem, now.setup) and made.contents == Digest.of(now.contents) {
+        kept.push_unique(Decision { ..made, stem: now.stem })
+      }
+    }
+  }
+
+  @on_machine = kept
+}
 
 // What's known of a saved copy. Nothing is, if it has been changed since.
 pub fn Ledger.rescue_of(self, name: Text, contents: [u8]) -> Rescue? {

@@ -2,6 +2,7 @@
 import cli
 import io
 import system
+import ./decide
 import ./edits { Edit, SetupCopy }
 import ./forecast
 import ./plant { BadInput, Library, Plant }
@@ -12,14 +13,15 @@ import ./schedule { Job, Machine, Shift }
 import ./survey
 import ./swap
 
-// Only a swap changes any file, so the claims on `carry_out` hold for the whole program. All that
-// follows it is the removal of its mark from the records.
+// Only a swap or a decision changes any file, so their claims hold for the whole program. All that
+// follows a swap is the removal of its mark from the records.
 claim never uses files except [
   files.read,
   io.lock,
   io.Folder.open_to_edit,
   swap.carry_out,
   records.mark_ready,
+  decide.reject,
 ]
 
 claim never uses records.mark_ready except [load_machine]
@@ -49,10 +51,11 @@ claim before records.save_names(machine, setups) {
 // Loads setups on molding machines that have few memory slots. Run it in the plant's folder, which
 // holds machines.csv, schedule.csv, library/ and machines/.
 type Command =
-  | plan(Options)   // preview every coming shift's swaps and the name lookup sheets
-  | apply(Options)  // carry out the swaps for the next shift
-  | sheet(Options)  // print just the name lookup sheets
-  | review(Scope)   // list the operators' edits that wait for a decision
+  | plan(Options)       // preview every coming shift's swaps and the name lookup sheets
+  | apply(Options)      // carry out the swaps for the next shift
+  | sheet(Options)      // print just the name lookup sheets
+  | review(Scope)       // list the operators' edits that wait for a decision
+  | reject(code: Text)  // turn an edit down, so that it's replaced when its setup is next needed
 
 data Scope {
   machine: Text?,  // list this machine's edits alone
@@ -313,8 +316,11 @@ fn load_machine(
   }
 }
 
-// The waiting edits, in the order that they're listed, and the faults that may have hidden some.
-data Findings { edits: List<Edit>, faults: List<Text> }
+data Findings {
+  edits: List<Edit>,                 // those that wait, in the order that they're listed
+  seen: Map<Text, List<SetupCopy>>,  // what's on each machine that could be read
+  faults: List<Text>,
+}
 
 fn find_edits(whole: Plant, only: Text?) -> Findings {
   machines = chosen_machines(whole, only)
@@ -328,7 +334,7 @@ fn find_edits(whole: Plant, only: Text?) -> Findings {
     :done
   })
 
-  var findings = Findings { edits: [], faults: surveyed.faults }
+  var findings = Findings { edits: [], seen, faults: surveyed.faults }
 
   // A machine's saved edits still wait after it has been taken out of machines.csv.
   var owners = Set.of(machines.map(machine => machine.name))
@@ -340,7 +346,7 @@ fn find_edits(whole: Plant, only: Text?) -> Findings {
   }
 
   for machine in owners {
-    copies = (seen.swap_remove(machine) else []) + edits.saved(machine, edit findings.faults)
+    copies = (findings.seen.get(machine) else []) + edits.saved(machine, edit findings.faults)
     library = plant.read_library(copies.map(found => found.setup))
     findings.edits.append(edits.waiting(machine, copies, library))
   }
@@ -358,6 +364,47 @@ fn list_edits(scope: Scope) -> Output {
   Output { code: status.code, sections: [report.waiting(findings.edits)], faults: findings.faults }
 }
 
+// A fault doesn't stop a decision, but may be why an edit isn't found.
+fn Findings.edit_with(self, code: Text) -> Edit {
+  match @edits.filter(waiting => waiting.code() == code) {
+    [only] => only
+    [] => {
+      faults = @faults.map(fault => " ({fault})").join("")
+      fail BadInput { message: "{code}: nothing waits under that code{faults}" }
+    }
+    else => fail BadInput { message: "{code}: more than one edit waits under that code" }
+  }
+}
+
+// Does `work` for the edit with this code, given what its machine holds, and reports its answer.
+fn decide_on(
+  code: Text,
+  work: fn(Edit, List<SetupCopy>?) -> Text fails BadInput | io.Error | records.Damaged,
+) -> Output {
+  whole = plant.load()
+  _turn = plant.lock(shared: false)
+  findings = find_edits(whole, none)
+  chosen = findings.edit_with(code)
+  said = work(chosen, findings.seen.get(chosen.machine)) catch e {
+    fault = match e {
+      BadInput(refusal) => fail refusal
+      io.Error(failure) => "{failure.unquoted()}. Run the command again"
+      records.Damaged(damage) => damage.message
+    }
+
+    return Output { code: Status.fault.code, faults: [fault] }
+  }
+
+  Output { sections: [report.line(0, said)] }
+}
+
+fn reject(code: Text) -> Output {
+  decide_on(code, (chosen, on_machine) => {
+    decide.reject(chosen, on_machine)
+    "Rejected {code} from {chosen.machine}."
+  })
+}
+
 fn run(command: Command) -> Output {
   // Output that nobody is reading, as in a pager, can't hold up this swap or a later one. All
   // that's logged is a wait for the lock.
@@ -371,6 +418,7 @@ fn run(command: Command) -> Output {
     :apply(options) => apply(options)
     :sheet(options) => preview(options, has_swaps: false)
     :review(scope) => list_edits(scope)
+    :reject(code) => reject(code)
   }
 }
 

@@ -1580,3 +1580,55 @@ test "an edit is listed, with no warning, wherever its rescue is stopped" with s
     expect listing().starts_with(code_of("lid.set", tuned)) and listing().lines().size == 3
   })
 }
+
+fn reject_tuned() {
+  code = code_of("lid.set", tuned)
+  expect run_command("reject {code}") == CommandResult { stdout: "Rejected {code} from p1.\n" }
+}
+
+test "a decision covers an edit's copies, and the one that's saved when it's unloaded"
+    with scenarios {
+  with_tuned_lid(() => {
+    save_old_edit(old_rescue, tuned)
+    reject_tuned()
+    expect listing() == nothing_waits
+    expect read_file("machines/p1/LID.SET") == tuned and read_file(old_rescue) == tuned
+    _ = apply_at("13:50")
+    expect read_file(rescue) == tuned and listing() == nothing_waits
+  })
+}
+
+test "an edit that's repeated after a reload waits, and is saved apart from the decided one"
+    with scenarios {
+  with_tuned_lid(() => {
+    is_saved_first = each(false, true)
+    if not is_saved_first { reject_tuned() }
+    expect run_command(evening).exit_code == 0
+    if is_saved_first { reject_tuned() }
+
+    _ = apply_at("05:51")
+    write_file("machines/p1/LID.SET", tuned)
+    expect listing() == tuned_at("on the machine as LID.SET") + tuned_changes
+    expect apply_at("05:52").contains("LID.SET will run with an operator's edits.")
+    expect run_command(evening).exit_code == 0
+    expect listing() == tuned_at("saved as review/p1/2030-01-07T1400-2_LID.SET") + tuned_changes
+  })
+}
+
+test "a code that doesn't match exactly one waiting edit is refused" with scenarios {
+  with_tuned_lid(() => {
+    // These two edits have the same code.
+    write_file("machines/p1/LID.SET", "melt = 75587\n")
+    save_old_edit(old_rescue, "melt = 108429\n")
+    expect listing().count("99dcbcb1  p1") == 2
+    before = written_files()
+    command = "reject"
+    expect run_command("{command} 99dcbcb1")
+      == refusal("99dcbcb1: more than one edit waits under that code")
+    for code in [code_of("lid.set", tuned), code_of("lid.set", lid), "99dcbcb"] {
+      expect run_command("{command} {code}") == refusal("{code}: nothing waits under that code")
+    }
+
+    expect written_files() == before
+  })
+}

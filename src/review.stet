@@ -49,18 +49,24 @@ pub fn save(source: Source, contents: [u8]) -> Text {
   io.make_folders("review")
   io.make_folders("review/{machine}")
   stamp = source.shift.label().replace(" ", "T").replace(":", "")
+  var known = ledger.read(machine)
+  is_decided = known.verdict_on(names.stem_of_file(source.file), source.setup, contents) is not none
+
+  // An edit that's repeated after a decision needs a copy of its own, or it would never wait.
   var name = "{stamp}_{file}", copies = 1
-  while holds_other(path_of(machine, name), contents) {
+  while (known.rescue_of(name, contents) is some(earlier)
+        and (earlier.setup != source.setup or (earlier.is_decided and not is_decided)))
+      or holds_other(path_of(machine, name), contents) {
     copies += 1
     name = "{stamp}-{copies}_{file}"
   }
 
   // The ledger comes first, so that the copy is never there without its entry.
-  var known = ledger.read(machine)
   known.rescues[name] = Rescue {
     setup: source.setup,
     contents: Digest.of(contents),
     original: source.original.map(master => Digest.of(master)),
+    is_decided,
   }
 
   ledger.save(machine, known)

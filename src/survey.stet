@@ -1,5 +1,6 @@
 // Finds out what a machine's folder holds, and names the setups of its jobs. It changes nothing.
 import io
+import ./ledger { Verdict }
 import ./names { Names }
 import ./plant { Library }
 import ./records
@@ -11,6 +12,7 @@ pub data Held {
   contents: List<u8>,
   original: List<u8>?,  // what was loaded, unless the record of that is lost
   master: List<u8>?,    // what the library has now, unless that can't be read
+  verdict: Verdict?,    // an engineer's, on these contents
 }
 
 // A file that matches its master has nothing to review, as after an edit was taken into the
@@ -135,6 +137,7 @@ pub fn survey(
   if files.is_empty() and not is_emptied and records.was_left_ready(machine.name) { fail Empty {} }
 
   setups = records.read_names(machine.name)
+  known = ledger.read(machine.name)
   var found = Survey {
     machine,
     names: Names(machine.name_length, setups),
@@ -164,11 +167,13 @@ pub fn survey(
     } else if file.equals_no_case_ascii(names.outgoing(stem)) {
       found.half_unloaded.push(file)
     } else if file.equals_no_case_ascii(names.file_name(stem, setup)) and not found.held.has(stem) {
+      contents = folder.read(file)
       found.held[stem] = Held {
         file,
-        contents: folder.read(file),
+        contents,
         original: records.read_original(machine.name, stem),
         master: library.current_master(setup),
+        verdict: known.verdict_on(stem, setup, contents),
       }
     } else {
       found.foreign.push(file)

@@ -3,6 +3,7 @@
 // A file is only ever under its real name when it's whole. On its way in or out it has a temporary
 // name in the same slot, and the next run clears any that a crash leaves.
 import io
+import ./ledger { Loaded }
 import ./names
 import ./planner { Batch }
 import ./plant { Library }
@@ -53,6 +54,7 @@ pub fn carry_out(
     io.Folder.rename,
     io.Folder.stage,
     io.Folder.sync,
+    ledger.save,
     records.mark_unfinished,
     records.save_names,
     records.save_original,
@@ -154,6 +156,7 @@ pub fn carry_out(
     discard(folder, found, shift, names.outgoing(stem), edit events)
   }
 
+  forget_old_decisions(found, batch, library)
   loads = batch.loads.keys().sorted()
   for at, stem in loads {
     // The prover can find this by itself, but not reliably.
@@ -166,6 +169,28 @@ pub fn carry_out(
     load(folder, machine.slots, stem, found.file_of(stem), master)
     events.push(:loaded(stem))
   }
+}
+
+// Call this after the unloads, since a decision has to last as long as its copy, and before the
+// loads, since it mustn't cover an edit of the next one.
+fn forget_old_decisions(found: Survey, batch: Batch, library: Library) {
+  var known = ledger.read(found.machine.name)
+  if known.on_machine.is_empty() { return }
+
+  var copies = List<Loaded>()
+  for stem, held in found.held {
+    if batch.unloads.has(stem) { continue }
+    copies.push(Loaded { stem, setup: found.setup_of(stem), contents: held.contents })
+  }
+
+  for stem in batch.loads {
+    setup = found.setup_of(stem)
+    copies.push(Loaded { stem, setup, contents: library.masters[setup] })
+  }
+
+  before = copy known.on_machine
+  known.keep_decisions_for(copies)
+  if known.on_machine != before { ledger.save(found.machine.name, known) }
 }
 
 // Moving a setup aside before it's read means that no last-moment edit can be removed unseen.

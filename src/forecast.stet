@@ -73,13 +73,13 @@ fn memory_of(found: Survey) -> Memory {
   }
 
   claim every stem: Text {
-    result.outdated.has(stem) == (found.held.get(stem) is some(held) and held.is_outdated())
+    result.outdated.has(stem) == (found.held.get(stem) is some(held) and held.needs_reload())
   }
 
   Memory {
     held: Set.of(found.held.keys()),
     edited: Set.of(found.held.filter((_, held) => held.is_edited()).keys()),
-    outdated: Set.of(found.held.filter((_, held) => held.is_outdated()).keys()),
+    outdated: Set.of(found.held.filter((_, held) => held.needs_reload()).keys()),
   }
 }
 

@@ -1632,3 +1632,116 @@ test "a code that doesn't match exactly one waiting edit is refused" with scenar
     expect written_files() == before
   })
 }
+
+test "a rejected copy is saved and reloaded when it's next needed" with scenarios {
+  with_tuned_lid(() => {
+    reject_tuned()
+    expect run_command("plan").stdout.lines()[..7] == [
+      "p1: 2 of 2 slots in use",
+      "  LID.SET (lid.set) was edited on the machine, and rejected:",
+      "    - line 1: melt = 205",
+      "    + line 1: melt = 209",
+      "  2030-01-07 06:00, for J1, J2",
+      "    unload  LID.SET  lid.set  (edited: will be saved for review)",
+      "    load    LID.SET  lid.set",
+    ]
+
+    expect not apply_at("05:51").contains("operator's edits")
+    expect read_file("machines/p1/LID.SET") == lid and has_copy("review/p1", tuned)
+    expect listing() == nothing_waits
+  })
+}
+
+test "a rejected copy counts as never needed" with scenarios {
+  with_tuned_lid(() => {
+    write_file("schedule.csv", "{day}\n2030-01-07 18:00,p1,J6,lid.set")
+    is_rejected = each(false, true)
+    if is_rejected { reject_tuned() }
+    _ = apply_at("13:50")
+    expect files_in("machines/p1").has("LID.SET") != is_rejected
+  })
+}
+
+test "a rejected copy that's changed further is a new edit, and stays in use" with scenarios {
+  with_tuned_lid(() => {
+    reject_tuned()
+    write_file("machines/p1/LID.SET", "melt = 211\n")
+    expect listing().starts_with(code_of("lid.set", "melt = 211\n"))
+    expect apply_at("05:51").contains("LID.SET will run with an operator's edits.")
+    write_file("machines/p1/LID.SET", tuned)
+    expect listing() == tuned_at("on the machine as LID.SET") + tuned_changes
+  })
+}
+
+test "a rejected copy that has become the master isn't an edit" with scenarios {
+  with_tuned_lid(() => {
+    reject_tuned()
+    write_file("library/lid.set", tuned)
+    expect not run_command("plan").stdout.contains("edited")
+    expect not apply_at("05:51").contains("loaded")
+  })
+}
+
+test "a rejection covers the copy on a machine that couldn't be read at the time" with scenarios {
+  with_tuned_lid(() => {
+    save_old_edit(old_rescue, tuned)
+    has_it = each(false, true)
+    if not has_it { write_file("machines/p1/LID.SET", lid) }
+    share = empty_out("p1")
+    reject_tuned()
+    put_back("p1", share)
+    expect listing() == nothing_waits
+    expect apply_at("05:51").contains("rescued") == has_it
+    expect read_file("machines/p1/LID.SET") == lid and listing() == nothing_waits
+
+    write_file("machines/p1/LID.SET", tuned)
+    expect listing() == tuned_at("on the machine as LID.SET") + tuned_changes
+  })
+}
+
+test "a rejected spare under a longer name stays rejected, and doesn't cover the new copy"
+    with scenarios {
+  with_tuned_lid(() => {
+    reject_tuned()
+    write_file("machines.csv", "machine,slots,name_length\np1,4,2\np2,1,8\n")
+    _ = apply_at("05:51")
+    expect read_file("machines/p1/LID.SET") == tuned and listing() == nothing_waits
+
+    file = files_in("machines/p1").first_where(name => read_file("machines/p1/{name}") == lid)
+      else panic("the lid was loaded again")
+    write_file("machines/p1/{file}", tuned)
+    expect listing() == tuned_at("on the machine as {file}") + tuned_changes
+  })
+}
+
+test "a machine whose ledger is damaged is never called ready" with scenarios {
+  with_tuned_lid(() => {
+    save_old_edit(old_rescue, tuned)
+    reject_tuned()
+    write_file("records/p1/edits.json", "damaged")
+    before = written_files()
+    for command in ["apply --machine p1", "reject {code_of("lid.set", tuned)}"] {
+      result = run_command(command)
+      expect result.exit_code == 3 and result.stdout == "" and written_files() == before
+    }
+
+    expect run_command("review").stderr == run_command("plan").stderr
+  })
+}
+
+test "wherever its reload is stopped, a rejected copy neither runs nor waits again" with scenarios {
+  with_tuned_lid(() => {
+    reject_tuned()
+    result = simulate(() => run_command("apply --machine p1 --shift 2030-01-07T06:00"))
+    if result.stdout.contains("Ready.") { expect read_file("machines/p1/LID.SET") == lid }
+    expect listing() == nothing_waits
+
+    expect run_command("apply --shift 2030-01-07T{each("06:00", "14:00")}").exit_code == 0
+    expect run_command("apply --shift 2030-01-07T06:00").exit_code == 0
+    power_loss()
+    expect read_file("machines/p1/LID.SET") == lid and has_copy("review/p1", tuned)
+    expect listing() == nothing_waits
+    write_file("machines/p1/LID.SET", tuned)
+    expect listing() == tuned_at("on the machine as LID.SET") + tuned_changes
+  })
+}

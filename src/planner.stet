@@ -5,7 +5,7 @@
 pub data Memory {
   held: Set<Text>,
   edited: Set<Text> = Set(),    // those that an operator has changed
-  outdated: Set<Text> = Set(),  // those whose master has been revised since they were loaded
+  outdated: Set<Text> = Set(),  // those that were rejected, or whose master has been revised
 }
 
 // The swaps at one shift change. All the unloads come first. An outdated setup that the shift needs

@@ -57,7 +57,8 @@ fn state(found: Survey) -> Text {
     name = "{held.file} ({found.setup_of(stem)})"
     if held.is_outdated() { text.add(line(1, "{name} has a newer master.")) }
     if held.is_edited() {
-      text.add(line(1, "{name} was edited on the machine:"))
+      verdict = if held.is_rejected() { ", and rejected" } else { "" }
+      text.add(line(1, "{name} was edited on the machine{verdict}:"))
       for change in changes.describe(held.original, held.contents) { text.add(line(2, change)) }
     }
   }

@@ -34,6 +34,22 @@ pub fn Held.is_outdated(self) -> Bool {
   @master is some(master) and master != @contents and @original != master
 }
 
+pub fn Held.is_rejected(self) -> Bool { @verdict == :rejected and @is_edited() }
+
+// Whether this copy is replaced before its setup runs again. An edit that was accepted only needs
+// that once it's no longer the master.
+pub fn Held.needs_reload(self) -> Bool {
+  // A job never runs on a rejected copy, unless those bytes have since become the master.
+  claim if @verdict == :rejected and @master is some(master) and not result { @contents == master }
+
+  // Without a verdict, only a revised master replaces a copy.
+  claim if @is_outdated() { result }
+  claim if @verdict is none { result == @is_outdated() }
+  claim if @master == @contents { not result }
+
+  @is_outdated() or (@verdict is not none and @is_edited())
+}
+
 pub data Survey {
   machine: Machine,
   names: Names,

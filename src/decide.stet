@@ -1,9 +1,100 @@
-// Carries out an engineer's decision on an edit.
+// Carries out an engineer's decision on an edit. This is the only code that changes the library.
+import io
 import ./edits { Edit, SetupCopy }
 import ./ledger { Decision, Digest, Ledger, Loaded, Rescue, Verdict }
 import ./names
+import ./plant { BadInput }
+import ./records
 
-// `on_machine` is what the edit's machine holds, unless that couldn't be read.
+// The edit has become the master, but the records don't say so.
+pub data Unrecorded { failure: io.Error }
+
+// Makes an edit the master, and returns where the old one is kept. `on_machine` is what the edit's
+// machine holds, unless that couldn't be read.
+pub fn accept(chosen: Edit, on_machine: List<SetupCopy>?, may_overwrite: Bool) -> Text {
+  (machine, setup, contents) = (chosen.machine, chosen.shown.setup, chosen.shown.contents)
+  master = chosen.master
+    else fail BadInput { message: "{chosen.code()}: the master of {setup} can't be read" }
+  if not chosen.is_from_master() and not may_overwrite {
+    fail BadInput {
+      message: "{chosen.code()} was made from an older or unknown master, and could undo a "
+        + "revision of {setup}. To accept it anyway, use --overwrite",
+    }
+  }
+
+  known = ledger.read(machine)
+  kept_as = keep_in_history(setup, master)
+  replace_master(setup, master, contents)
+
+  // The records come last, or a failure could hide an edit that the library never got.
+  {
+    if on_machine is some(copies) {
+      for stem in stems_with_only(chosen.shown, copies.filter_map(loaded)) {
+        records.save_original(machine, stem, contents)
+      }
+    }
+
+    ledger.save(machine, decided(known, chosen, on_machine, :accepted))
+  } catch failure {
+    fail Unrecorded { failure }
+  }
+
+  kept_as
+}
+
+// A new master has this name, beside the old one, until it's whole.
+fn draft_of(setup: Str) -> Text {
+  (folder, some(_)) = setup.cut_last('/') else return ".accepting"
+  "{folder}/.accepting"
+}
+
+// Fails if somebody has revised the master since it was `kept`.
+fn replace_master(setup: Str, kept: [u8], contents: [u8]) {
+  (library, draft) = (io.Folder.open_to_edit("library"), draft_of(setup))
+  library.remove(draft)  // An interrupted run may have left one.
+  {
+    library.stage(setup, contents, at: draft)
+    if library.read(setup) != kept { fail library.error(setup, :changed) }
+    library.rename(draft, setup)
+  } catch e {
+    library.remove(draft) catch _ {}  // The first failure is the one to report.
+    fail e
+  }
+}
+
+// Saves a master durably under the next number, and returns where.
+fn keep_in_history(setup: Str, master: [u8]) -> Text {
+  io.make_folders("history")
+  history = io.Folder.open_to_edit("history")
+
+  // Each folder is made by itself, which syncs it in case an interrupted run made it.
+  var folder = "", name = copy setup
+  for at, byte in setup.bytes {
+    if byte != '/' { continue }
+    (folder, name) = (setup[..at], setup[at + 1..])
+    history.make_folders(folder)
+  }
+
+  numbers = history.list_names(folder).filter_map(
+    kept => try (try (try kept.strip_prefix("{name}.")).parse_digits(10)).checked_add(1)
+  )
+  var number = numbers.max() else 1
+  while history.exists("{setup}.{number}") { number += 1 }  // Some disks ignore case.
+  path = "{setup}.{number}"
+  history.save_new(path, master)
+  "history/{path}"
+}
+
+// The stems that hold this edit and nothing else. After an interrupted swap a stem can have a
+// second file, which still needs the record of what it was loaded from.
+fn stems_with_only(accepted: SetupCopy, copies: [Loaded]) -> Set<Text> {
+  (same, other) = (
+    copies.filter(now => now.setup == accepted.setup and now.contents == accepted.contents),
+    copies.filter(now => now.contents != accepted.contents),
+  )
+  Set.of(same.map(now => now.stem)).difference(Set.of(other.map(now => now.stem)))
+}
+
 pub fn reject(chosen: Edit, on_machine: List<SetupCopy>?) {
   claim never uses files except [files.read, ledger.save]
 

@@ -21,6 +21,7 @@ claim never uses files except [
   io.Folder.open_to_edit,
   swap.carry_out,
   records.mark_ready,
+  decide.accept,
   decide.reject,
 ]
 
@@ -51,14 +52,19 @@ claim before records.save_names(machine, setups) {
 // Loads setups on molding machines that have few memory slots. Run it in the plant's folder, which
 // holds machines.csv, schedule.csv, library/ and machines/.
 type Command =
-  | plan(Options)       // preview every coming shift's swaps and the name lookup sheets
-  | apply(Options)      // carry out the swaps for the next shift
-  | sheet(Options)      // print just the name lookup sheets
-  | review(Scope)       // list the operators' edits that wait for a decision
+  | plan(Options)  // preview every coming shift's swaps and the name lookup sheets
+  | apply(Options)  // carry out the swaps for the next shift
+  | sheet(Options)  // print just the name lookup sheets
+  | review(Scope)  // list the operators' edits that wait for a decision
+  | accept(code: Text, Consent)  // make an edit the master, and keep the old one in history/
   | reject(code: Text)  // turn an edit down, so that it's replaced when its setup is next needed
 
 data Scope {
   machine: Text?,  // list this machine's edits alone
+}
+
+data Consent {
+  overwrite: Bool,  // even if it was made from an older or unknown master
 }
 
 data Options {
@@ -68,6 +74,7 @@ data Options {
 } where not emptied or machine is not none, "--emptied needs --machine, to say which was wiped"
 
 Command is cli.Cli
+Consent is cli.Cli
 Scope is cli.Cli { machine as "--machine NAME" }
 Options is cli.Cli { machine as "--machine NAME", shift as "--shift START" }
 
@@ -379,7 +386,10 @@ fn Findings.edit_with(self, code: Text) -> Edit {
 // Does `work` for the edit with this code, given what its machine holds, and reports its answer.
 fn decide_on(
   code: Text,
-  work: fn(Edit, List<SetupCopy>?) -> Text fails BadInput | io.Error | records.Damaged,
+  work: fn(
+    Edit,
+    List<SetupCopy>?,
+  ) -> Text fails BadInput | io.Error | records.Damaged | decide.Unrecorded,
 ) -> Output {
   whole = plant.load()
   _turn = plant.lock(shared: false)
@@ -390,12 +400,21 @@ fn decide_on(
       BadInput(refusal) => fail refusal
       io.Error(failure) => "{failure.unquoted()}. Run the command again"
       records.Damaged(damage) => damage.message
+      decide.Unrecorded(late) =>
+        "the edit is now the master, but that wasn't recorded: {late.failure.unquoted()}"
     }
 
     return Output { code: Status.fault.code, faults: [fault] }
   }
 
   Output { sections: [report.line(0, said)] }
+}
+
+fn accept(code: Text, consent: Consent) -> Output {
+  decide_on(code, (chosen, on_machine) => {
+    kept_as = decide.accept(chosen, on_machine, consent.overwrite)
+    "Accepted {code} from {chosen.machine}. The old {chosen.shown.setup} is {kept_as}"
+  })
 }
 
 fn reject(code: Text) -> Output {
@@ -418,6 +437,7 @@ fn run(command: Command) -> Output {
     :apply(options) => apply(options)
     :sheet(options) => preview(options, has_swaps: false)
     :review(scope) => list_edits(scope)
+    :accept(code, consent) => accept(code, consent)
     :reject(code) => reject(code)
   }
 }

@@ -958,7 +958,7 @@ test "a share that has dropped isn't called ready, and gets its revised master o
 
 // Every file that a run may write, with its contents.
 fn written_files() -> List<(Text, List<u8>?)> {
-  ["machines", "records", "review"].flat_map(
+  ["machines", "records", "review", "library", "history"].flat_map(
     folder => files_in(folder).map(file => ("{folder}/{file}", read_file_bytes("{folder}/{file}")))
   )
 }
@@ -1090,9 +1090,10 @@ test "apply may be exactly an hour early, and no more" with scenarios {
     (hour, wait) = (each("06", "14"), each(48h, 61m, 1h + 1s, 1h, 59m))
     set_time("2030-01-07 {hour}:00")
     move_clock(-wait)
+    before = written_files()
     result = run_command("apply")
     expect result.exit_code == (if wait > 1h { 2 } else { 0 })
-    expect written_files().is_empty() == (wait > 1h)
+    expect (written_files() == before) == (wait > 1h)
   })
 }
 
@@ -1622,7 +1623,7 @@ test "a code that doesn't match exactly one waiting edit is refused" with scenar
     save_old_edit(old_rescue, "melt = 108429\n")
     expect listing().count("99dcbcb1  p1") == 2
     before = written_files()
-    command = "reject"
+    command = each("reject", "accept", "accept --overwrite")
     expect run_command("{command} 99dcbcb1")
       == refusal("99dcbcb1: more than one edit waits under that code")
     for code in [code_of("lid.set", tuned), code_of("lid.set", lid), "99dcbcb"] {
@@ -1743,5 +1744,113 @@ test "wherever its reload is stopped, a rejected copy neither runs nor waits aga
     expect listing() == nothing_waits
     write_file("machines/p1/LID.SET", tuned)
     expect listing() == tuned_at("on the machine as LID.SET") + tuned_changes
+  })
+}
+
+fn accept_tuned() -> CommandResult { run_command("accept {code_of("lid.set", tuned)}") }
+
+test "an accepted edit is the master, and a further edit of that copy has no warning"
+    with scenarios {
+  with_tuned_lid(() => {
+    expect accept_tuned().exit_code == 0
+    expect read_file("library/lid.set") == tuned and read_file("history/lid.set.1") == lid
+    expect listing() == nothing_waits and accept_tuned().exit_code == 2
+
+    write_file("machines/p1/LID.SET", "melt = 211\n")
+    expect listing().lines()[1..] == ["  - line 1: melt = 209", "  + line 1: melt = 211"]
+    expect apply_at("05:51").contains("LID.SET will run with an operator's edits.")
+  })
+}
+
+test "an accepted edit doesn't wait again when its master is revised" with scenarios {
+  with_tuned_lid(() => {
+    save_old_edit(old_rescue, tuned)
+    share = if each(false, true) { empty_out("p1") } else { Map<Text, Text>() }
+    expect run_command("accept {code_of("lid.set", tuned)} --overwrite").exit_code == 0
+    put_back("p1", share)
+
+    master = each(lid, "melt = 200\n")
+    write_file("library/lid.set", master)
+    expect listing() == nothing_waits and not run_command("plan").stdout.contains("rejected")
+    _ = apply_at("05:51")
+    expect read_file("machines/p1/LID.SET") == master and listing() == nothing_waits
+  })
+}
+
+test "accepting a saved edit reloads its machine, whose own copy isn't taken for an edit"
+    with scenarios {
+  with_tuned_lid(() => {
+    expect run_command(evening).exit_code == 0
+    _ = apply_at("05:51")
+    expect accept_tuned().exit_code == 0 and listing() == nothing_waits
+    expect read_file("machines/p1/LID.SET") == lid and read_file(rescue) == tuned
+    expect not apply_at("05:52").contains("rescued") and read_file("machines/p1/LID.SET") == tuned
+  })
+}
+
+test "an edit that an interrupted swap moved aside gets the warning once another is accepted"
+    with scenarios {
+  with_tuned_lid(() => {
+    write_file("machines/p1/LID.~RM", "melt = 211\n")
+    expect accept_tuned().exit_code == 0 and listing().contains("LID.~RM\n{stale_warning}")
+  })
+}
+
+test "accept refuses an edit with the warning, or with no master, and changes nothing"
+    with scenarios {
+  with_tuned_lid(() => {
+    code = code_of("lid.set", tuned)
+    write_file("library/lid.set", "melt = 200\n")
+    before = written_files()
+    expect accept_tuned() == refusal(
+      "{code} was made from an older or unknown master, and could undo a revision of lid.set. "
+        + "To accept it anyway, use --overwrite"
+    )
+    expect written_files() == before
+
+    remove_file("library/lid.set")
+    without = written_files()
+    expect run_command("accept {code}{each("", " --overwrite")}")
+      == refusal("{code}: the master of lid.set can't be read")
+    expect written_files() == without and not main_host().run_function(() => io.exists("history"))
+    reject_tuned()
+  })
+}
+
+test "a note can't send an edit outside the library" with scenarios {
+  with_plant(() => {
+    setup = each("../machines.csv", "../library/lid.set", "caps", "")
+    write_file(old_rescue, tuned)
+    write_file("{old_rescue}.notes.txt", "Setup:    {setup}\nMachine:  p1, as LID.SET\n")
+    code = code_of(setup, tuned)
+    expect run_command("accept {code} --overwrite")
+      == refusal("{code}: the master of {setup} can't be read")
+  })
+}
+
+test "the old master's number is one above that setup's highest" with scenarios {
+  with_plant(() => {
+    _ = apply_at("05:50")
+    setup = "caps/bottle-cap-28mm.set"
+    for ending in ["2", "10", "10.99", "bak", "-40"] { write_file("history/{setup}.{ending}", "x") }
+    for other in ["bottle-cap-28mm.set.50", "caps/jar.set.60"] {
+      write_file("history/{other}", "x")
+    }
+
+    write_file("machines/p1/BOTTL8YR.SET", revised_cap)
+    code = code_of(setup, revised_cap)
+    expect run_command("accept {code}") == CommandResult {
+      stdout: "Accepted {code} from p1. The old {setup} is history/{setup}.11\n",
+    }
+
+    expect read_file("history/{setup}.11") == cap and read_file("library/{setup}") == revised_cap
+  })
+}
+
+test "the old master's number is a new one on a disk that ignores case" with scenarios {
+  with_tuned_lid(() => {
+    main_host().edit_disk(disk => { disk.ignores_case = true })
+    write_file("history/Lid.set.1", "older")
+    expect accept_tuned().stdout.ends_with("history/lid.set.2\n")
   })
 }

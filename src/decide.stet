@@ -1,7 +1,7 @@
 // Carries out an engineer's decision on an edit. This is the only code that changes the library.
 import io
-import ./edits { Edit, SetupCopy }
-import ./ledger { Decision, Digest, Ledger, Loaded, Rescue, Verdict }
+import ./edits { Edit, SetupCopy, Stock }
+import ./ledger { Decision, Digest, Ledger, Loaded, Rescue, Unread, Verdict }
 import ./names
 import ./plant { BadInput }
 import ./records
@@ -9,9 +9,8 @@ import ./records
 // The edit has become the master, but the records don't say so.
 pub data Unrecorded { failure: io.Error }
 
-// Makes an edit the master, and returns where the old one is kept. `on_machine` is what the edit's
-// machine holds, unless that couldn't be read.
-pub fn accept(chosen: Edit, on_machine: List<SetupCopy>?, may_overwrite: Bool) -> Text {
+// Makes an edit the master, and returns where the old one is kept.
+pub fn accept(chosen: Edit, stock: Stock, may_overwrite: Bool) -> Text {
   (machine, setup, contents) = (chosen.machine, chosen.shown.setup, chosen.shown.contents)
   master = chosen.master
     else fail BadInput { message: "{chosen.code()}: the master of {setup} can't be read" }
@@ -28,13 +27,11 @@ pub fn accept(chosen: Edit, on_machine: List<SetupCopy>?, may_overwrite: Bool) -
 
   // The records come last, or a failure could hide an edit that the library never got.
   {
-    if on_machine is some(copies) {
-      for stem in stems_with_only(chosen.shown, copies.filter_map(loaded)) {
-        records.save_original(machine, stem, contents)
-      }
+    for stem in stems_with_only(chosen.shown, stock.copies.filter_map(loaded)) {
+      records.save_original(machine, stem, contents)
     }
 
-    ledger.save(machine, decided(known, chosen, on_machine, :accepted))
+    ledger.save(machine, decided(known, chosen, stock, :accepted))
   } catch failure {
     fail Unrecorded { failure }
   }
@@ -95,26 +92,33 @@ fn stems_with_only(accepted: SetupCopy, copies: [Loaded]) -> Set<Text> {
   Set.of(same.map(now => now.stem)).difference(Set.of(other.map(now => now.stem)))
 }
 
-pub fn reject(chosen: Edit, on_machine: List<SetupCopy>?) {
+pub fn reject(chosen: Edit, stock: Stock) {
   claim never uses files except [files.read, ledger.save]
 
-  ledger.save(chosen.machine, decided(ledger.read(chosen.machine), chosen, on_machine, :rejected))
+  ledger.save(chosen.machine, decided(ledger.read(chosen.machine), chosen, stock, :rejected))
+}
+
+// A run that was killed may have left a decision on this setup that a power cut would undo. This is
+// only a precaution, and the folders may be missing, so failures are ignored.
+pub fn sync_earlier(machine: Str, setup: Str) {
+  claim never uses files except [files.read, io.sync, io.Folder.sync]
+
+  io.sync("records/{machine}") catch _ {}
+  (folder, name) = setup.cut_last('/')
+  (io.Folder.open_to_read("library").sync(if name is none { "" } else { folder })) catch _ {}
 }
 
 // The ledger, once a verdict covers each copy of this edit.
-fn decided(
-  take known: Ledger,
-  chosen: Edit,
-  on_machine: List<SetupCopy>?,
-  verdict: Verdict,
-) -> Ledger {
+fn decided(take known: Ledger, chosen: Edit, stock: Stock, verdict: Verdict) -> Ledger {
   (setup, contents) = (chosen.shown.setup, Digest.of(chosen.shown.contents))
-  if on_machine is some(copies) {
-    known.keep_decisions_for(copies.filter_map(loaded))
-  } else {
-    // The machine may have a copy, which mustn't run if it's rejected.
+  known.keep_decisions_for(stock.copies.filter_map(loaded))
+
+  // What couldn't be read may have a copy too.
+  if not stock.is_machine_read {
     known.on_machine.push(Decision { stem: none, setup, contents, verdict })
   }
+
+  if not stock.is_review_read { known.unread.push(Unread { setup, contents }) }
 
   for place in chosen.places {
     match place {
@@ -126,7 +130,6 @@ fn decided(
     }
   }
 
-  // This covers a saved copy that couldn't be read just now, too.
   for _, edit rescue in known.rescues {
     if rescue.setup == setup and rescue.contents == contents { rescue.is_decided = true }
   }

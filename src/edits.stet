@@ -22,6 +22,9 @@ pub data SetupCopy {
   needs_decision: Bool,
 }
 
+// The copies that were found for one machine, whether or not they wait. Its own come first.
+pub data Stock { copies: List<SetupCopy>, is_machine_read: Bool, is_review_read: Bool }
+
 pub data Edit {
   machine: Text,
   shown: SetupCopy,     // the first of its copies that waits
@@ -29,10 +32,12 @@ pub data Edit {
   master: List<u8>?,    // today's, unless that can't be read
 }
 
-pub fn Edit.code(self) -> Text {
-  hash = sha256.sha256(concat(["{@machine}\n{@shown.setup}\n", @shown.contents]))
+pub fn SetupCopy.code(self, machine: Str) -> Text {
+  hash = sha256.sha256(concat(["{machine}\n{@setup}\n", @contents]))
   codec.hex(hash[..code_length / 2])
 }
+
+pub fn Edit.code(self) -> Text { @shown.code(@machine) }
 
 // Whether the edit is known to have been made from today's master.
 pub fn Edit.is_from_master(self) -> Bool {
@@ -74,19 +79,16 @@ pub fn saved(machine: Str, edit faults: List<Text>) -> List<SetupCopy> {
       records.Damaged(damage) => damage.message
     }
 
-    faults.push_unique("{machine}: {message}")
+    faults.push("{machine}: {message}")
     Ledger {}
   }
 
-  review.read_all(machine, known, edit faults).map(file => {
-    rescue = known.rescue_of(file.name, file.contents)
-    SetupCopy {
-      setup: file.setup,
-      contents: file.contents,
-      place: :saved(file.name),
-      original: rescue?.original,
-      needs_decision: rescue?.is_decided != true,
-    }
+  review.read_all(machine, known, edit faults).map(file => SetupCopy {
+    setup: file.setup,
+    contents: file.contents,
+    place: :saved(file.name),
+    original: known.rescue_of(file.name, file.contents)?.original,
+    needs_decision: not known.is_decided(file.name, file.setup, file.contents),
   })
 }
 

@@ -25,9 +25,14 @@ fn Decision.is_about(self, stem: Text, setup: Text) -> Bool {
 // What the machine has under a stem.
 pub data Loaded { stem: Text, setup: Text, contents: List<u8> }
 
+// An edit that was decided while some saved copies couldn't be read. It covers those that have no
+// entry, which are older than the ledger.
+pub data Unread { setup: Text, contents: Digest }
+
 pub data Ledger {
   on_machine: List<Decision> = [],
   rescues: Map<Text, Rescue> = Map(),  // by name in review/MACHINE
+  unread: List<Unread> = [],
 }
 
 pub Ledger is Json { is_saved = true }
@@ -59,6 +64,11 @@ pub fn Ledger.keep_decisions_for(edit self, copies: [Loaded]) {
 pub fn Ledger.rescue_of(self, name: Text, contents: [u8]) -> Rescue? {
   rescue = try @rescues.get(name)
   if rescue.contents == Digest.of(contents) { rescue } else { none }
+}
+
+pub fn Ledger.is_decided(self, name: Text, setup: Text, contents: [u8]) -> Bool {
+  @rescue_of(name, contents)?.is_decided
+    else @unread.any(made => made.setup == setup and made.contents == Digest.of(contents))
 }
 
 pub fn path_of(machine: Str) -> Path { "records/{machine}/edits.json" }

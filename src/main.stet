@@ -3,8 +3,9 @@ import cli
 import io
 import system
 import ./decide
-import ./edits { Edit, SetupCopy }
+import ./edits { Edit, SetupCopy, Stock }
 import ./forecast
+import ./ledger { Verdict }
 import ./plant { BadInput, Library, Plant }
 import ./records
 import ./report
@@ -23,6 +24,7 @@ claim never uses files except [
   records.mark_ready,
   decide.accept,
   decide.reject,
+  decide.sync_earlier,
 ]
 
 claim never uses records.mark_ready except [load_machine]
@@ -324,8 +326,8 @@ fn load_machine(
 }
 
 data Findings {
-  edits: List<Edit>,                 // those that wait, in the order that they're listed
-  seen: Map<Text, List<SetupCopy>>,  // what's on each machine that could be read
+  edits: List<Edit> = [],            // those that wait, in the order that they're listed
+  stocks: Map<Text, Stock> = Map(),  // by machine
   faults: List<Text>,
 }
 
@@ -341,7 +343,7 @@ fn find_edits(whole: Plant, only: Text?) -> Findings {
     :done
   })
 
-  var findings = Findings { edits: [], seen, faults: surveyed.faults }
+  var findings = Findings { faults: surveyed.faults }
 
   // A machine's saved edits still wait after it has been taken out of machines.csv.
   var owners = Set.of(machines.map(machine => machine.name))
@@ -353,9 +355,17 @@ fn find_edits(whole: Plant, only: Text?) -> Findings {
   }
 
   for machine in owners {
-    copies = (findings.seen.get(machine) else []) + edits.saved(machine, edit findings.faults)
+    var faults = List<Text>()
+    copies = (seen.get(machine) else []) + edits.saved(machine, edit faults)
     library = plant.read_library(copies.map(found => found.setup))
     findings.edits.append(edits.waiting(machine, copies, library))
+    findings.stocks[machine] = Stock {
+      copies,
+      is_machine_read: seen.has(machine),
+      is_review_read: faults.is_empty(),
+    }
+
+    for fault in faults { findings.faults.push_unique(fault) }
   }
 
   findings
@@ -383,19 +393,31 @@ fn Findings.edit_with(self, code: Text) -> Edit {
   }
 }
 
-// Does `work` for the edit with this code, given what its machine holds, and reports its answer.
-fn decide_on(
-  code: Text,
-  work: fn(
-    Edit,
-    List<SetupCopy>?,
-  ) -> Text fails BadInput | io.Error | records.Damaged | decide.Unrecorded,
-) -> Output {
+fn decide_on(code: Text, verdict: Verdict, may_overwrite: Bool = false) -> Output {
   whole = plant.load()
   _turn = plant.lock(shared: false)
   findings = find_edits(whole, none)
-  chosen = findings.edit_with(code)
-  said = work(chosen, findings.seen.get(chosen.machine)) catch e {
+  chosen = findings.edit_with(code) catch e {
+    // Whoever is told that nothing waits will take an interrupted decision as made.
+    for machine, stock in findings.stocks {
+      for earlier in stock.copies {
+        if earlier.code(machine) == code { decide.sync_earlier(machine, earlier.setup) }
+      }
+    }
+
+    fail e
+  }
+
+  stock = findings.stocks[chosen.machine]
+  said = {
+    match verdict {
+      :accepted => report.accepted(chosen, decide.accept(chosen, stock, may_overwrite))
+      :rejected => {
+        decide.reject(chosen, stock)
+        report.rejected(chosen)
+      }
+    }
+  } catch e {
     fault = match e {
       BadInput(refusal) => fail refusal
       io.Error(failure) => "{failure.unquoted()}. Run the command again"
@@ -407,21 +429,7 @@ fn decide_on(
     return Output { code: Status.fault.code, faults: [fault] }
   }
 
-  Output { sections: [report.line(0, said)] }
-}
-
-fn accept(code: Text, consent: Consent) -> Output {
-  decide_on(code, (chosen, on_machine) => {
-    kept_as = decide.accept(chosen, on_machine, consent.overwrite)
-    "Accepted {code} from {chosen.machine}. The old {chosen.shown.setup} is {kept_as}"
-  })
-}
-
-fn reject(code: Text) -> Output {
-  decide_on(code, (chosen, on_machine) => {
-    decide.reject(chosen, on_machine)
-    "Rejected {code} from {chosen.machine}."
-  })
+  Output { sections: [said] }
 }
 
 fn run(command: Command) -> Output {
@@ -437,8 +445,8 @@ fn run(command: Command) -> Output {
     :apply(options) => apply(options)
     :sheet(options) => preview(options, has_swaps: false)
     :review(scope) => list_edits(scope)
-    :accept(code, consent) => accept(code, consent)
-    :reject(code) => reject(code)
+    :accept(code, consent) => decide_on(code, :accepted, consent.overwrite)
+    :reject(code) => decide_on(code, :rejected)
   }
 }
 

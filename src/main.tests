@@ -1854,3 +1854,256 @@ test "the old master's number is a new one on a disk that ignores case" with sce
     expect accept_tuned().stdout.ends_with("history/lid.set.2\n")
   })
 }
+
+// A plant that an earlier version has loaded, with three edits on machines and one saved.
+fn with_edited_plant(scene: fn()) {
+  files: [(Str, [u8])] = [
+    ("machines.csv", "machine,slots\np1,2\np2,2\n"),
+    (
+      "schedule.csv",
+      """
+        shift,machine,job,setup
+        2090-01-07 06:00,p1,J1,lid.set
+        2090-01-07 06:00,p1,J2,cap.set
+        2090-01-07 06:00,p2,J3,lid.set
+
+        """,
+    ),
+    ("library/lid.set", "melt = 205\ncool = 12\nhold = 40\n"),
+    ("library/cap.set", "melt = 220\n"),
+    ("library/tub.set", "melt = 240\n"),
+    ("machines/p1/LID.SET", "melt = 209\ncool = 12\nhold = 40\n"),
+    ("machines/p1/CAP.SET", "melt = 260\n"),
+    ("machines/p2/LID.SET", "melt = 205\ncool = 12\nhold = 45\n"),
+    ("records/p1/names.json", `{"setups": {"LID": "lid.set", "CAP": "cap.set", "TUB": "tub.set"}}`),
+    ("records/p1/originals/LID", "melt = 205\ncool = 12\nhold = 40\n"),
+    ("records/p1/originals/CAP", "melt = 220\n"),
+    ("records/p1/originals/TUB", "melt = 240\n"),
+    ("records/p2/names.json", `{"setups": {"LID": "lid.set"}}`),
+    ("records/p2/originals/LID", "melt = 205\ncool = 12\nhold = 40\n"),
+    ("review/p1/2090-01-06T1400_TUB.SET", "melt = 244\n"),
+    (
+      "review/p1/2090-01-06T1400_TUB.SET.notes.txt",
+      """
+        Setup:    tub.set
+        Machine:  p1, as TUB.SET
+        Unloaded: before the 2090-01-06 14:00 shift
+
+        - line 1: melt = 240
+        + line 1: melt = 244
+
+        """,
+    ),
+  ]
+  scenarios.run(main, autostart: false, files: files, () => scene())
+}
+
+test "a review from start to end" with scenarios {
+  with_edited_plant(() => {
+    expect run_command("review") == CommandResult {
+      stdout: """
+        1a4d058f  p1  cap.set  on the machine as CAP.SET
+          - line 1: melt = 220
+          + line 1: melt = 260
+        54c5f090  p1  lid.set  on the machine as LID.SET
+          - line 1: melt = 205
+          + line 1: melt = 209
+        fcd15b6e  p1  tub.set  saved as review/p1/2090-01-06T1400_TUB.SET
+          Made from an older or unknown master.
+          - line 1: melt = 240
+          + line 1: melt = 244
+        d1b7f377  p2  lid.set  on the machine as LID.SET
+          - line 3: hold = 40
+          + line 3: hold = 45
+
+        """,
+    }
+
+    expect run_command("accept 54c5f090") == CommandResult {
+      stdout: "Accepted 54c5f090 from p1. The old lid.set is history/lid.set.1\n",
+    }
+
+    refused = run_command("accept d1b7f377")
+    expect refused.exit_code == 2
+      and refused.stdout == ""
+      and refused.stderr.contains("--overwrite")
+    expect run_command("reject 1a4d058f")
+      == CommandResult { stdout: "Rejected 1a4d058f from p1.\n" }
+
+    expect run_command("plan --machine p1") == CommandResult {
+      stdout: """
+        p1: 2 of 2 slots in use
+          CAP.SET (cap.set) was edited on the machine, and rejected:
+            - line 1: melt = 220
+            + line 1: melt = 260
+          2090-01-07 06:00, for J1, J2
+            unload  CAP.SET  cap.set  (edited: will be saved for review)
+            load    CAP.SET  cap.set
+
+        Name lookup sheet for p1
+          File     Setup    Jobs
+          CAP.SET  cap.set  J2
+          LID.SET  lid.set  J1
+
+        """,
+    }
+
+    expect run_command("apply --shift 2090-01-07T06:00") == CommandResult {
+      stdout: """
+        p1: 2090-01-07 06:00, for J1, J2
+          rescued   CAP.SET  to review/p1/2090-01-07T0600_CAP.SET
+          unloaded  CAP.SET  cap.set
+          loaded    CAP.SET  cap.set
+          Ready.
+
+        p2: 2090-01-07 06:00, for J3
+          rescued   LID.SET  to review/p2/2090-01-07T0600_LID.SET
+          unloaded  LID.SET  lid.set
+          loaded    LID.SET  lid.set
+          Ready.
+
+        """,
+    }
+
+    expect run_command("review") == CommandResult {
+      stdout: """
+        fcd15b6e  p1  tub.set  saved as review/p1/2090-01-06T1400_TUB.SET
+          Made from an older or unknown master.
+          - line 1: melt = 240
+          + line 1: melt = 244
+        d1b7f377  p2  lid.set  saved as review/p2/2090-01-07T0600_LID.SET
+          Made from an older or unknown master.
+          - line 1: melt = 209
+          + line 1: melt = 205
+          - line 3: hold = 40
+          + line 3: hold = 45
+
+        """,
+    }
+
+    expect run_command("accept d1b7f377 --overwrite") == CommandResult {
+      stdout: "Accepted d1b7f377 from p2. The old lid.set is history/lid.set.2\n",
+    }
+  })
+}
+
+const cap_master = "library/caps/bottle-cap-28mm.set"
+
+// Whether history/ has this as one of the cap's old masters.
+fn is_cap_kept(contents: Str) -> Bool {
+  any number in 1..=3 {
+    read_file("history/caps/bottle-cap-28mm.set.{number}") == contents
+  }
+}
+
+// An operator has edited the cap, whose master is in a subfolder. `scene` gets the command to
+// accept that.
+fn with_edited_cap(scene: fn(Text)) {
+  with_plant(() => {
+    _ = apply_at("05:50")
+    write_file("machines/p1/BOTTL8YR.SET", revised_cap)
+    scene("accept {code_of("caps/bottle-cap-28mm.set", revised_cap)}")
+  })
+}
+
+// The edit waits beside the old master, or else it's the master and the old one is kept.
+fn expect_whole_master() {
+  if read_file(cap_master) == cap {
+    expect listing().contains("on the machine as BOTTL8YR.SET\n  - line 1")
+  } else {
+    expect read_file(cap_master) == revised_cap and is_cap_kept(cap)
+  }
+}
+
+test "after a kill, a power cut or a failing disk, no master is lost and accept finishes"
+    with scenarios {
+  set_time_limit(120s)
+  with_edited_cap(command => {
+    first = simulate(() => run_command(command))
+    expect_whole_master()
+    is_replaced = read_file(cap_master) == revised_cap
+    if first.exit_code == 0 { expect is_replaced }
+    if first.exit_code == 2 { expect files_in("history").is_empty() and not is_replaced }
+
+    second = run_command(command)
+    expect second.exit_code == (if is_replaced { 2 } else { 0 })
+    expect second.stderr.contains("nothing waits under that code") == is_replaced
+    expect files_in("library") == ["caps/bottle-cap-28mm.set", "lid.set", "tub.set"]
+    power_loss()
+    expect_whole_master()
+    if first.exit_code == 0 or second.exit_code == 0 { expect read_file(cap_master) == revised_cap }
+  })
+}
+
+test "a master that's revised during accept is kept, until the new one is ready to go in"
+    with scenarios {
+  set_time_limit(120s)
+  with_edited_cap(command => {
+    operation = each(1..=200)
+    (_, was_ready) = sim.pause_at_file_operation(
+      operation,
+      1m,
+      () => run_command("{command} --overwrite"),
+      _ => {
+        write_file(cap_master, "revised")
+        read_file("library/caps/.accepting") == revised_cap
+      },
+    )
+    if operation == 200 { expect was_ready is none }
+    if was_ready == false {
+      expect read_file(cap_master) == "revised" or is_cap_kept("revised")
+    }
+
+    expect read_file("library/caps/.accepting") is none
+  })
+}
+
+test "a rejection that's interrupted is made for good by running it again" with scenarios {
+  set_time_limit(120s)
+  with_tuned_lid(() => {
+    save_old_edit(old_rescue, tuned)
+    command = "reject {code_of("lid.set", tuned)}"
+    if simulate(() => run_command(command)).exit_code != 0 {
+      again = run_command(command)
+      expect again.exit_code == 0 or again.stderr.ends_with("nothing waits under that code\n")
+    }
+
+    power_loss()
+    _ = apply_at("05:51")
+    expect read_file("machines/p1/LID.SET") == lid and listing() == nothing_waits
+  })
+}
+
+test "a write that fails is exit code 3" with scenarios {
+  with_tuned_lid(() => {
+    write_file("history", "in the way")
+    before = written_files()
+    expect accept_tuned().exit_code == 3 and written_files() == before
+    remove_file("history")
+    expect accept_tuned().exit_code == 0
+  })
+}
+
+test "decisions, lists and swaps take turns" with scenarios {
+  set_time_limit(120s)
+  with_tuned_lid(() => {
+    code = code_of("lid.set", tuned)
+    (first, second) = each(
+      ("accept {code}", "reject {code}"),
+      ("reject {code}", evening),
+      (evening, "accept {code}"),
+      ("review", evening),
+    )
+    check_concurrent(first, second)
+  })
+}
+
+test "a decision covers a saved copy that couldn't be read at the time" with scenarios {
+  with_tuned_lid(() => {
+    write_file("{old_rescue}/in-the-way", "")
+    reject_tuned()
+    main_host().run_function(() => io.remove_tree("review/p1/2030-01-06T1400_LID.SET"))
+    save_old_edit(old_rescue, tuned)
+    expect listing() == nothing_waits
+  })
+}

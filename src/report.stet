@@ -179,3 +179,12 @@ fn entry(waiting: Edit) -> Text {
   for change in changes.describe(waiting.master, shown.contents) { text.add(line(1, change)) }
   text
 }
+
+pub fn accepted(chosen: Edit, kept_as: Str) -> Text {
+  line(
+    0,
+    "Accepted {chosen.code()} from {chosen.machine}. The old {chosen.shown.setup} is {kept_as}",
+  )
+}
+
+pub fn rejected(chosen: Edit) -> Text { line(0, "Rejected {chosen.code()} from {chosen.machine}.") }

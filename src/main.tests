@@ -2107,3 +2107,184 @@ test "a decision covers a saved copy that couldn't be read at the time" with sce
     expect listing() == nothing_waits
   })
 }
+
+// The model of a review has two machines of one slot, two setups and three settings, so that the
+// same edit often comes up again.
+type Line = p1 | p2
+type Melt = low | usual | high
+
+table Mold | shift: Str {
+  a        | "2030-01-07T06:00"
+  b        | "2030-01-07T14:00"
+}
+
+type Action =
+  | load(Line, Mold)
+  | tune(Line, Melt)
+  | revise(Mold, Melt)
+  | accept(pick: u8, overwrite: Bool)
+  | reject(pick: u8)
+
+type Actions = List<Action> where 8 <= it.size <= 24
+
+data Version { mold: Mold, melt: Melt, loaded_from: Melt, is_decided: Bool = false }
+data Listed { line: Line, place: Text, version: Version }
+
+type ReviewModel {
+  masters: Map<Mold, List<Melt>>,  // each setup's history, and then today's master
+  held: Map<Line, Version> = Map(),
+  rejected: Set<(Line, Melt)> = Set(),        // of the held copies
+  saved: Map<(Line, Text), Version> = Map(),  // by path
+}
+
+fn Mold.file(self) -> Text { "{@name.upper_ascii()}.SET" }
+fn ReviewModel.master(self, mold: Mold) -> Melt { @masters[mold].last() else panic("there's one") }
+
+fn Listed.code(self) -> Text {
+  hash = sha256.sha256("{@line.name}\n{@version.mold.name}.set\n{@version.melt.name}")
+  codec.hex(hash).first_bytes(8)
+}
+
+fn ReviewModel.waiting(self) -> List<Listed> {
+  var all = List<Listed>()
+  for line in Line.all {
+    var places = List<Listed>()
+    if @held.get(line) is some(version)
+        and version.melt != version.loaded_from
+        and not @rejected.has((line, version.melt)) {
+      places.push(Listed { line, place: "on the machine as {version.mold.file()}", version })
+    }
+
+    for (owner, path), version in @saved {
+      if owner == line and not version.is_decided {
+        places.push(Listed { line, place: "saved as {path}", version })
+      }
+    }
+
+    for found in places.sorted_by(one => (one.version.mold.name, one.place[..])) {
+      is_new = not all.any(earlier => earlier.code() == found.code())
+      if is_new and found.version.melt != @master(found.version.mold) { all.push(found) }
+    }
+  }
+
+  all
+}
+
+fn ReviewModel.listing(self) -> Text {
+  var text = ""
+  for found in @waiting() {
+    (version, master) = (found.version, @master(found.version.mold))
+    text.add("{found.code()}  {found.line.name}  {version.mold.name}.set  {found.place}\n")
+    if version.loaded_from != master { text.add(stale_warning) }
+    text.add("  - line 1: {master.name}\n  + line 1: {version.melt.name}\n")
+  }
+
+  if text.is_empty() { nothing_waits } else { text }
+}
+
+// A swap or a decision sees that the rejected copies that have been changed are gone.
+fn ReviewModel.look_at(edit self, line: Line) {
+  now = @held.get(line)?.melt
+  @rejected.retain(((owner, melt)) => owner != line or now == melt)
+}
+
+fn ReviewModel.load(edit self, line: Line, mold: Mold) {
+  result = run_command("apply --machine {line.name} --shift {mold.shift}")
+  expect result.exit_code == 0
+  @look_at(line)
+  var next = Version { mold, melt: @master(mold), loaded_from: @master(mold) }, is_saved = false
+  if (copy @held.get(line)) is some(was) {
+    is_edit = was.melt != was.loaded_from and was.melt != @master(was.mold)
+    is_decided = @rejected.has((line, was.melt))
+    if is_edit and not is_decided and was.mold == mold and was.loaded_from == @master(mold) {
+      next = was
+    } else if is_edit {
+      is_saved = true
+      path = (result.stdout.cut_text("  to ").1 else "nowhere").cut('\n').0
+      if @saved.get((line, path)) is some(earlier) { expect is_decided or not earlier.is_decided }
+      @saved[(line, path)] = Version { ..was, is_decided }
+    }
+  }
+
+  expect result.stdout.contains("rescued") == is_saved
+  @held[line] = next
+  @look_at(line)
+}
+
+fn ReviewModel.decide(edit self, pick: u8, command: Str) {
+  waiting = @waiting()
+  if waiting.is_empty() { return }
+  chosen = waiting[Int(pick) % waiting.size]
+  (line, mold, melt) = (chosen.line, chosen.version.mold, chosen.version.melt)
+  result = run_command("{command} {chosen.code()}")
+  if command == "accept" and chosen.version.loaded_from != @master(mold) {
+    expect result.exit_code == 2
+    return
+  }
+
+  expect result.exit_code == 0
+  @look_at(line)
+  if command != "reject" { @masters[mold].push(melt) }
+  if edit @held.get(line) is some(held) and held.mold == mold and held.melt == melt {
+    if command == "reject" { @rejected.add((line, melt)) } else { held.loaded_from = melt }
+  }
+
+  for (owner, _), edit version in @saved {
+    if owner == line and version.mold == mold and version.melt == melt { version.is_decided = true }
+  }
+}
+
+fn ReviewModel.expect_files(self) {
+  for mold, versions in @masters {
+    expect read_file("library/{mold.name}.set") == @master(mold).name
+    for number in 1..=versions.size {
+      expect read_file("history/{mold.name}.set.{number}")
+        == versions[..versions.size - 1].get(number - 1)?.name
+    }
+  }
+
+  for line, version in @held {
+    expect read_file("machines/{line.name}/{version.mold.file()}") == version.melt.name
+  }
+
+  for (_, path), version in @saved { expect read_file(path) == version.melt.name }
+}
+
+test "edits and decisions agree with a model of the rules" (actions: Actions) with scenarios {
+  set_time_limit(120s)
+  with_plant(() => {
+    write_file("machines.csv", "machine,slots\np1,1\np2,1\n")
+    var rows = "shift,machine,job,setup\n"
+    for mold in Mold.all {
+      write_file("library/{mold.name}.set", "usual")
+      for line in Line.all { rows.add("{mold.shift},{line.name},J,{mold.name}.set\n") }
+    }
+
+    write_file("schedule.csv", rows)
+    var model = ReviewModel {
+      masters: Map.of(Mold.all, mold => (mold, List.filled(1, Melt.usual))),
+    }
+
+    for line in Line.all { model.load(line, :a) }
+    for action in actions {
+      match action {
+        :load(line, mold) => model.load(line, mold)
+        :tune(line, melt) => {
+          model.held[line].melt = melt
+          write_file("machines/{line.name}/{model.held[line].mold.file()}", melt.name)
+        }
+        :revise(mold, melt) => {
+          _ = model.masters[mold].pop()
+          model.masters[mold].push(melt)
+          write_file("library/{mold.name}.set", melt.name)
+        }
+        :accept(pick, overwrite) =>
+          model.decide(pick, if overwrite { "accept --overwrite" } else { "accept" })
+        :reject(pick) => model.decide(pick, "reject")
+      }
+
+      expect listing() == model.listing()
+      model.expect_files()
+    }
+  })
+}

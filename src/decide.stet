@@ -9,8 +9,63 @@ import ./records
 // The edit has become the master, but the records don't say so.
 pub data Unrecorded { failure: io.Error }
 
+fn library_path() -> Path { "library" }
+fn history_path() -> Path { "history" }
+
 // Makes an edit the master, and returns where the old one is kept.
 pub fn accept(chosen: Edit, stock: Stock, may_overwrite: Bool) -> Text {
+  // These are its only ways to change a file, and it opens no machine's folder.
+  claim never uses files except [
+    files.read,
+    io.Folder.open_to_edit,
+    io.Folder.remove,
+    io.Folder.rename,
+    io.Folder.stage,
+    keep_in_history,
+    ledger.save,
+    records.save_original,
+  ]
+
+  claim before io.Folder.open_to_edit(path) { path == library_path() or path == history_path() }
+  claim before io.Folder.remove(_, file, _) { file == draft_of(chosen.shown.setup) }
+
+  // A master is only replaced by this edit's bytes, once they have been written in full.
+  claim before io.Folder.stage(_, _, contents, draft) {
+    contents == chosen.shown.contents and draft == draft_of(chosen.shown.setup)
+  }
+
+  claim before io.Folder.rename(_, from, to) {
+    to == chosen.shown.setup
+      and last io.Folder.stage(at: draft, durable: is_synced) returned _
+      and draft == from
+      and is_synced
+  }
+
+  // What was just read from that master is safe in history/.
+  claim before io.Folder.rename(_, _, to) {
+    last io.Folder.read(_, read, _) returned replaced
+      and read == to
+      and any io.Folder.save_new(_, _, kept, _, is_synced) returned _ {
+        kept == replaced and is_synced
+      }
+  }
+
+  // The records never call an edit accepted that the library didn't get.
+  claim before ledger.save { io.Folder.rename returned _ }
+  claim before records.save_original(name, _, contents) {
+    io.Folder.rename returned _ and name == chosen.machine and contents == chosen.shown.contents
+  }
+
+  claim if succeeds { io.Folder.rename returned _ and ledger.save returned _ }
+
+  // It's refused just when there's no master, or it could undo a revision without consent. Nothing
+  // is written then.
+  spec is_allowed =
+    chosen.master is some(today) and (may_overwrite or chosen.shown.original == Digest.of(today))
+  claim (fails BadInput(_)) == not is_allowed
+  claim before keep_in_history { is_allowed }
+  claim before io.Folder.open_to_edit { is_allowed }
+
   (machine, setup, contents) = (chosen.machine, chosen.shown.setup, chosen.shown.contents)
   master = chosen.master
     else fail BadInput { message: "{chosen.code()}: the master of {setup} can't be read" }
@@ -47,7 +102,7 @@ fn draft_of(setup: Str) -> Text {
 
 // Fails if somebody has revised the master since it was `kept`.
 fn replace_master(setup: Str, kept: [u8], contents: [u8]) {
-  (library, draft) = (io.Folder.open_to_edit("library"), draft_of(setup))
+  (library, draft) = (io.Folder.open_to_edit(library_path()), draft_of(setup))
   library.remove(draft)  // An interrupted run may have left one.
   {
     library.stage(setup, contents, at: draft)
@@ -61,8 +116,19 @@ fn replace_master(setup: Str, kept: [u8], contents: [u8]) {
 
 // Saves a master durably under the next number, and returns where.
 fn keep_in_history(setup: Str, master: [u8]) -> Text {
-  io.make_folders("history")
-  history = io.Folder.open_to_edit("history")
+  // It only adds to history/, and so replaces nothing there.
+  claim never uses files except [
+    files.read,
+    io.make_folders,
+    io.Folder.make_folders,
+    io.Folder.open_to_edit,
+    io.Folder.save_new,
+  ]
+
+  claim before io.Folder.open_to_edit(path) { path == history_path() }
+
+  io.make_folders(history_path())
+  history = io.Folder.open_to_edit(history_path())
 
   // Each folder is made by itself, which syncs it in case an interrupted run made it.
   var folder = "", name = copy setup
@@ -105,7 +171,7 @@ pub fn sync_earlier(machine: Str, setup: Str) {
 
   io.sync("records/{machine}") catch _ {}
   (folder, name) = setup.cut_last('/')
-  (io.Folder.open_to_read("library").sync(if name is none { "" } else { folder })) catch _ {}
+  (io.Folder.open_to_read(library_path()).sync(if name is none { "" } else { folder })) catch _ {}
 }
 
 // The ledger, once a verdict covers each copy of this edit.
@@ -120,8 +186,10 @@ fn decided(take known: Ledger, chosen: Edit, stock: Stock, verdict: Verdict) -> 
 
   if not stock.is_review_read { known.unread.push(Unread { setup, contents }) }
 
-  for place in chosen.places {
-    match place {
+  for found in stock.copies {
+    is_same_edit = found.setup == setup and found.contents == chosen.shown.contents
+    if not is_same_edit or not found.needs_decision { continue }
+    match found.place {
       :held(file) | :aside(file) =>
         known.on_machine.push(Decision { stem: names.stem_of_file(file), setup, contents, verdict })
       :saved(name) => if known.rescue_of(name, chosen.shown.contents) is none {

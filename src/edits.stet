@@ -27,9 +27,8 @@ pub data Stock { copies: List<SetupCopy>, is_machine_read: Bool, is_review_read:
 
 pub data Edit {
   machine: Text,
-  shown: SetupCopy,     // the first of its copies that waits
-  places: List<Place>,  // where all those are
-  master: List<u8>?,    // today's, unless that can't be read
+  shown: SetupCopy,   // the first of its copies that waits
+  master: List<u8>?,  // today's, unless that can't be read
 }
 
 pub fn SetupCopy.code(self, machine: Str) -> Text {
@@ -94,16 +93,45 @@ pub fn saved(machine: Str, edit faults: List<Text>) -> List<SetupCopy> {
 
 // A machine's waiting edits, by setup. Each is shown at the first of `copies` that waits.
 pub fn waiting(machine: Text, copies: [SetupCopy], library: Library) -> List<Edit> {
+  // A copy's edit is listed until that copy is decided or matches its master.
+  claim every found in copies {
+    if found.needs_decision and library.masters.get(found.setup) != found.contents {
+      any listed in result {
+        listed.shown.setup == found.setup and listed.shown.contents == found.contents
+      }
+    }
+  }
+
+  // Nothing else is listed.
+  claim every listed in result {
+    listed.machine == machine
+      and copies.has(listed.shown)
+      and listed.shown.needs_decision
+      and listed.master == library.masters.get(listed.shown.setup)
+      and listed.master != listed.shown.contents
+  }
+
   var edits = Map<(Text, List<u8>), Edit>()
-  for shown in copies {
+  for at, shown in copies {
+    invariant every found in copies[..at] {
+      if found.needs_decision and library.masters.get(found.setup) != found.contents {
+        edits.has((found.setup, found.contents))
+      }
+    }
+
+    invariant every identity, listed in edits {
+      identity == (listed.shown.setup, listed.shown.contents)
+        and listed.machine == machine
+        and copies.has(listed.shown)
+        and listed.shown.needs_decision
+        and listed.master == library.masters.get(listed.shown.setup)
+        and listed.master != listed.shown.contents
+    }
+
     master: read List<u8>? = library.masters.get(shown.setup)
     if not shown.needs_decision or master == shown.contents { continue }
-    edits.get_or_insert((shown.setup, shown.contents), Edit {
-      machine,
-      shown,
-      places: [],
-      master,
-    }).places.push(shown.place)
+    key = (copy shown.setup, copy shown.contents)
+    if not edits.has(key) { edits[key] = Edit { machine, shown, master } }
   }
 
   edits.values().sorted_by(found => found.shown.setup)

@@ -146,6 +146,13 @@ pub fn forecast(found: Survey, jobs: [Job], library: Library) -> List<ShiftPlan>
   // The furthest setups go, and no more than have to. None is kept for an impossible shift.
   claim planner.is_thrifty(memory_of(found), free, stems_of(result), batches_of(result))
 
+  // The first shift doesn't run on a copy that was rejected, or whose master was revised.
+  claim if result.first() is some(plan) and plan.outcome is :ready(batch) {
+    every stem in plan.stems {
+      if found.held.get(stem) is some(held) and held.needs_reload() { batch.loads.has(stem) }
+    }
+  }
+
   room = found.room()
   shifts = schedule.by_shift(jobs)
   needs = shifts.map(group => needs_of(group, found.names, library, room))

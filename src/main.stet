@@ -29,6 +29,9 @@ claim never uses files except [
 
 claim never uses records.mark_ready except [load_machine]
 
+// Only `accept` opens the library for writing.
+claim never uses io.Folder.open_to_edit except [load_machine, decide.accept]
+
 // The lock is only held within `run`, which prints nothing.
 claim never uses io.lock except [run]
 
@@ -186,7 +189,7 @@ fn preview(options: Options, has_swaps: Bool) -> Output {
   each_machine(machines, whole.jobs, (machine, own, library, edit text) => {
     coming = jobs_from(first, own)
     plant.check_folder(machine, whole.machines)
-    folder = io.Folder.open_to_read("machines/{machine.name}")
+    folder = io.Folder.open_to_read(folder_of(machine))
     found = survey.survey(folder, machine, own, library, options.emptied)
     var status = Status.done
     if has_swaps {
@@ -271,6 +274,8 @@ fn apply(options: Options) -> Output {
   })
 }
 
+fn folder_of(machine: Machine) -> Path { "machines/{machine.name}" }
+
 // Gets a machine ready for the first shift of `jobs`. `scheduled` has its earlier jobs too.
 fn load_machine(
   machine: Machine,
@@ -294,12 +299,36 @@ fn load_machine(
       and every job in jobs { job.shift != jobs[0].shift or confirmed.has(job) }
   }
 
+  // Each of those jobs whose copy was rejected gets its master, unless that has the same bytes.
+  claim before swap.carry_out(_, found, _, batch) {
+    every job in jobs {
+      if job.shift == jobs[0].shift
+          and found.names.stem_of(job.setup) is some(stem)
+          and found.held.get(stem) is some(held)
+          and held.verdict == :rejected
+          and held.master is some(master)
+          and held.contents != master {
+        batch.loads.has(stem)
+      }
+    }
+  }
+
+  // `apply`'s rule on empty machines rests on this.
+  claim before swap.carry_out(_, found) {
+    found.machine == machine
+      and (found.file_count() > 0
+        or is_emptied
+        or (last records.was_left_ready(name) returned false and name == machine.name))
+  }
+
+  claim before io.Folder.open_to_edit(path) { path == folder_of(machine) }
+
   // Otherwise the shift is called impossible, and the machine is left as it was.
   claim if succeeds and result is not :done {
     result is :impossible and swap.carry_out never called
   }
 
-  folder = io.Folder.open_to_edit("machines/{machine.name}")
+  folder = io.Folder.open_to_edit(folder_of(machine))
   found = survey.survey(folder, machine, scheduled, library, is_emptied)
   plan = forecast.forecast(found, jobs, library)[0]
   text.add(report.line(0, "{machine.name}: {report.heading(plan)}"))
@@ -309,6 +338,15 @@ fn load_machine(
       :impossible
     }
     :ready(batch) => {
+      prove every job in jobs { job.shift != jobs[0].shift or plan.jobs.has(job) }
+      prove every job in plan.jobs {
+        found.names.stem_of(job.setup) is some(stem) and plan.stems.has(stem)
+      }
+
+      prove every stem, held in found.held {
+        if plan.stems.has(stem) and held.needs_reload() { batch.loads.has(stem) }
+      }
+
       var events = List<swap.Event>()
       {
         swap.carry_out(folder, found, plan.shift, batch, library, edit events)
@@ -338,7 +376,7 @@ fn find_edits(whole: Plant, only: Text?) -> Findings {
   var seen = Map<Text, List<SetupCopy>>()
   surveyed = each_machine(machines, [], (machine, _, library, edit _text) => {
     plant.check_folder(machine, whole.machines)
-    folder = io.Folder.open_to_read("machines/{machine.name}")
+    folder = io.Folder.open_to_read(folder_of(machine))
     seen[machine.name] = edits.on_machine(folder, survey.survey(folder, machine, [], library))
     :done
   })
@@ -383,6 +421,9 @@ fn list_edits(scope: Scope) -> Output {
 
 // A fault doesn't stop a decision, but may be why an edit isn't found.
 fn Findings.edit_with(self, code: Text) -> Edit {
+  claim succeeds == (@edits.count(waiting => waiting.code() == code) == 1)
+  claim if succeeds { result.code() == code and @edits.has(result) }
+
   match @edits.filter(waiting => waiting.code() == code) {
     [only] => only
     [] => {
@@ -394,6 +435,9 @@ fn Findings.edit_with(self, code: Text) -> Edit {
 }
 
 fn decide_on(code: Text, verdict: Verdict, may_overwrite: Bool = false) -> Output {
+  // The edit is looked for once it's this run's turn.
+  claim before find_edits { plant.lock(shared: false) returned _ }
+
   whole = plant.load()
   _turn = plant.lock(shared: false)
   findings = find_edits(whole, none)
@@ -439,6 +483,15 @@ fn run(command: Command) -> Output {
   claim never uses Console
   claim never uses Stderr
   claim never uses Log except [io.lock]
+
+  // Only the edit with the code that was given is decided, and only as the command says.
+  claim before decide.accept(chosen, _, may_overwrite) {
+    command is :accept(code, consent)
+      and chosen.code() == code
+      and may_overwrite == consent.overwrite
+  }
+
+  claim before decide.reject(chosen) { command is :reject(code) and chosen.code() == code }
 
   match command {
     :plan(options) => preview(options, has_swaps: true)

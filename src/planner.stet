@@ -236,6 +236,11 @@ pub fn plan(take memory: Memory, room: Size, shifts: [Set<Text>]) -> List<Batch>
 
   claim every at in 0..shifts.size { (old memory).held.size + growth(result[..=at]) <= room }
   claim is_thrifty(old memory, room, shifts, result)
+  claim if shifts.size > 0 {
+    every name in shifts[0] {
+      not (old memory).outdated.has(name) or result[0].loads.has(name)
+    }
+  }
 
   var batches = List<Batch>()
   for at, needed in shifts {

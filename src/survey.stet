@@ -112,7 +112,7 @@ pub fn survey(
 
   // An empty folder is refused if, and only if, it was left ready and isn't said to be emptied.
   claim if succeeds and result.file_count() == 0 and not is_emptied {
-    last records.was_left_ready(machine.name) returned false
+    last records.was_left_ready(name) returned false and name == machine.name
   }
 
   claim if fails Empty(_) {
@@ -146,6 +146,14 @@ pub fn survey(
         and any Library.current_master(_, setup) returned master {
           result.names.setups.get(stem) == setup and master == held.master
         }
+    }
+  }
+
+  // No verdict in the machine's ledger is overlooked.
+  claim if succeeds {
+    last ledger.read(machine.name) returned known and every stem, held in result.held {
+      result.names.setups.get(stem) is some(setup)
+        and held.verdict == known.verdict_on(stem, setup, held.contents)
     }
   }
 

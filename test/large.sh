@@ -47,3 +47,21 @@ test "$(grep -c '^  Ready.$' apply.txt)" = 40
   cat > /dev/null
 }
 test "$(grep -c '^  Ready.$' again.txt)" = 40
+
+# Years of saved edits: 250 for each machine, as an earlier version left them.
+for m in $(seq 0 39); do mkdir -p "review/p$m"; done
+awk 'BEGIN {
+  for (edit = 0; edit < 10000; edit++) {
+    s = edit % 2000
+    file = "review/p" edit % 40 "/2998-01-01T0000-" edit "_CAP.SET"
+    for (n = 0; n < 200; n++) print "setting_" n " = " (n == 7 ? "edit " edit : s) > file
+    close(file)
+    printf "Setup:    bottle-cap-%d.set\nMachine:  p%d, as CAP.SET\n", s, edit % 40 > (file ".notes.txt")
+    close(file ".notes.txt")
+  }
+}'
+"$PROGRAM" review > review.txt
+test "$(grep -c '  saved as ' review.txt)" = 10000
+"$PROGRAM" accept "$(head -n 1 review.txt | cut -c1-8)" --overwrite > /dev/null
+"$PROGRAM" reject "$(grep '  saved as ' review.txt | tail -n 1 | cut -c1-8)" > /dev/null
+test "$("$PROGRAM" review | grep -c '  saved as ')" = 9998

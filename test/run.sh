@@ -33,6 +33,20 @@ printf 'melt = 209\n' > ../mounts/p1/LID.SET
 test "$(ls -A ../mounts/p1)" = TUB.SET
 grep -q 'melt = 209' review/p1/2999-01-07T1400_LID.SET
 
+# The saved edit becomes the master, which keeps its permissions. A refusal makes no history/.
+edit=$(printf 'p1\nlid.set\nmelt = 209\n' | sha256sum | cut -c1-8)
+"$PROGRAM" review | grep -q "^$edit  p1  lid.set  saved as review/p1/2999-01-07T1400_LID.SET$"
+code=0
+"$PROGRAM" accept 00000000 2> /dev/null || code=$?
+test "$code" = 2
+test ! -e history
+chmod 640 library/lid.set
+"$PROGRAM" accept "$edit" > /dev/null
+cmp library/lid.set review/p1/2999-01-07T1400_LID.SET
+test "$(ls -l library/lid.set | cut -c1-10)" = -rw-r-----
+test "$(cat history/lid.set.1)" = 'melt = 205'
+test "$("$PROGRAM" review)" = 'No edits are waiting.'
+
 # A link can't lead a rescue into the library, and the edit stays on the machine until it's saved.
 printf 'melt = 244\n' > ../mounts/p1/TUB.SET
 rm -r review/p1

@@ -101,4 +101,5 @@
 - An `accept` that's run again after a failure may keep the old master twice, under two numbers. One
   that stopped just after replacing the master leaves the edit undecided: it matches its master, so it
   only waits again if that's revised.
+- `accept` keeps a master's permissions, and replaces it even if it's read-only.
 - A setup whose name leaves no room for .N in a file's name can't be accepted.

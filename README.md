@@ -7,14 +7,17 @@ away. A setup that an operator has edited is saved for review before it goes.
 Build it with `stet release -o out/recipes`, and put that folder on your PATH. Run it in the plant's
 folder:
 
-    recipes plan     # every coming shift's swaps, operators' edits, and the name lookup sheets
-    recipes apply    # carry out the swaps for the next shift
-    recipes sheet    # just the name lookup sheets
+    recipes plan         # every coming shift's swaps, operators' edits, and the name lookup sheets
+    recipes apply        # carry out the swaps for the next shift
+    recipes sheet        # just the name lookup sheets
+    recipes review       # the operators' edits that wait for a decision, each with its code
+    recipes accept CODE  # make an edit the master
+    recipes reject CODE  # turn an edit down
 
-Each takes `--machine NAME`, and `--shift "2030-01-07 14:00"` to begin at another shift than the
-next by the local clock. Run `apply` at the shift change. It's safe to run again, and that's also
-how to finish one that was interrupted. If the next shift is over an hour away, `apply` changes
-nothing and asks for `--shift`, since an earlier one may be running.
+The first four take `--machine NAME`. The first three take `--shift "2030-01-07 14:00"` to begin at
+another shift than the next by the local clock. Run `apply` at the shift change. It's safe to run
+again, and that's also how to finish one that was interrupted. If the next shift is over an hour
+away, `apply` changes nothing and asks for `--shift`, since an earlier one may be running.
 
 One `apply` loads one start time. For a machine that has no jobs then, it gives that machine's next
 shift, if there is one. With `--machine`, the next shift is that machine's own, so where shifts are
@@ -24,9 +27,9 @@ A short name is only final once an `apply` on that machine has recorded it. Unti
 can take it, so the lookup sheet ends with a line such as
 `Not final until applied: LID.SET, TUB.SET`. Print that sheet again after the next `apply`.
 
-The exit code is 1 if a shift is impossible, 2 for bad input or a refused `apply`, and 3 if a
-machine was found empty or couldn't be read or changed, or the report couldn't be printed. The other
-machines still get their turn after a 1 or a 3.
+The exit code is 1 if a shift is impossible, 2 for bad input or a refusal, and 3 if a machine was
+found empty or couldn't be read or changed, a decision couldn't be written, or the report couldn't
+be printed. The other machines still get their turn after a 1 or a 3.
 
 ## The plant's folder
 
@@ -34,14 +37,16 @@ machines still get their turn after a 1 or a 3.
 |-|-|
 | machines.csv | The columns `machine`, `slots` and, optionally, `name_length` (before the dot; 8 by default) |
 | schedule.csv | The columns `shift` (its start), `machine`, `job` and `setup` (a path in library/). List a job in every shift that it runs in |
-| library/ | The master setups, in any format. It's only ever read |
+| library/ | The master setups, in any format. Only `accept` changes it |
+| history/ | Written by `accept`: each master that it replaced, as SETUP.1, SETUP.2 and so on |
 | machines/NAME/ | Each machine's folder. Mount it here, or link to it and set `MACHINE_MOUNTS` to a folder that holds the links' targets, such as /mnt |
 | review/NAME/ | Written by `apply`: each rescued edit, with a note of what changed |
-| records/NAME/ | Written by `apply`: the short names, a copy of what was loaded, and whether a swap is unfinished. Keep it |
+| records/NAME/ | The short names, a copy of what was loaded, whether a swap is unfinished, where each saved edit came from, and the decisions. Keep it |
 
 A share that isn't mounted looks like a wiped machine. So if a machine's last swap ended Ready and
-its folder now has no entry at all, each command reports it with exit code 3 and leaves it alone.
-Mount it, or if it really was wiped, run the command with `--machine NAME --emptied`.
+its folder now has no entry at all, `plan`, `apply`, `sheet` and `review` report it with exit code 3
+and leave it alone. Mount it, or if it really was wiped, give `plan`, `apply` or `sheet` the options
+`--machine NAME --emptied`.
 
 That can't catch an unmounted share, which `apply` then loads and calls Ready, if:
 - the machine was never loaded, or its records are lost
@@ -102,6 +107,56 @@ press-1: 2030-01-07 14:00, for J3
   Ready.
 ```
 
+## Review the edits
+
+The lid's edit is now in review/. Make another, to the cap that's still on the machine:
+
+```sh
+echo 'melt = 260' > machines/press-1/BOTTL8W7.SET
+recipes review
+```
+
+```text
+dc90b556  press-1  bottle-cap-28mm.set  on the machine as BOTTL8W7.SET
+  - line 1: melt = 220
+  + line 1: melt = 260
+86f8f351  press-1  lid.set  saved as review/press-1/2030-01-07T1400_LID.SET
+  - line 1: melt = 205
+  + line 1: melt = 209
+```
+
+Each is compared with today's master. Decide them by their codes:
+
+```sh
+recipes accept 86f8f351
+recipes reject dc90b556
+recipes apply --shift '2030-01-07 22:00'
+recipes review
+```
+
+```text
+Accepted 86f8f351 from press-1. The old lid.set is history/lid.set.1
+Rejected dc90b556 from press-1.
+press-1: 2030-01-07 22:00, for J4
+  rescued   BOTTL8W7.SET  to review/press-1/2030-01-07T2200_BOTTL8W7.SET
+  unloaded  BOTTL8W7.SET  bottle-cap-28mm.set
+  loaded    BOTTL8W7.SET  bottle-cap-28mm.set
+  Ready.
+No edits are waiting.
+```
+
+- A decision changes no machine and removes nothing from review/. `apply` loads the new master, or
+  replaces the rejected copy, when that setup is next needed.
+- A code stands for exact bytes, so it's refused if the file has changed since it was listed.
+- An edit that's marked `Made from an older or unknown master.` could undo somebody's revision, so
+  `accept` needs `--overwrite` for it. Edits that earlier versions saved are always marked. One
+  whose master can't be read can only be rejected.
+- A decision covers the copies that exist, and the one that's saved when the machine's is unloaded.
+  If an operator changes that copy further, or repeats the edit after a reload, it waits as a new one.
+- After exit code 3, run the command again. It finishes, or says that nothing waits under that code.
+  A killed `accept` may leave a file named .accepting beside the master, which the next one in that
+  folder removes.
+
 ## What's proved, and what's only tested
 
 Proved of a plan, for any jobs, library and folder as they were read:
@@ -109,18 +164,19 @@ Proved of a plan, for any jobs, library and folder as they were read:
   only if a job has no master or no short name, or its setups don't fit beside the other files.
 - The batches, taken in order, leave every other shift with all its setups, within the slots that
   the other files leave.
-- A batch loads just those of its jobs' setups that are missing or whose master was revised. It
-  unloads a setup only to reload it or to make room, and no more than it has to.
+- A batch loads just those of its jobs' setups that are missing or outdated, which means that the
+  master was revised, or that the copy was decided and isn't the master. It unloads a setup only to
+  reload it or to make room, and no more than it has to.
 - At every shift, no spare setup stays while one that's needed sooner goes, and in a tie an unedited
-  one goes first. Impossible shifts aren't counted. A copy whose master was revised counts as never
-  needed, so it ties with a setup that has no job left.
+  one goes first. Impossible shifts aren't counted. An outdated copy counts as never needed, so it
+  ties with a setup that has no job left.
 - Every entry that a folder lists is counted. A copy counts as edited if, and only if, it matches
   neither the record of what was loaded nor its master, whether or not a job needs it.
 - The next shift is the earliest whose first minute isn't over.
 
 Proved of the operations that the whole program asks for:
-- Only a swap changes any file, so `plan` and `sheet` write none. A swap is the first batch planned
-  from that machine's jobs, and one that succeeds has left none of it out.
+- Only a swap or a decision changes any file, so `plan`, `sheet` and `review` write none. A swap is
+  the first batch planned from that machine's jobs, and one that succeeds has left none of it out.
 - A setup is removed only if what was just read from it matches the record of what was loaded, or
   has been saved for review. Only a master is ever put in that record. The only other file that's
   removed from a machine is a setup's NAME.~IN.
@@ -140,11 +196,23 @@ Proved of the operations that the whole program asks for:
   or its records were read as not left Ready. Only an empty folder is refused for this.
 - A swap is marked as unfinished before it removes anything. The mark only goes once that last
   listing has passed, and before Ready is said.
+- A swap reloads each of the shift's setups whose copy was read as rejected, unless it has its
+  master's bytes.
+- Only `accept` opens the library for writing, and neither decision opens a machine's folder for
+  that. They look for the edit once they have the lock, and act only if just one has the given code.
+- `accept` replaces that edit's master only by renaming a synced file of the edit's bytes, and only
+  once what it has just read from the master is saved in history/, under a new name. It records the
+  decision after that.
+- `accept` refuses an edit if, and only if, its master wasn't read, or it isn't known to come from
+  that master and `--overwrite` wasn't given. It writes nothing then.
+- Of the copies that were found, `review` lists the edit of each that was read as undecided and
+  differs from its master, and no other. Finding them is only tested.
 - Nothing is printed while a run has the lock, so output that's left in a pager can't hold up a
   swap.
 
 Checked on every run:
-- Nothing outside machines/, `MACHINE_MOUNTS`, records/ and review/ can be written.
+- Nothing outside machines/, `MACHINE_MOUNTS`, records/, review/, library/ and history/ can be
+  written. A link in one of those can't lead into another, apart from machines/ into the mounts.
 - The looks at the folder above are checks. What's proved is that they're made and obeyed, and not
   that they'll pass or that the folder then stays as it was seen.
 
@@ -165,6 +233,11 @@ Only tested:
 - That an undisturbed swap succeeds, that every machine gets its turn, and that `plan` shows what
   `apply` will do. A model of a plant checks one machine's swaps through random shifts, edits and
   revisions.
+- Which copies a decision covers and for how long, which master a copy came from, the codes, the
+  list's order and the numbers in history/. A model checks them through random edits, revisions,
+  swaps and decisions.
+- That no master is lost or torn, no waiting edit is hidden and no rejected copy runs, after a
+  simulated kill, power cut or disk failure, and that decisions take turns with other runs.
 - What's printed, which reason is given for an impossible shift, and the exit code.
 - A plan makes the fewest loads possible, by comparison with a search of every choice. The name
   settles a tie that's left.
@@ -173,6 +246,8 @@ Only tested:
 
 A machine takes no lock, so two things can't be ruled out. A file that an operator adds during a swap
 can overfill the folder, and one that's saved under a name in the instant that a setup is renamed to
-it is replaced. A preview trusts the names that it reads, so if `apply` is stopped while it saves
-them and the power then fails before the disk catches up, a sheet printed in between may have lacked
-its warning. Nothing has been tried on a real controller or network share.
+it is replaced. The same goes for a master that's saved by hand in the instant that `accept` replaces
+it. An unmounted share that's loaded by mistake counts as reloaded, so a rejected copy on it is a new
+edit when it comes back. A preview trusts the names that it reads, so if `apply` is stopped while it
+saves them and the power then fails before the disk catches up, a sheet printed in between may have
+lacked its warning. Nothing has been tried on a real controller or network share.

@@ -1,9 +1,10 @@
 # Notes
 
 ## Open questions about the spec
-- An edit can be decided from its saved copy while its machine can't be read. Is a copy with the same
-  bytes, found there later, one that existed then or a repeat? Nothing can tell, so for rule 12 it
-  counts as decided, until a swap or a decision sees other bytes there or the setup is reloaded.
+- May a chosen name pass to a new setup, as when a mold's setup is replaced by one with another path?
+  The ticket for names.csv only withholds a name that a setup in the machine's folder or schedule
+  has. But a sheet that's still on the wall would then name the wrong setup, so rule 5 is kept: a name
+  that's recorded for any other setup there is withheld too, and the sheet says so.
 
 ## Rules that must always hold
 1. Every job's setup is on its machine before its shift starts, or I'm told that the shift is
@@ -27,6 +28,9 @@
     crash, the master is whole and the one that it replaced is kept.
 11. A saved edit stays listed until it's decided or matches its master.
 12. `apply` never says Ready for a job whose setup is a rejected copy.
+13. Without names.csv, every answer is what it was before names could be chosen.
+14. A sheet shows each of its setups that names.csv lists under its chosen name, or says that it
+    doesn't.
 
 ## Other rules
 - The next shift goes by the local clock, so a second `apply` repeats the first and never runs
@@ -38,11 +42,14 @@
 - An impossible shift leaves its machine alone, and the other machines are loaded.
 - There's no limit on how long a machine may take to answer. A share that hangs is for the mount's
   timeout to end, and until then it holds up the later machines and every run that waits its turn.
-- A setup keeps its own name, in capitals, if that fits and is free. Any other gets its first letters
-  and a three-character code. Its extension is cut to three characters.
+- A setup with no final name gets the one that names.csv chooses, or else its own, in capitals, if
+  that fits and is free. Any other gets its first letters and a three-character code. Its extension is
+  cut to three characters.
+- A chosen name isn't reserved, so an earlier setup in the schedule can get it as its own name or code.
+- A row of names.csv has to spell its setup's path just as schedule.csv does, in the same case.
 - Names are given in the order of the machine's whole schedule, past shifts included, so they don't
   depend on the clock or on `--shift`. One that no `apply` has recorded yet can still change, if the
-  schedule, the library or the machine's folder does.
+  schedule, names.csv, the library or the machine's folder does.
 - A swap records the names for that machine's whole schedule, even if it loads nothing. An `apply`
   that finds its shift impossible, or finds no jobs for it, records none.
 - A file is taken to be a setup if it has that setup's recorded name, in either case. So is an exact
@@ -50,7 +57,11 @@
 - Every entry in a machine's folder takes a slot, even a subfolder or a hidden file. But a subfolder
   or a link under a setup's recorded name stops that machine as unreadable, until it's moved.
 - If `name_length` is lowered, a setup whose name is now too long is loaded from its master under a
-  new one. The old copy, and any edit in it, is kept as a spare until its slot is needed.
+  new one, which may be its chosen name. The old copy, and any edit in it, is kept as a spare until
+  its slot is needed.
+- "Not named as in names.csv" goes by the name that a setup is loaded under now. If the sheet only has
+  spares of it under older names, it's listed unless one of those is the chosen name. A setup with
+  several rows is listed in the place of its first.
 - A job whose master is missing or unreadable makes its shift impossible, even if the machine has a
   copy. Links inside the library aren't followed.
 - The planner keeps no setup for the sake of an impossible shift.
@@ -78,7 +89,8 @@
 - That hour is real time, even when the clocks change. A start that they show twice counts as the
   first, and one that they skip counts as if they hadn't changed yet.
 - A column with an unknown name is ignored, even a misspelled `name_length`.
-- A bad row in either CSV file, such as a job for an unknown machine, stops the whole run.
+- A bad row in any CSV file, such as a job for an unknown machine, stops the whole run, whatever the
+  command. So does a names.csv that's there but can't be read, or has no header.
 - A setup that another program has open for writing isn't unloaded, where the disk can tell.
 - A rescued file keeps only the last 200 characters of its name. Its note has all of it.
 - During a swap, a file is briefly named NAME.~IN or NAME.~RM, in its own slot.
@@ -92,6 +104,9 @@
 - A saved edit's setup is taken from the records, or else its note, or else its name. One that can't
   be read, or whose setup can't be told, is reported with exit code 3. Other files are ignored.
 - A saved copy that's changed by hand is a new edit, from an unknown master.
+- If an edit is decided from its saved copy while its machine can't be read, a copy with the same
+  bytes that's found there later counts as decided, until a swap or a decision sees other bytes there
+  or the setup is reloaded.
 - A decided copy that's changed and then changed back is still decided, unless a swap or a decision
   saw it in between.
 - `review` says "No edits are waiting." of an empty list even if a machine couldn't be read. It has no

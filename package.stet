@@ -2,6 +2,6 @@ stet 55 sha384:26ddffcae810c9e652173bd82c143449b901fbec22662ef3d37be99e9c436ea6b
 
 // All that this program may access, in the plant's folder. Only `accept` writes to the library.
 limits src/main.stet
-  may read machines.csv, schedule.csv
+  may read machines.csv, schedule.csv, names.csv
   may read /etc/localtime, /usr/share/zoneinfo
   may edit machines including $MACHINE_MOUNTS, records, review, library, history

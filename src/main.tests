@@ -2288,3 +2288,33 @@ test "edits and decisions agree with a model of the rules" (actions: Actions) wi
     }
   })
 }
+
+fn choose(rows: Str) { write_file("names.csv", "setup,name\n{rows}") }
+
+test "a bad row in names.csv stops any command before it changes anything" with scenarios {
+  with_tuned_lid(() => {
+    before = written_files()
+    choose("tub.set,M58\nlid.set,m58\n")
+    code = code_of("lid.set", tuned)
+    for command in ["plan", "sheet", evening, "review", "accept {code}", "reject {code}"] {
+      expect run_command(command) == refusal("names.csv:3: the name M58 is chosen twice")
+    }
+
+    choose("part-58-mold.set,M58.SET\n")
+    expect run_command("plan") == refusal(
+      "names.csv:2: a name can only have A to Z, digits, - and _, and can't be a device's, like CON"
+    )
+    expect written_files() == before
+  })
+}
+
+test "a names.csv that's empty or can't be read isn't taken to be missing" with scenarios {
+  with_plant(() => {
+    write_file("names.csv", "")
+    expect run_command("apply") == refusal("names.csv:1: there's no column named setup")
+    remove_file("names.csv")
+    write_file("names.csv/inside", "")
+    result = run_command("apply")
+    expect result.exit_code == 2 and result.stderr.starts_with("recipes: names.csv: ")
+  })
+}

@@ -8,18 +8,33 @@ import ./schedule { Job, Machine, Shift }
 // Something that the user has to correct before anything can be done.
 pub data BadInput { message: Text }
 
-pub data Plant { machines: List<Machine>, jobs: List<Job> }
+pub data Plant {
+  machines: List<Machine>,
+  jobs: List<Job>,
+  chosen_stems: Map<Text, Text>,  // by setup
+}
 
 pub fn load() -> Plant {
   claim if succeeds { schedule.is_in_order(result.jobs) }
 
   machines = read_table("machines.csv", text => schedule.read_machines(text))
   jobs = read_table("schedule.csv", text => schedule.read_jobs(text, machines))
-  Plant { machines, jobs }
+  chosen_stems =
+    read_table("names.csv", text => schedule.read_chosen_stems(text), if_missing: Map())
+  Plant { machines, jobs, chosen_stems }
 }
 
-fn read_table<T: Owned>(path: Path, parse: fn(Str) -> T fails schedule.BadRow) -> T {
-  text = io.read_text(path) catch e { fail BadInput { message: e.unquoted() } }
+// The file has to be there, unless `if_missing` is given.
+fn read_table<T: Owned>(
+  path: Path,
+  parse: fn(Str) -> T fails schedule.BadRow,
+  take if_missing: T? = none,
+) -> T {
+  text = io.read_text(path) catch e {
+    if e.reason is :missing and take if_missing is some(empty) { return empty }
+    fail BadInput { message: e.unquoted() }
+  }
+
   parse(text) catch e {
     fail BadInput { message: "{path.display()}:{e.line}: {e.problem}" }
   }

@@ -1,4 +1,4 @@
-// Reads the plant's machines and jobs, and works out which shift comes next.
+// Reads the plant's machines, jobs and chosen names, and works out which shift comes next.
 import csv
 import time
 import ./names
@@ -91,6 +91,30 @@ fn parse_slots(text: Str) -> Size? { Size.of(try text.to_int()) }
 
 fn parse_length(text: Str) -> names.Length? {
   if text.is_empty() { default_name_length } else { names.Length.of(try text.to_int()) }
+}
+
+// Returns the stem that the plant has chosen for each setup.
+pub fn read_chosen_stems(text: Str) -> Map<Text, Text> {
+  var chosen = Map<Text, Text>(), seen = Set<Text>()
+  each_row(text, ["setup", "name"], [], (line, cells) => {
+    [setup, name] = cells else panic("there's a cell for each column")
+    stem = name.upper_ascii()
+    if not names.is_stem(stem) {
+      fail BadRow {
+        line,
+        problem: "a name can only have A to Z, digits, - and _, and can't be a device's, like CON",
+      }
+    }
+
+    if chosen.has(setup) { fail BadRow { line, problem: "{setup} is listed twice" } }
+    if not seen.add(stem) {
+      fail BadRow { line, problem: "the name {stem} is chosen twice" }
+    }
+
+    chosen[setup] = stem
+  })
+
+  chosen
 }
 
 pub spec fn is_in_order(jobs: [Job]) -> Bool {

@@ -14,6 +14,11 @@ fn jobs_problem(rows: Str) -> Text {
   "none"
 }
 
+fn names_problem(rows: Str) -> Text {
+  _ = read_chosen_stems("setup,name\n{rows}") catch e { return "{e.line}: {e.problem}" }
+  "none"
+}
+
 test "machines are read as a spreadsheet saves them" {
   expect read_machines("machine,slots\np1,2\n") == presses
   expect read_machines("\u{feff}Slots; Machine ;Notes;name_length\r\n2; p1 ;old;\r\n;;;\r\n")
@@ -32,6 +37,27 @@ test "a bad machine is refused, with its line" {
     == "2: a machine's name has to be the name of a folder"
   expect machines_problem("machine,slots,name_length\np1,2,0")
     == "2: name_length has to be from 1 to 251"
+}
+
+test "chosen names are read as a spreadsheet saves them, and put in capitals" {
+  expect read_chosen_stems("setup,name\n").is_empty()
+  expect read_chosen_stems(
+    "\u{feff}Name; Setup ;Notes\r\n m-5_8 ;lid.set;\r\n;;\r\ncon1;Lid.set;old\r\n"
+  ) == Map.of_pairs<Text, Text>([("lid.set", "M-5_8"), ("Lid.set", "CON1")])
+}
+
+test "a bad chosen name is refused, with its line" {
+  expect names_problem("lid.set, ") == "2: the name cell is blank"
+  expect names_problem(",M58") == "2: the setup cell is blank"
+  expect names_problem(
+    "lid.set,{each("M58.SET", "M 58", "../M", "M~1", "é", "ß", "CON", "nul", "Lpt1")}"
+  ) == "2: a name can only have A to Z, digits, - and _, and can't be a device's, like CON"
+  expect names_problem("lid.set,M58\nlid.set,{each("M58", "M59")}") == "3: lid.set is listed twice"
+  expect names_problem("lid.set,M58\n\ntub.set,m58") == "4: the name M58 is chosen twice"
+}
+
+test "a chosen name that no machine could take is no error" {
+  expect names_problem("lid.set,{"M".repeat(300)}") == "none"
 }
 
 test "jobs are put in order of their shifts" {

@@ -190,7 +190,7 @@ fn preview(options: Options, has_swaps: Bool) -> Output {
     coming = jobs_from(first, own)
     plant.check_folder(machine, whole.machines)
     folder = io.Folder.open_to_read(folder_of(machine))
-    found = survey.survey(folder, machine, own, library, options.emptied)
+    found = survey.survey(folder, machine, own, library, whole.chosen_stems, options.emptied)
     var status = Status.done
     if has_swaps {
       plans = forecast.forecast(found, coming, library)
@@ -270,7 +270,7 @@ fn apply(options: Options) -> Output {
     }
 
     plant.check_folder(machine, whole.machines)
-    load_machine(machine, own, coming, library, options.emptied, edit text)
+    load_machine(machine, own, coming, library, whole.chosen_stems, options.emptied, edit text)
   })
 }
 
@@ -282,6 +282,7 @@ fn load_machine(
   scheduled: [Job],
   jobs: [Job],
   library: Library,
+  chosen_stems: Map<Text, Text>,
   is_emptied: Bool,
   edit text: Text,
 ) -> Status {
@@ -329,7 +330,7 @@ fn load_machine(
   }
 
   folder = io.Folder.open_to_edit(folder_of(machine))
-  found = survey.survey(folder, machine, scheduled, library, is_emptied)
+  found = survey.survey(folder, machine, scheduled, library, chosen_stems, is_emptied)
   plan = forecast.forecast(found, jobs, library)[0]
   text.add(report.line(0, "{machine.name}: {report.heading(plan)}"))
   match plan.outcome {

@@ -2318,3 +2318,92 @@ test "a names.csv that's empty or can't be read isn't taken to be missing" with 
     expect result.exit_code == 2 and result.stderr.starts_with("recipes: names.csv: ")
   })
 }
+
+const part_58 = "melt = 230\n"
+
+// Two machines that each hold a file of their own. One chosen name is too long for p2.
+fn with_chosen_names(scene: fn()) {
+  with_plant(() => {
+    write_file("machines.csv", "machine,slots,name_length\np1,3,8\np2,3,4\n")
+    write_file(
+      "schedule.csv",
+      """
+        shift,machine,job,setup
+        2030-01-07 06:00,p1,J1,part-58-mold.set
+        2030-01-07 06:00,p1,J2,lid.set
+        2030-01-07 14:00,p1,J3,caps/bottle-cap-28mm.recipe
+        2030-01-07 06:00,p2,J4,caps/bottle-cap-28mm.recipe
+        2030-01-07 06:00,p2,J5,part-58-mold.set
+        """,
+    )
+    choose("part-58-mold.set,M58\ncaps/bottle-cap-28mm.recipe,cap-28\nnot-made-yet.set,M99\n")
+    write_file("library/part-58-mold.set", part_58)
+    write_file("library/caps/bottle-cap-28mm.recipe", cap)
+    for machine in ["p1", "p2"] { write_file("machines/{machine}/SYS.CFG", "x\n") }
+    scene()
+  })
+}
+
+test "a setup is planned and loaded under its chosen name, where that fits" with scenarios {
+  with_chosen_names(() => {
+    expect run_command("plan --machine p1") == CommandResult {
+      stdout: """
+        p1: 1 of 3 slots in use
+          SYS.CFG wasn't loaded from the library. It stays, and takes a slot.
+          2030-01-07 06:00, for J1, J2
+            load  LID.SET  lid.set
+            load  M58.SET  part-58-mold.set
+          2030-01-07 14:00, for J3
+            unload  M58.SET     part-58-mold.set
+            load    CAP-28.REC  caps/bottle-cap-28mm.recipe
+
+        Name lookup sheet for p1
+          File        Setup                        Jobs
+          CAP-28.REC  caps/bottle-cap-28mm.recipe  J3
+          LID.SET     lid.set                      J2
+          M58.SET     part-58-mold.set             J1
+          Not final until applied: CAP-28.REC, LID.SET, M58.SET
+
+        """,
+    }
+
+    expect apply_at("05:50") == """
+      p1: 2030-01-07 06:00, for J1, J2
+        loaded  LID.SET  lid.set
+        loaded  M58.SET  part-58-mold.set
+        Ready.
+
+      p2: 2030-01-07 06:00, for J4, J5
+        loaded  BNT3.REC  caps/bottle-cap-28mm.recipe
+        loaded  M58.SET   part-58-mold.set
+        Ready.
+
+      """
+    expect read_file("machines/p1/M58.SET") == part_58
+      and read_file("machines/p2/M58.SET") == part_58
+  })
+}
+
+test "a final name can't be chosen for another setup, even after its own is gone" with scenarios {
+  with_chosen_names(() => {
+    _ = apply_at("05:50")
+    expect apply_at("13:50").contains("unloaded  M58.SET")
+    write_file("schedule.csv", "shift,machine,job,setup\n2030-01-07 22:00,p1,J6,tub.set")
+    choose("tub.set,M58")
+    expect apply_at("21:50").contains("loaded    TUB.SET  tub.set")
+  })
+}
+
+test "an edit under a chosen name is rescued and accepted, even once names.csv is gone"
+    with scenarios {
+  with_plant(() => {
+    choose("lid.set,L_1")
+    _ = apply_at("05:50")
+    write_file("machines/p1/L_1.SET", tuned)
+    remove_file("names.csv")
+    expect listing() == tuned_at("on the machine as L_1.SET") + tuned_changes
+    _ = apply_at("13:50")
+    expect listing() == tuned_at("saved as review/p1/2030-01-07T1400_L_1.SET") + tuned_changes
+    expect accept_tuned().exit_code == 0 and read_file("library/lid.set") == tuned
+  })
+}

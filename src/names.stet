@@ -39,25 +39,40 @@ pub fn Names.stem_of(self, setup: Text) -> Text? {
   @stems.get(setup)
 }
 
-// Returns the setup's stem, and gives it one if it has none yet. `is_blocked` says whether somebody
-// else's file has a stem. Returns none if no stem is left.
-pub fn Names.assign<E>(edit self, setup: Text, is_blocked: fn(Text) -> Bool fails E) -> Text? {
+// Returns the setup's stem. If it has none yet, it gets `chosen` if that's free, or else one of our
+// own. `is_blocked` says whether somebody else's file has a stem. Returns none if no stem is left.
+pub fn Names.assign<E>(
+  edit self,
+  setup: Text,
+  chosen: Text?,
+  is_blocked: fn(Text) -> Bool fails E,
+) -> Text? {
   claim every stem, meaning in old @setups { @setups.get(stem) == meaning }
   claim if succeeds and result is some(stem) { @setups.get(stem) == setup and stem.size <= @length }
 
   if @stems.get(setup) is some(known) { return known }
+  if chosen is some(stem) and @give_if_free(setup, stem, is_blocked) { return stem }
   for attempt in 0..=1 << (5 * min(code_length, @length)) {
     stem = candidate(setup, @length, attempt)
-    if not is_stem(stem) or stem.size > @length or @setups.has(stem) or is_blocked(stem) {
-      continue
-    }
-
-    @setups[stem] = setup
-    @stems[setup] = stem
-    return stem
+    if @give_if_free(setup, stem, is_blocked) { return stem }
   }
 
   none
+}
+
+fn Names.give_if_free<E>(
+  edit self,
+  setup: Text,
+  stem: Text,
+  is_blocked: fn(Text) -> Bool fails E,
+) -> Bool {
+  if not is_stem(stem) or stem.size > @length or @setups.has(stem) or is_blocked(stem) {
+    return false
+  }
+
+  @setups[stem] = setup
+  @stems[setup] = stem
+  true
 }
 
 // The first try is the setup's own name. The rest are its first letters and a code. The code starts

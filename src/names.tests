@@ -1,5 +1,5 @@
-fn Names.file_for(edit self, setup: Text) -> Text? {
-  file_name(try @assign(setup, _ => false), setup)
+fn Names.file_for(edit self, setup: Text, chosen: Text? = none) -> Text? {
+  file_name(try @assign(setup, chosen, _ => false), setup)
 }
 
 fn first_name(setup: Text) -> Text? {
@@ -29,7 +29,7 @@ test "setups that differ only in case or extension get different stems" {
 
 test "somebody else's file keeps its stem" {
   var names = Names(8, Map())
-  expect names.assign("lid.set", stem => stem == "LID") == "LIDJY5"
+  expect names.assign("lid.set", none, stem => stem == "LID") == "LIDJY5"
 }
 
 test "a stem that has become too long keeps its meaning" {
@@ -38,10 +38,25 @@ test "a stem that has become too long keeps its meaning" {
   expect names.setups.get("LID-90") == "lid-90.set"
 }
 
+test "a chosen stem gets the setup's own extension" {
+  var names = Names(4, Map())
+  expect names.file_for("part-58-mold.set", "M58") == "M58.SET"
+  expect names.file_for("tub.recipe", "T-90") == "T-90.REC"
+  expect names.file_for("lid", "_") == "_"
+}
+
+test "a chosen stem replaces a final one only once that has become too long" {
+  final = Map.of_pairs<Text, Text>([("LID-90", "lid-90.set")])
+  var roomy = Names(6, final), lowered = Names(5, final)
+  expect roomy.file_for("lid-90.set", "L90") == "LID-90.SET"
+  expect lowered.file_for("lid-90.set", "L90") == "L90.SET"
+}
+
 test "every code is used before the stems run out" {
   var names = Names(1, Map())
   for number in 0..32 { expect names.file_for("setup {number}") is not none }
   expect names.file_for("one more") is none
+  expect names.file_for("one more", "L") == "L"
 }
 
 type ShortLength = Int where 3 <= it <= 9

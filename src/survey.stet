@@ -100,6 +100,7 @@ pub fn survey(
   machine: Machine,
   jobs: [Job],
   library: Library,
+  chosen_stems: Map<Text, Text> = Map(),
   is_emptied: Bool = false,
 ) -> Survey {
   claim never uses files except [files.read]
@@ -174,7 +175,11 @@ pub fn survey(
     master = library.masters.get(job.setup) else continue
 
     // A setup that gets no stem makes its shifts impossible.
-    _ = found.names.assign(job.setup, stem => is_blocked(folder, files, stem, job.setup, master))
+    _ = found.names.assign(
+      job.setup,
+      chosen_stems.get(job.setup),
+      stem => is_blocked(folder, files, stem, job.setup, master),
+    )
   }
 
   for at, file in files {

@@ -198,7 +198,7 @@ fn preview(options: Options, has_swaps: Bool) -> Output {
       if plans.any(plan => plan.outcome is :impossible(_)) { status = :impossible }
     }
 
-    text.add(report.sheet(found, coming))
+    text.add(report.sheet(found, coming, whole.chosen_stems))
     status
   })
 }

@@ -2407,3 +2407,133 @@ test "an edit under a chosen name is rescued and accepted, even once names.csv i
     expect accept_tuned().exit_code == 0 and read_file("library/lid.set") == tuned
   })
 }
+
+test "each machine's sheet lists just its own setups that lack their chosen names" with scenarios {
+  with_chosen_names(() => {
+    _ = apply_at("05:50")
+    expect run_command("sheet") == CommandResult {
+      stdout: """
+        Name lookup sheet for p1
+          File        Setup                        Jobs
+          CAP-28.REC  caps/bottle-cap-28mm.recipe  J3
+          LID.SET     lid.set                      J2
+          M58.SET     part-58-mold.set             J1
+
+        Name lookup sheet for p2
+          File      Setup                        Jobs
+          BNT3.REC  caps/bottle-cap-28mm.recipe  J4
+          M58.SET   part-58-mold.set             J5
+          Not named as in names.csv: caps/bottle-cap-28mm.recipe
+
+        """,
+    }
+  })
+}
+
+test "another file keeps a chosen name, unless it's a copy of the master" with scenarios {
+  with_chosen_names(() => {
+    write_file("machines.csv", "machine,slots,name_length\np1,4,8\np2,3,4\n")
+    remove_file("machines/p1/SYS.CFG")
+    write_file("machines/p1/M58.SET", "melt = 199\n")
+    write_file("machines/p1/CAP-28.REC", cap)
+    expect run_command("plan --machine p1") == CommandResult {
+      stdout: """
+        p1: 2 of 4 slots in use
+          M58.SET wasn't loaded from the library. It stays, and takes a slot.
+          2030-01-07 06:00, for J1, J2
+            load  LID.SET       lid.set
+            load  PART57Z2.SET  part-58-mold.set
+          2030-01-07 14:00, for J3
+            no swaps
+
+        Name lookup sheet for p1
+          File          Setup                        Jobs
+          CAP-28.REC    caps/bottle-cap-28mm.recipe  J3
+          LID.SET       lid.set                      J2
+          PART57Z2.SET  part-58-mold.set             J1
+          Not named as in names.csv: part-58-mold.set
+          Not final until applied: CAP-28.REC, LID.SET, PART57Z2.SET
+
+        """,
+    }
+  })
+}
+
+// What p1's sheet has below its headings.
+fn sheet_lines() -> List<Text> {
+  result = run_command("sheet --machine p1")
+  expect result.exit_code == 0 and result.stderr == ""
+  result.stdout.lines()[2..].map(line => copy line)
+}
+
+test "a setup keeps its final name when another is chosen" with scenarios {
+  with_chosen_names(() => {
+    write_file("machines/p1/PART57Z2.SET", part_58)
+    write_file("records/p1/originals/PART57Z2", part_58)
+    write_file("records/p1/names.json", `{"setups": {"PART57Z2": "part-58-mold.set"}}`)
+    expect sheet_lines() == [
+      "  CAP-28.REC    caps/bottle-cap-28mm.recipe  J3",
+      "  LID.SET       lid.set                      J2",
+      "  PART57Z2.SET  part-58-mold.set             J1",
+      "  Not named as in names.csv: part-58-mold.set",
+      "  Not final until applied: CAP-28.REC, LID.SET",
+    ]
+  })
+}
+
+test "a chosen name that's too long, or that an earlier setup has, is passed over" with scenarios {
+  with_chosen_names(() => {
+    write_file(
+      "schedule.csv",
+      """
+        shift,machine,job,setup
+        2030-01-07 06:00,p1,J1,lid.set
+        2030-01-07 14:00,p1,J2,tub.set
+        2030-01-07 14:00,p1,J3,part-58-mold.set
+        """,
+    )
+    choose("tub.set,LID\npart-58-mold.set,MOLD-0058\n")
+    expect sheet_lines() == [
+      "  LID.SET       lid.set           J1",
+      "  PART57Z2.SET  part-58-mold.set  J3",
+      "  TUB.SET       tub.set           J2",
+      "  Not named as in names.csv: part-58-mold.set, tub.set",
+      "  Not final until applied: LID.SET, PART57Z2.SET, TUB.SET",
+    ]
+  })
+}
+
+const not_named = "  Not named as in names.csv: "
+
+fn said_not_named() -> Text? {
+  (try sheet_lines().first_where(line => line.starts_with(not_named))).trim_prefix(not_named)
+}
+
+test "a sheet lists two setups whose chosen names are each other's, even with no jobs left"
+    with scenarios {
+  with_chosen_names(() => {
+    _ = apply_at("05:50")
+    choose("part-58-mold.set,LID\nlid.set,M58\ntub.set,T1")
+    if each(false, true) { write_file("schedule.csv", "shift,machine,job,setup\n") }
+    expect said_not_named() == "lid.set, part-58-mold.set"
+  })
+}
+
+test "a setup with a spare under a longer name is listed by the name that its jobs use"
+    with scenarios {
+  with_chosen_names(() => {
+    _ = apply_at("05:50")
+    write_file("machines.csv", "machine,slots,name_length\np1,5,2\np2,3,4\n")
+    choose("part-58-mold.set,{each("M58", "M-58")}")
+    expect sheet_lines().count(line => line.contains(".SET  ") and line.contains("part-58")) == 2
+    expect said_not_named() == "part-58-mold.set"
+    choose("part-58-mold.set,58")
+    expect said_not_named() is none
+
+    // Once its job is past, the sheet only has the spare.
+    set_time("2030-01-07 13:50")
+    expect said_not_named() == "part-58-mold.set"
+    choose("part-58-mold.set,M58")
+    expect said_not_named() is none
+  })
+}

@@ -5,6 +5,7 @@ import unicode
 import ./changes
 import ./edits { Edit }
 import ./forecast { Obstacle, ShiftPlan }
+import ./names { Names }
 import ./planner { Batch }
 import ./plant { Library }
 import ./review
@@ -139,7 +140,7 @@ pub fn ready(found: Survey, needed: Set<Text>, batch: Batch) -> Text {
 }
 
 // The name lookup sheet, for what's on the machine and what's coming to it.
-pub fn sheet(found: Survey, jobs: [Job]) -> Text {
+pub fn sheet(found: Survey, jobs: [Job], chosen_stems: Map<Text, Text>) -> Text {
   var jobs_by_stem = Map<Text, Set<Text>>()
   for stem, _ in found.held { jobs_by_stem[stem] = Set() }
   for job in jobs {
@@ -147,18 +148,42 @@ pub fn sheet(found: Survey, jobs: [Job]) -> Text {
     jobs_by_stem.get_or_insert(stem, Set()).add(job.name)
   }
 
+  stems = jobs_by_stem.keys().sorted()
   var rows: List<List<Text>> = [["File", "Setup", "Jobs"]], unrecorded = List<Text>()
-  for stem in jobs_by_stem.keys().sorted() {
+  for stem in stems {
     rows.push([found.file_of(stem), found.setup_of(stem), jobs_by_stem[stem].keys().join(", ")])
     if not found.recorded.has(stem) { unrecorded.push(found.file_of(stem)) }
   }
 
   var text = line(0, "Name lookup sheet for {found.machine.name}") + columns(1, rows)
+  setups = not_as_chosen(found, stems, chosen_stems)
+  if not setups.is_empty() {
+    text.add(line(1, "Not named as in names.csv: {setups.join(", ")}"))
+  }
+
   if not unrecorded.is_empty() {
     text.add(line(1, "Not final until applied: {unrecorded.join(", ")}"))
   }
 
   text
+}
+
+// The setups that don't have their chosen names on a sheet whose rows are `stems`, in its order.
+fn not_as_chosen(found: Survey, stems: [Text], chosen_stems: Map<Text, Text>) -> List<Text> {
+  shown = Set.of(stems)
+  Set.of(stems.map(stem => found.setup_of(stem)))
+    .keys()
+    .filter(
+      setup => chosen_stems.get(setup) is some(chosen)
+        and not is_shown_as(found.names, shown, setup, chosen)
+    )
+}
+
+// Once `name_length` has been lowered, a sheet may have spares of a setup under its older stems.
+// Those only count if it lacks the stem that the setup is loaded under now.
+fn is_shown_as(names: Names, shown: Set<Text>, setup: Text, stem: Text) -> Bool {
+  if names.stem_of(setup) is some(current) and shown.has(current) { return current == stem }
+  shown.has(stem) and names.setups.get(stem) == setup
 }
 
 // What `review` prints.

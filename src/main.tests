@@ -1266,6 +1266,18 @@ type Change =
   | copy_by_hand(Rival)
   | wipe
   | set_length(NameLength)
+  | set_names(Wishes)
+
+// The setup that each of three names is chosen for. One that's drawn twice has the later name.
+data Wishes { short: Rival, long: Rival, contested: Rival }
+
+fn Wishes.by_setup(self) -> Map<Text, Text> {
+  Map.of_pairs<Text, Text>([
+    (@short.setup, "M"),
+    (@long.setup, "MOLD-58"),
+    (@contested.setup, "CAP"),
+  ])
+}
 
 type Changes = List<Change> where it.size <= 8
 
@@ -1289,6 +1301,8 @@ fn Change.make(self) {
     }
     :wipe => _ = empty_out("p1")
     :set_length(length) => write_file("machines.csv", "machine,slots,name_length\np1,2,{length}\n")
+    :set_names(wishes) =>
+      choose(wishes.by_setup().map((setup, name) => "{setup},{name}\n").join(""))
   }
 }
 
@@ -1309,7 +1323,7 @@ test "a name that's printed with no warning keeps its meaning, however the plant
       (rows, warned) = sheet.cut_text(warning)
       recorded = read_file("records/p1/names.json") else ""
       var unrecorded = List<Text>()
-      for row in rows.lines()[1..] {
+      for row in rows.cut_text(not_named).0.lines()[1..] {
         [file, setup, ..] = row.words().list() else panic("a row has a file and a setup")
         stem = file.cut('.').0
         if promised.get(stem) is some(meaning) { expect meaning == setup }
@@ -2535,5 +2549,102 @@ test "a setup with a spare under a longer name is listed by the name that its jo
     expect said_not_named() == "part-58-mold.set"
     choose("part-58-mold.set,M58")
     expect said_not_named() is none
+  })
+}
+
+// How p1 should name its setups, from the rules for names.csv.
+type NamingModel {
+  length: NameLength = 8,
+  scheduled: List<Rival> = [:first, :second],
+  chosen: Map<Text, Text> = Map(),  // by setup
+  final: Map<Text, Text> = Map(),   // by stem, oldest first
+}
+
+fn NamingModel.stem_in(self, given: Map<Text, Text>, setup: Text) -> Text? {
+  given.keys().last_where(stem => given[stem] == setup and stem.size <= @length)
+}
+
+// Each rival's master holds its own path.
+fn is_somebody_elses(stem: Text, setup: Text) -> Bool {
+  files_in("machines/p1").any(file => file.cut('.').0 == stem)
+    and read_file("machines/p1/{names.file_name(stem, setup)}") != setup
+}
+
+// The setup for each stem, once the whole schedule is named.
+fn NamingModel.given(self) -> Map<Text, Text> {
+  var given = @final
+  for rival in @scheduled {
+    setup: Text = rival.setup
+    if @stem_in(given, setup) is not none { continue }
+    if @chosen.get(setup) is some(stem)
+        and stem.size <= @length
+        and not given.has(stem)
+        and not is_somebody_elses(stem, setup) {
+      given[stem] = setup
+    } else {
+      // The model takes the real code's word for how a setup with no row is named.
+      var usual = names.Names(@length, given)
+      given[
+        usual.assign(setup, none, stem => is_somebody_elses(stem, setup))
+          else panic("there are stems to spare")
+      ] = setup
+    }
+  }
+
+  given
+}
+
+fn NamingModel.follow(edit self, change: Change) {
+  match change {
+    :reschedule(early, late) => @scheduled = [early, late]
+    :apply_first => @final = @given()
+    :set_length(length) => @length = length
+    :set_names(wishes) => @chosen = wishes.by_setup()
+    :apply_impossible | :copy_by_hand(_) | :wipe => {}
+  }
+
+  change.make()
+}
+
+fn NamingModel.expect_sheet(self) {
+  given = @given()
+  sheet = run_command("sheet --machine p1 --emptied").stdout
+  (rows, said) = sheet.cut_text(warning).0.cut_text(not_named)
+  var shown = Map<Text, List<Text>>()  // each setup's stems
+  for row in rows.lines()[2..] {
+    cells = row.words().list()
+    (stem, setup) = (cells[0].cut('.').0, cells[1])
+    expect given.get(stem) == setup
+    if cells.size > 2 { expect @stem_in(given, setup) == stem }
+    shown.get_or_insert(setup, []).push(stem)
+  }
+
+  expect @scheduled.all(rival => shown.has(rival.setup))
+  var lacking = List<Text>()
+  for setup, stems in shown {
+    chosen = @chosen.get(setup) else continue
+    if not stems.has(chosen)
+        or stems.any(stem => stem != chosen and @stem_in(given, setup) == stem) {
+      lacking.push(setup)
+    }
+  }
+
+  if lacking.is_empty() { expect said is none } else { expect said == "{lacking.join(", ")}\n" }
+}
+
+test "chosen names agree with a model of the rules, however the plant changes" (
+  earlier: Changes,
+  wishes: Wishes,
+  later: Changes,
+) with scenarios {
+  set_time_limit(120s)
+  with_plant(() => {
+    for rival in Rival.all { write_file("library/{rival.setup}", rival.setup) }
+    Change.reschedule(:first, :second).make()
+    var model = NamingModel {}
+    for change in earlier + [Change.set_names(wishes)] + later {
+      model.follow(change)
+      model.expect_sheet()
+    }
   })
 }

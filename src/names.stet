@@ -50,6 +50,17 @@ pub fn Names.assign<E>(
   claim every stem, meaning in old @setups { @setups.get(stem) == meaning }
   claim if succeeds and result is some(stem) { @setups.get(stem) == setup and stem.size <= @length }
 
+  // No choice renames a setup.
+  claim if (old @stems).get(setup) is some(known) {
+    succeeds and result == known and identical(self, old self)
+  }
+
+  // A setup with no stem gets its chosen one, unless that's too long or somebody has it. This only
+  // covers an `is_blocked` that has no effects, so one that reads the folder is left to the tests.
+  claim if succeeds and not (old @stems).has(setup) and chosen is some(stem) and is_stem(stem) {
+    result == stem or stem.size > @length or (old @setups).has(stem) or is_blocked(stem)
+  }
+
   if @stems.get(setup) is some(known) { return known }
   if chosen is some(stem) and @give_if_free(setup, stem, is_blocked) { return stem }
   for attempt in 0..=1 << (5 * min(code_length, @length)) {

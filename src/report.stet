@@ -170,6 +170,24 @@ pub fn sheet(found: Survey, jobs: [Job], chosen_stems: Map<Text, Text>) -> Text 
 
 // The setups that don't have their chosen names on a sheet whose rows are `stems`, in its order.
 fn not_as_chosen(found: Survey, stems: [Text], chosen_stems: Map<Text, Text>) -> List<Text> {
+  // Whoever looks for a setup under its chosen name finds it there, or is told that they won't.
+  claim every stem in stems {
+    if found.names.setups.get(stem) is some(setup) and chosen_stems.get(setup) is some(chosen) {
+      result.has(setup) or (stems.has(chosen) and found.names.setups.get(chosen) == setup)
+    }
+  }
+
+  // A spare under the chosen name doesn't hide that jobs run under another.
+  claim every setup, chosen in chosen_stems {
+    if found.names.stem_of(setup) is some(current) and stems.has(current) {
+      result.has(setup) == (current != chosen)
+    }
+  }
+
+  claim every setup in result {
+    chosen_stems.has(setup) and any stem in stems { found.names.setups.get(stem) == setup }
+  }
+
   shown = Set.of(stems)
   Set.of(stems.map(stem => found.setup_of(stem)))
     .keys()

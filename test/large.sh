@@ -35,6 +35,20 @@ awk '
   $1 == "load" && ++used > 20 { exit 1 }
 ' plan.txt
 
+# Each setup has a chosen name from here on, and those whose numbers end in 0 have one that's too long.
+awk 'BEGIN {
+  print "setup,name"
+  for (s = 0; s < 2000; s++) print "bottle-cap-" s ".set," (s % 10 ? "m" : "mold-number-") s
+}' > names.csv
+"$PROGRAM" sheet > sheet.txt
+test "$(grep -c '^  Not named as in names.csv: ' sheet.txt)" = 40
+awk '
+  /^Name lookup/ { lacking = "" }
+  $2 ~ /0\.set$/ { lacking = lacking (lacking ? ", " : "") $2 }
+  $2 ~ /[1-9]\.set$/ && $1 != "M" toupper(substr($2, 12)) { exit 1 }
+  /^  Not named/ && $0 != "  Not named as in names.csv: " lacking { exit 1 }
+' sheet.txt
+
 first='2999-01-01 00:00'
 "$PROGRAM" apply --shift "$first" > apply.txt
 test "$(grep -c '^  Ready.$' apply.txt)" = 40

@@ -90,7 +90,7 @@
   first, and one that they skip counts as if they hadn't changed yet.
 - A column with an unknown name is ignored, even a misspelled `name_length`.
 - A bad row in any CSV file, such as a job for an unknown machine, stops the whole run, whatever the
-  command. So does a names.csv that's there but can't be read, or has no header.
+  command. So does a names.csv that can't be read, has no header or is a link that leads nowhere.
 - A setup that another program has open for writing isn't unloaded, where the disk can tell.
 - A rescued file keeps only the last 200 characters of its name. Its note has all of it.
 - During a swap, a file is briefly named NAME.~IN or NAME.~RM, in its own slot.

@@ -2327,6 +2327,9 @@ test "a names.csv that's empty or can't be read isn't taken to be missing" with 
     write_file("names.csv", "")
     expect run_command("apply") == refusal("names.csv:1: there's no column named setup")
     remove_file("names.csv")
+    main_host().run_function(() => file_details.make_symlink("share/names.csv", "names.csv"))
+    expect run_command("apply") == refusal("names.csv: no such file or folder")
+    main_host().run_function(() => io.remove("names.csv"))
     write_file("names.csv/inside", "")
     result = run_command("apply")
     expect result.exit_code == 2 and result.stderr.starts_with("recipes: names.csv: ")

@@ -19,22 +19,18 @@ pub fn load() -> Plant {
 
   machines = read_table("machines.csv", text => schedule.read_machines(text))
   jobs = read_table("schedule.csv", text => schedule.read_jobs(text, machines))
-  chosen_stems =
-    read_table("names.csv", text => schedule.read_chosen_stems(text), if_missing: Map())
+
+  // A link that leads nowhere exists, and is refused. Otherwise `apply` would make other names
+  // final while a share was down.
+  has_names = io.exists("names.csv") catch e { fail BadInput { message: e.unquoted() } }
+  if not has_names { return Plant { machines, jobs, chosen_stems: Map() } }
+
+  chosen_stems = read_table("names.csv", text => schedule.read_chosen_stems(text))
   Plant { machines, jobs, chosen_stems }
 }
 
-// The file has to be there, unless `if_missing` is given.
-fn read_table<T: Owned>(
-  path: Path,
-  parse: fn(Str) -> T fails schedule.BadRow,
-  take if_missing: T? = none,
-) -> T {
-  text = io.read_text(path) catch e {
-    if e.reason is :missing and take if_missing is some(empty) { return empty }
-    fail BadInput { message: e.unquoted() }
-  }
-
+fn read_table<T: Owned>(path: Path, parse: fn(Str) -> T fails schedule.BadRow) -> T {
+  text = io.read_text(path) catch e { fail BadInput { message: e.unquoted() } }
   parse(text) catch e {
     fail BadInput { message: "{path.display()}:{e.line}: {e.problem}" }
   }

@@ -37,6 +37,7 @@ be printed. The other machines still get their turn after a 1 or a 3.
 |-|-|
 | machines.csv | The columns `machine`, `slots` and, optionally, `name_length` (before the dot; 8 by default) |
 | schedule.csv | The columns `shift` (its start), `machine`, `job` and `setup` (a path in library/). List a job in every shift that it runs in |
+| names.csv | Optional. The columns `setup` and `name`, to [choose a setup's short name](#choose-the-short-names) |
 | library/ | The master setups, in any format. Only `accept` changes it |
 | history/ | Written by `accept`: each master that it replaced, as SETUP.1, SETUP.2 and so on |
 | machines/NAME/ | Each machine's folder. Mount it here, or link to it and set `MACHINE_MOUNTS` to a folder that holds the links' targets, such as /mnt |
@@ -157,6 +158,38 @@ No edits are waiting.
   A killed `accept` may leave a file named .accepting beside the master, which the next one in that
   folder removes.
 
+## Choose the short names
+
+Left to itself, the program calls part-58-mold.set PART57Z2.SET. To call it M58.SET, put this in
+names.csv before the first `apply` whose machine has it in the schedule:
+
+```csv
+setup,name
+part-58-mold.set,M58
+```
+
+The setup is written as in schedule.csv. The name is the part before the dot, and is put in capitals.
+The extension still comes from the setup. A listed setup gets its name on every machine, unless there:
+- it already has a final name, which it keeps
+- the name is over `name_length`
+- somebody else's file has the name. An exact copy of a scheduled setup's master is taken to be the
+  setup
+- another setup has the name, because it comes earlier in the schedule or the name is final for it.
+  A final name isn't given out again, even once its setup has left the folder and the schedule.
+
+It's then named as if it had no row, and that machine's sheet says so below its table:
+
+```text
+  Not named as in names.csv: part-58-mold.set, tub.set
+```
+
+A bad row stops any command with exit code 2, and gives its line, as in `names.csv:3`. A row is bad if:
+- a field is empty
+- the name has anything but A to Z in either case, digits, - and _, or is a device's, such as CON
+- an earlier row has that setup, or that name in either case.
+
+A row for a setup that the library lacks is no error, so a misspelled one is just ignored.
+
 ## What's proved, and what's only tested
 
 Proved of a plan, for any jobs, library and folder as they were read:
@@ -173,6 +206,12 @@ Proved of a plan, for any jobs, library and folder as they were read:
 - Every entry that a folder lists is counted. A copy counts as edited if, and only if, it matches
   neither the record of what was loaded nor its master, whether or not a job needs it.
 - The next shift is the earliest whose first minute isn't over.
+
+Proved of chosen names:
+- A setup that has a name within `name_length` keeps it, whatever is chosen.
+- Given a sheet's rows, each of its setups that has a chosen name has a row under that name, or is in
+  the list for "Not named as in names.csv". One whose present name has a row is in that list if, and
+  only if, that isn't the chosen name. Printing the rows and the list is only tested.
 
 Proved of the operations that the whole program asks for:
 - Only a swap or a decision changes any file, so `plan`, `sheet` and `review` write none. A swap is
@@ -225,6 +264,8 @@ Only tested:
   through random changes to the plant.
 - That a setup gets a short name while any is left, and the same one whichever shift a run begins
   at.
+- That a setup gets its chosen name wherever that fits and is free, and is otherwise named as if it
+  had no row. A model checks the names and the sheet through random changes to the plant.
 - Telling our files from somebody else's, in both directions.
 - That `apply` picks the earliest of the chosen machines' coming shifts, and isn't refused within
   the hour, on random staggered schedules.

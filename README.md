@@ -192,68 +192,82 @@ A row for a setup that the library lacks is no error, so a misspelled one is jus
 
 ## What's proved, and what's only tested
 
-Proved of a plan, for any jobs, library and folder as they were read:
+The proofs are about the files as a run read them. A run reads the CSV files before it waits for its
+turn, so it misses a change that's made while it waits. REVIEWS.md shows what that can do.
+
+Proved of a plan:
 - Each shift is planned once, in order, with its own jobs. It's called impossible, with a reason,
   only if a job has no master or no short name, or its setups don't fit beside the other files.
-- The batches, taken in order, leave every other shift with all its setups, within the slots that
-  the other files leave.
-- A batch loads just those of its jobs' setups that are missing or outdated, which means that the
-  master was revised, or that the copy was decided and isn't the master. It unloads a setup only to
+- After its swaps, each possible shift has all its setups, within the slots that the other files
+  leave.
+- A shift loads just those of its setups that are missing or outdated. It unloads a setup only to
   reload it or to make room, and no more than it has to.
-- At every shift, no spare setup stays while one that's needed sooner goes, and in a tie an unedited
-  one goes first. Impossible shifts aren't counted. An outdated copy counts as never needed, so it
-  ties with a setup that has no job left.
-- Every entry that a folder lists is counted. A copy counts as edited if, and only if, it matches
-  neither the record of what was loaded nor its master, whether or not a job needs it.
+- A copy that differs from today's master is outdated if it was rejected, or isn't known to come
+  from that master. An undecided edit of today's master isn't outdated.
+- When room is needed, the setups whose next use is furthest away go first, and in a tie an unedited
+  one does. A use in an impossible shift doesn't count. An outdated copy counts as never needed, so
+  it ties with a setup that has no job left.
+- Every entry that a folder lists takes a slot.
+- A copy counts as edited if, and only if, it matches neither the record of what was loaded nor its
+  master, whether or not a job needs it.
 - The next shift is the earliest whose first minute isn't over.
 
-Proved of chosen names:
-- A setup that has a name within `name_length` keeps it, whatever is chosen.
-- Given a sheet's rows, each of its setups that has a chosen name has a row under that name, or is in
-  the list for "Not named as in names.csv". One whose present name has a row is in that list if, and
-  only if, that isn't the chosen name. Printing the rows and the list is only tested.
+Proved of short names:
+- The names are saved before any setup is loaded. Saving them drops none that was read from the
+  records, and changes no name's meaning.
+- A setup keeps a final name that's within `name_length`, whatever names.csv says. What's proved is
+  that a choice never replaces the name that was found for a setup. Finding its final name is only
+  tested.
+- A sheet shows each of its setups that has a chosen name under that name, or lists it as "Not named
+  as in names.csv". If the name that a setup is loaded under now is on the sheet, the setup is listed
+  if, and only if, that isn't its chosen name. Picking and printing the rows, and printing the list,
+  are only tested.
 
-Proved of the operations that the whole program asks for:
-- Only a swap or a decision changes any file, so `plan`, `sheet` and `review` write none. A swap is
-  the first batch planned from that machine's jobs, and one that succeeds has left none of it out.
+Proved of every command:
+- Only a swap or a decision changes any file, so `plan`, `sheet` and `review` write none.
+- No report is printed during a run's turn, so one that's left in a pager can't hold up a swap.
+
+Proved of `apply`:
+- It carries out the swaps that it planned for a machine's first shift, and if it succeeds, it has
+  left none out.
 - A setup is removed only if what was just read from it matches the record of what was loaded, or
   has been saved for review. Only a master is ever put in that record. The only other file that's
-  removed from a machine is a setup's NAME.~IN.
-- An edit isn't saved where review/ was seen to hold something else.
+  removed from a machine is a setup's temporary copy, NAME.~IN.
+- An edit isn't saved over a different file that was seen in review/.
 - A file is added to a machine only after a new listing showed a free slot. It's the setup's master,
   written in full as NAME.~IN before it gets its real name.
-- Nothing on a machine is renamed but such a file or a setup that the batch unloads, and only to a
+- Nothing on a machine is renamed but such a file or a setup that's being unloaded, and only to a
   name that was just seen to be free.
-- The short names are saved before any setup is loaded, and those that are saved include all that
-  were read, with the same meanings.
-- A machine's swap counts as done only if a listing after it is within the slots, and has the file
-  name of each of the shift's setups.
-- Without `--shift`, no machine is loaded unless the time until its shift was found to be an hour or
-  less. Working that time out, across a change of the clocks too, is only tested.
-- With `--machine` and no `--shift`, `apply` picks a shift in which that machine has a job.
-- No swap begins on a folder that was listed as empty, unless `--emptied` was given for that machine
-  or its records were read as not left Ready. Only an empty folder is refused for this.
+- Each of the shift's setups whose copy was found to be rejected is reloaded, unless it has its
+  master's bytes.
+- A machine's swap counts as done only if a last listing of its folder is within the slots, and has
+  the file name of each of the shift's setups.
 - A swap is marked as unfinished before it removes anything. The mark only goes once that last
   listing has passed, and before Ready is said.
-- A swap reloads each of the shift's setups whose copy was read as rejected, unless it has its
-  master's bytes.
-- Only `accept` opens the library for writing, and neither decision opens a machine's folder for
-  that. They look for the edit once they have the lock, and act only if just one has the given code.
-- `accept` replaces that edit's master only by renaming a synced file of the edit's bytes, and only
-  once what it has just read from the master is saved in history/, under a new name. It records the
-  decision after that.
-- `accept` refuses an edit if, and only if, its master wasn't read, or it isn't known to come from
-  that master and `--overwrite` wasn't given. It writes nothing then.
-- Of the copies that were found, `review` lists the edit of each that was read as undecided and
-  differs from its master, and no other. Finding them is only tested.
-- Nothing is printed while a run has the lock, so output that's left in a pager can't hold up a
-  swap.
+- No swap begins on a folder that was listed as empty, unless `--emptied` was given for that machine
+  or its records don't say that it was left Ready. Only an empty folder is refused for this.
+- Without `--shift`, no machine is loaded unless the time until its shift was found to be an hour or
+  less. Working that time out, across a change of the clocks too, is only tested.
+- With `--machine` and no `--shift`, it picks a shift in which that machine has a job.
+
+Proved of `review`, `accept` and `reject`:
+- `review` lists just the undecided edits that differ from their masters, among the copies that were
+  found. Finding them, and telling which are decided, is only tested.
+- `accept` and `reject` wait for their turn before they look for the edit, and act only if just one
+  has the given code.
+- Only `accept` opens the library for writing. Neither it nor `reject` opens a machine's folder for
+  that.
+- `accept` writes the edit's bytes to disk in full, and then puts them in the master's place in one
+  step. It only does so once what it has just read from the master is saved in history/, under a new
+  name. It records the decision after that.
+- `accept` refuses a waiting edit in just two cases, and writes nothing then: its master couldn't be
+  read, or it isn't known to come from that master and `--overwrite` wasn't given.
 
 Checked on every run:
 - Nothing outside machines/, `MACHINE_MOUNTS`, records/, review/, library/ and history/ can be
   written. A link in one of those can't lead into another, apart from machines/ into the mounts.
-- The looks at the folder above are checks. What's proved is that they're made and obeyed, and not
-  that they'll pass or that the folder then stays as it was seen.
+- Where a rule above rests on a look at a folder, what's proved is that the look is made and obeyed.
+  It may still find something wrong, and the folder may change afterward.
 
 Only tested:
 - What feeds the proofs: reading the CSV files, the local clock and the masters, opening the right
@@ -266,7 +280,8 @@ Only tested:
   at.
 - That a setup gets its chosen name wherever that fits and is free, and is otherwise named as if it
   had no row. A model checks the names and the sheet through random changes to the plant.
-- Telling our files from somebody else's, in both directions.
+- Telling our files from somebody else's, in both directions. That goes wrong if a folder has two
+  names that differ only in case, and a rejected copy can then run (REVIEWS.md).
 - That `apply` picks the earliest of the chosen machines' coming shifts, and isn't refused within
   the hour, on random staggered schedules.
 - That the records say rightly whether a machine was left Ready, through random runs and wipes and
@@ -283,12 +298,17 @@ Only tested:
 - A plan makes the fewest loads possible, by comparison with a search of every choice. The name
   settles a tie that's left.
 - The slot count holds, no edit is lost and no half-written setup shows, at each file operation of a
-  swap and after a simulated kill, power cut or disk failure. Two runs at once take turns.
+  swap and after a simulated kill, power cut or disk failure.
+- That two runs on one computer take turns. Runs on two computers that share the plant's folder may
+  not.
 
-A machine takes no lock, so two things can't be ruled out. A file that an operator adds during a swap
-can overfill the folder, and one that's saved under a name in the instant that a setup is renamed to
-it is replaced. The same goes for a master that's saved by hand in the instant that `accept` replaces
-it. An unmounted share that's loaded by mistake counts as reloaded, so a rejected copy on it is a new
-edit when it comes back. A preview trusts the names that it reads, so if `apply` is stopped while it
-saves them and the power then fails before the disk catches up, a sheet printed in between may have
-lacked its warning. Nothing has been tried on a real controller or network share.
+What can't be ruled out:
+- A machine doesn't wait for its turn. So a file that an operator adds during a swap can overfill the
+  folder, and one that's saved under a name in the instant that a setup is renamed to it is replaced.
+- A master that's saved by hand in the instant that `accept` replaces it is lost.
+- An unmounted share that's loaded by mistake counts as reloaded, so a rejected copy on it is a new
+  edit when it comes back.
+- If `apply` is stopped while it saves the names, and the power then fails before the disk catches
+  up, a sheet printed in between may have lacked its "Not final" warning.
+
+Nothing has been tried on a real controller or network share.

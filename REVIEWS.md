@@ -101,3 +101,108 @@ Neither file named these.
 - **`sheet` leaves out a job whose setup has no master and no name yet,** and exits with 0.
 - **Runs on two computers may not take turns.** `stet doc io.lock` says that on NFS and SMB, a lock on a
   folder may only keep out programs on the same computer. This one wasn't tried.
+
+## 2027-01-08, of 2df12b7
+
+A second review, of what the first left out. Tried on the built program: linked library/, review/ and
+records/, two plants with one library, a plant inside `MACHINE_MOUNTS`, file names that aren't UTF-8,
+renamed masters and machines, and setups that are binary, UTF-16 or 200,000 lines long. In 800 random
+histories of two machines, with `name_length` changed and some 5,800 swaps and decisions stopped by a
+kill or a disk error, no edit or master was lost, no folder was left overfull and no rejected copy was
+called Ready. A program that appended to a setup during 1,500 swaps lost none of its 10,000 writes.
+Loading 500 machines took 2 s. Nothing was tried on a network share or a disk that ignores case.
+
+There are two more bugs. The code hasn't changed, so the two above are still open.
+
+### Bug 3. Where two plants share a library, `accept` can put one setup's edit in another's master
+
+In a new folder, two halls link to one library, and each accepts an edit at the same moment:
+
+```sh
+for try in $(seq 1000); do
+  mkdir -p $try/library && cd $try
+  echo 'lid: melt = 205' > library/lid.set
+  echo 'tub: melt = 240' > library/tub.set
+  for part in lid tub; do (
+    mkdir -p $part-hall/machines/p1 && cd $part-hall
+    ln -s ../library library
+    printf 'machine,slots\np1,1\n' > machines.csv
+    printf 'shift,machine,job,setup\n2030-01-07 06:00,p1,J1,%s.set\n' $part > schedule.csv
+    recipes apply --shift '2030-01-07 06:00' > /dev/null
+  ) done
+  echo 'lid: melt = 209' > lid-hall/machines/p1/LID.SET
+  echo 'tub: melt = 244' > tub-hall/machines/p1/TUB.SET
+  (cd lid-hall && recipes accept 831616f2 > said 2>&1) &
+  (cd tub-hall && recipes accept 4343472f > said 2>&1) &
+  wait
+  if grep -H tub library/lid.set || grep -H lid library/tub.set; then cat */said; break; fi
+  cd ..
+done
+```
+
+**Right:** each master has its own edit, or is unchanged if its `accept` failed. `accept` changes the
+library "only to the bytes that its code stands for" (rule 10). Nothing rules out a linked library, and
+every command takes one.
+
+**Seen:** library/lid.set held the tub's edit, and the lid's `accept` said "Accepted" and exited with 0.
+The tub's exited with 3, and only said "library/.accepting: no such file or folder. Run the command
+again". Nothing says that the lid's master now has a tub's settings. It happens the other way round too.
+The runs have to overlap: of 300 pairs that were started together, 5 ended this way, and in 253 both
+failed and changed no master.
+
+### Bug 4. `review` says "No edits are waiting." when review/ or records/ is a link to a share that's down
+
+Begin as for bugs 1 and 2.
+
+```sh
+printf 'machine,slots\np1,1\n' > machines.csv
+echo '2030-01-07 14:00,p1,J2,tub.set' >> schedule.csv
+mkdir -p share/review && ln -s share/review review    # rescues go to the engineers' share
+recipes apply --shift '2030-01-07 06:00'
+echo 'melt = 209' > machines/p1/LID.SET
+recipes apply --shift '2030-01-07 14:00'
+recipes review                                        # lists 9c52c12c
+mv share unmounted
+recipes review
+recipes reject 9c52c12c
+```
+
+**Right:** an error that names review/, and exit code 3. A saved edit stays listed until it's decided
+(rule 11), and NOTES.md says that one that can't be read is reported. A machine's folder or a names.csv
+whose link leads nowhere is reported already.
+
+**Seen:** "No edits are waiting.", with exit code 0 and no warning. `reject` said "nothing waits under
+that code", just as it does of an edit that has been decided.
+
+With records/ linked that way, `review` hid an edit that was on the machine, again with exit code 0.
+`plan` exited with 0 too. It said that LID.SET "wasn't loaded from the library", and its sheet gave
+LIDJY5.SET, as not final, for lid.set, whose final name is LID.SET. `apply` did fail, with exit code 3.
+
+### More gaps for the owner to decide
+
+README.md or NOTES.md names these. Each was tried, and could hurt.
+- **A rejection is forgotten if `apply` meets the copy while it's being saved.** The rejected LID.SET
+  was being written again with the same bytes, and was open and still empty. `apply` said that it "will
+  run with an operator's edits. Ready." So did the next `apply`, when it was whole.
+- **A swap that was refused turns off the check for an unmounted share,** even if it changed nothing on
+  the machine. After a NOT READY for an open file, the share dropped, and `apply` loaded the bare mount
+  point and said Ready.
+- **A column headed `Name Length` is ignored without a word.** A machine that takes four characters got
+  BOTTLVN1.SET, and was called Ready.
+- **Filing decided edits in review/done/ brings them back.** A rejected one waited again, under a new
+  code, as an edit from a machine named "done".
+- **One old row stops the whole plant.** A job from 2020, on a machine that machines.csv no longer has,
+  made `apply` load no machine.
+
+Neither file names these.
+- **An emptied setup is called Ready.** With LID.SET cut to 0 bytes on the machine, as a power cut might
+  leave it, `apply` said that it would run with an operator's edits. `accept` made it the master too.
+- **`apply --machine p1 --machine p2` loads only p2,** doesn't mention p1, and exits with 0.
+- **Ditto marks in a hand-written schedule drop a job.** Two adjacent rows whose job is `"` are one row
+  in CSV. `apply` left out the first one's setup, printed a garbled job name and said Ready.
+- **An edit can be described misleadingly.** With one value to a line, changing 200, 200, 210, 220, 220
+  to 200, 210, 220, 220, 220 was shown as `- line 1: 200` and `+ line 5: 220`, though lines 2 and 3 were
+  adjusted. In a binary setup with no zero byte, a last byte that went from 9 to 32 was shown as "Only
+  the line endings or trailing spaces differ."
+- **`review` can take six times as much memory as review/ holds.** It took 5.9 GB and 10 s for 2,000
+  waiting edits of 500 KB.

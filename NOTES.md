@@ -1,10 +1,7 @@
 # Notes
 
 ## Open questions about the spec
-- May a chosen name pass to a new setup, as when a mold's setup is replaced by one with another path?
-  The ticket for names.csv only withholds a name that a setup in the machine's folder or schedule
-  has. But a sheet that's still on the wall would then name the wrong setup, so rule 5 is kept: a name
-  that's recorded for any other setup there is withheld too, and the sheet says so.
+None.
 
 ## Rules that must always hold
 1. Every job's setup is on its machine before its shift starts, or I'm told that the shift is
@@ -45,6 +42,8 @@
 - A setup with no final name gets the one that names.csv chooses, or else its own, in capitals, if
   that fits and is free. Any other gets its first letters and a three-character code. Its extension is
   cut to three characters.
+- A recorded name never passes to another setup, even if names.csv chooses it and its own setup has
+  left the folder and the schedule. A sheet that's still on the wall would name the wrong setup.
 - A chosen name isn't reserved, so an earlier setup in the schedule can get it as its own name or code.
 - A row of names.csv has to spell its setup's path just as schedule.csv does, in the same case.
 - Names are given in the order of the machine's whole schedule, past shifts included, so they don't

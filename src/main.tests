@@ -2651,3 +2651,28 @@ test "chosen names agree with a model of the rules, however the plant changes" (
     }
   })
 }
+
+// Runs a command that has to wait for its turn until `meanwhile` is over.
+fn run_after_wait(command: Str, meanwhile: fn()) -> CommandResult {
+  var turn: io.Lock? = main_host().run_function(() => io.lock("machines/"))
+  waiter = scenarios.start_command(command)
+  expect waiter.wait_for_exit(100ms) is none
+  meanwhile()
+  main_host().run_function(() => { _ = turn.take() })
+  exit_code = waiter.wait_for_exit(1m) else panic("it has had its turn")
+  CommandResult { exit_code, stdout: waiter.stdout(), stderr: waiter.stderr() }
+}
+
+test "an apply that waited doesn't load a job that has left the schedule" with scenarios {
+  with_plant(() => {
+    result = run_after_wait(
+      "apply --machine p2",
+      () => write_file("schedule.csv", day.replace("J3,tub.set", "RUSH,lid.set")),
+    )
+    expect result == CommandResult {
+      stdout: "p2: 2030-01-07 06:00, for RUSH\n  loaded  LID.SET  lid.set\n  Ready.\n",
+    }
+
+    expect files_in("machines/p2") == ["LID.SET"]
+  })
+}

@@ -35,6 +35,13 @@ claim never uses io.Folder.open_to_edit except [load_machine, decide.accept]
 // The lock is only held within `run`, which prints nothing.
 claim never uses io.lock except [run]
 
+// Nothing that a run goes by can grow stale while it waits for its turn.
+claim before io.lock {
+  plant.load never called and plant.read_library never called and plant.now never called
+}
+
+claim before each_machine { io.lock returned _ and plant.load returned _ }
+
 // A swap carries out the first batch that was planned from the survey, once the lock was taken.
 claim before swap.carry_out(_, found, shift, batch) {
   plant.lock(shared: false) returned _

@@ -24,7 +24,8 @@ None.
 10. Only `accept` changes the library, and only to the bytes that its code stands for. Even after a
     crash, the master is whole and the one that it replaced is kept.
 11. A saved edit stays listed until it's decided or matches its master.
-12. `apply` never says Ready for a job whose setup is a rejected copy.
+12. `apply` never says Ready for a job whose setup it found rejected, or for one that had left the
+    schedule before its turn began.
 13. Without names.csv, every answer is what it was before names could be chosen.
 14. A sheet shows each of its setups that names.csv lists under its chosen name, or says that it
     doesn't.

@@ -23,6 +23,8 @@ One `apply` loads one start time. For a machine that has no jobs then, it gives 
 shift, if there is one. With `--machine`, the next shift is that machine's own, so where shifts are
 staggered, run `apply --machine NAME` for each. It exits with 2 if the machine has none to come.
 
+Runs in one plant take turns. Each goes by the CSV files as they are when its turn begins.
+
 A short name is only final once an `apply` on that machine has recorded it. Until then a rush job
 can take it, so the lookup sheet ends with a line such as
 `Not final until applied: LID.SET, TUB.SET`. Print that sheet again after the next `apply`.
@@ -192,8 +194,7 @@ A row for a setup that the library lacks is no error, so a misspelled one is jus
 
 ## What's proved, and what's only tested
 
-The proofs are about the files as a run read them. A run reads the CSV files before it waits for its
-turn, so it misses a change that's made while it waits. REVIEWS.md shows what that can do.
+The proofs are about the files as a run read them.
 
 Proved of a plan:
 - Each shift is planned once, in order, with its own jobs. It's called impossible, with a reason,
@@ -224,6 +225,7 @@ Proved of short names:
   are only tested.
 
 Proved of every command:
+- It doesn't read the CSV files until its wait for its turn is over.
 - Only a swap or a decision changes any file, so `plan`, `sheet` and `review` write none.
 - No report is printed during a run's turn, so one that's left in a pager can't hold up a swap.
 

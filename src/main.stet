@@ -113,6 +113,15 @@ fn chosen_machines(whole: Plant, only: Text?) -> List<Machine> {
   ]
 }
 
+// Without machines/ there's no turn to take. Any mistake in the CSV files or in `only` is then
+// reported first.
+fn take_turn(shared: Bool, only: Text? = none) -> io.Lock {
+  plant.lock(shared) catch e {
+    _ = chosen_machines(plant.load(), only)
+    fail e
+  }
+}
+
 fn chosen_jobs(whole: Plant, options: Options) -> List<Job> {
   whole.jobs.filter(job => options.machine is none or options.machine == job.machine)
 }
@@ -189,9 +198,9 @@ fn each_machine(
 fn preview(options: Options, has_swaps: Bool) -> Output {
   claim never uses files except [files.read, io.lock]
 
+  _turn = take_turn(shared: true, only: options.machine)
   whole = plant.load()
   machines = chosen_machines(whole, options.machine)
-  _turn = plant.lock(shared: true)
   first = first_shift(whole, options)
   each_machine(machines, whole.jobs, (machine, own, library, edit text) => {
     coming = jobs_from(first, own)
@@ -265,9 +274,9 @@ fn apply(options: Options) -> Output {
       or (last records.was_left_ready(name) returned false and name == found.machine.name)
   }
 
+  _turn = take_turn(shared: false, only: options.machine)
   whole = plant.load()
   machines = chosen_machines(whole, options.machine)
-  _turn = plant.lock(shared: false)
   shift = shift_to_apply(whole, options)
   each_machine(machines, whole.jobs, (machine, own, library, edit text) => {
     coming = jobs_from(shift, own)
@@ -420,8 +429,8 @@ fn find_edits(whole: Plant, only: Text?) -> Findings {
 fn list_edits(scope: Scope) -> Output {
   claim never uses files except [files.read, io.lock]
 
+  _turn = take_turn(shared: true)
   whole = plant.load()
-  _turn = plant.lock(shared: true)
   findings = find_edits(whole, scope.machine)
   status: Status = if findings.faults.is_empty() { :done } else { :fault }
   Output { code: status.code, sections: [report.waiting(findings.edits)], faults: findings.faults }
@@ -446,8 +455,8 @@ fn decide_on(code: Text, verdict: Verdict, may_overwrite: Bool = false) -> Outpu
   // The edit is looked for once it's this run's turn.
   claim before find_edits { plant.lock(shared: false) returned _ }
 
+  _turn = take_turn(shared: false)
   whole = plant.load()
-  _turn = plant.lock(shared: false)
   findings = find_edits(whole, none)
   chosen = findings.edit_with(code) catch e {
     // Whoever is told that nothing waits will take an interrupted decision as made.

@@ -2676,3 +2676,27 @@ test "an apply that waited doesn't load a job that has left the schedule" with s
     expect files_in("machines/p2") == ["LID.SET"]
   })
 }
+
+test "an apply that waited goes by the new slots and names, and a row that was mended"
+    with scenarios {
+  with_plant(() => {
+    choose("tub.set,CON")
+    result = run_after_wait("apply", () => {
+      write_file("machines.csv", "machine,slots\np1,1\np2,1\n")
+      choose("tub.set,M58")
+    })
+
+    expect result.exit_code == 1 and files_in("machines") == ["p2/M58.SET"]
+  })
+}
+
+test "a folder that isn't a plant yet is told of its other mistakes before machines/"
+    with scenarios {
+  with_plant(() => {
+    main_host().run_function(() => io.remove_tree("machines"))
+    expect run_command("plan") == refusal("machines/: no such file or folder")
+    expect run_command("plan --machine p9") == refusal("machines.csv has no machine named p9")
+    remove_file("machines.csv")
+    expect run_command("review") == refusal("machines.csv: no such file or folder")
+  })
+}

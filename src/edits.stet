@@ -29,7 +29,7 @@ pub data Edit {
   machine: Text,
   shown: SetupCopy,   // the first of its copies that waits
   master: List<u8>?,  // today's, unless that can't be read
-}
+} where not shown.contents.is_empty()
 
 pub fn SetupCopy.code(self, machine: Str) -> Text {
   hash = sha256.sha256(concat(["{machine}\n{@setup}\n", @contents]))

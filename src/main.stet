@@ -54,6 +54,9 @@ claim before swap.carry_out(_, found, shift, batch) {
       and identical(planned, batch))
 }
 
+// Neither a machine nor the library is ever given an empty setup.
+claim before io.Folder.stage(_, _, contents) { not contents.is_empty() }
+
 // No run drops a short name from a machine's record, or changes what it means.
 claim before records.save_names(machine, setups) {
   last records.read_names(read) returned recorded
@@ -325,6 +328,18 @@ fn load_machine(
           and held.verdict == :rejected
           and held.master is some(master)
           and held.contents != master {
+        batch.loads.has(stem)
+      }
+    }
+  }
+
+  // So does each whose copy was found empty, whatever the records say.
+  claim before swap.carry_out(_, found, _, batch) {
+    every job in jobs {
+      if job.shift == jobs[0].shift
+          and found.names.stem_of(job.setup) is some(stem)
+          and found.held.get(stem) is some(held)
+          and held.contents.is_empty() {
         batch.loads.has(stem)
       }
     }

@@ -2123,9 +2123,15 @@ test "a decision covers a saved copy that couldn't be read at the time" with sce
 }
 
 // The model of a review has two machines of one slot, two setups and three settings, so that the
-// same edit often comes up again.
+// same edit often comes up again. Any master or copy on a machine may also be emptied.
 type Line = p1 | p2
-type Melt = low | usual | high
+
+table Melt | text: Str {
+  low      | "low"
+  usual    | "usual"
+  high     | "high"
+  empty    | ""
+}
 
 table Mold | shift: Str {
   a        | "2030-01-07T06:00"
@@ -2147,7 +2153,7 @@ data Listed { line: Line, place: Text, version: Version }
 type ReviewModel {
   masters: Map<Mold, List<Melt>>,  // each setup's history, and then today's master
   held: Map<Line, Version> = Map(),
-  rejected: Set<(Line, Melt)> = Set(),        // of the held copies
+  decided: Set<(Line, Mold, Melt)> = Set(),   // of the held copies
   saved: Map<(Line, Text), Version> = Map(),  // by path
 }
 
@@ -2155,7 +2161,7 @@ fn Mold.file(self) -> Text { "{@name.upper_ascii()}.SET" }
 fn ReviewModel.master(self, mold: Mold) -> Melt { @masters[mold].last() else panic("there's one") }
 
 fn Listed.code(self) -> Text {
-  hash = sha256.sha256("{@line.name}\n{@version.mold.name}.set\n{@version.melt.name}")
+  hash = sha256.sha256("{@line.name}\n{@version.mold.name}.set\n{@version.melt.text}")
   codec.hex(hash).first_bytes(8)
 }
 
@@ -2165,7 +2171,7 @@ fn ReviewModel.waiting(self) -> List<Listed> {
     var places = List<Listed>()
     if @held.get(line) is some(version)
         and version.melt != version.loaded_from
-        and not @rejected.has((line, version.melt)) {
+        and not @decided.has((line, version.mold, version.melt)) {
       places.push(Listed { line, place: "on the machine as {version.mold.file()}", version })
     }
 
@@ -2176,6 +2182,7 @@ fn ReviewModel.waiting(self) -> List<Listed> {
     }
 
     for found in places.sorted_by(one => (one.version.mold.name, one.place[..])) {
+      if found.version.melt is :empty { continue }
       is_new = not all.any(earlier => earlier.code() == found.code())
       if is_new and found.version.melt != @master(found.version.mold) { all.push(found) }
     }
@@ -2189,28 +2196,37 @@ fn ReviewModel.listing(self) -> Text {
   for found in @waiting() {
     (version, master) = (found.version, @master(found.version.mold))
     text.add("{found.code()}  {found.line.name}  {version.mold.name}.set  {found.place}\n")
+    if master is :empty {
+      text.add("  Its master can't be read.\n")
+      continue
+    }
+
     if version.loaded_from != master { text.add(stale_warning) }
-    text.add("  - line 1: {master.name}\n  + line 1: {version.melt.name}\n")
+    text.add("  - line 1: {master.text}\n  + line 1: {version.melt.text}\n")
   }
 
   if text.is_empty() { nothing_waits } else { text }
 }
 
-// A swap or a decision sees that the rejected copies that have been changed are gone.
+// A swap or a decision sees that a decided copy has been changed, unless it's empty.
 fn ReviewModel.look_at(edit self, line: Line) {
-  now = @held.get(line)?.melt
-  @rejected.retain(((owner, melt)) => owner != line or now == melt)
+  now = @held[line]
+  if now.melt is :empty { return }
+  @decided.retain(((owner, mold, melt)) => owner != line or mold != now.mold or melt == now.melt)
 }
 
 fn ReviewModel.load(edit self, line: Line, mold: Mold) {
   result = run_command("apply --machine {line.name} --shift {mold.shift}")
-  expect result.exit_code == 0
-  @look_at(line)
+  expect result.exit_code == Int(@master(mold) is :empty)
+  if @master(mold) is :empty { return }
+
+  was_seen_empty = @held.get(line) is some(seen) and seen.mold == mold and seen.melt is :empty
   var next = Version { mold, melt: @master(mold), loaded_from: @master(mold) }, is_saved = false
   if (copy @held.get(line)) is some(was) {
-    is_edit = was.melt != was.loaded_from and was.melt != @master(was.mold)
-    is_decided = @rejected.has((line, was.melt))
-    if is_edit and not is_decided and was.mold == mold and was.loaded_from == @master(mold) {
+    is_edit = was.melt is :empty or (was.melt != was.loaded_from and was.melt != @master(was.mold))
+    is_decided = @decided.has((line, was.mold, was.melt))
+    may_run = not is_decided and was.melt is not :empty
+    if is_edit and may_run and was.mold == mold and was.loaded_from == @master(mold) {
       next = was
     } else if is_edit {
       is_saved = true
@@ -2222,7 +2238,7 @@ fn ReviewModel.load(edit self, line: Line, mold: Mold) {
 
   expect result.stdout.contains("rescued") == is_saved
   @held[line] = next
-  @look_at(line)
+  if not was_seen_empty { @look_at(line) }
 }
 
 fn ReviewModel.decide(edit self, pick: u8, command: Str) {
@@ -2231,7 +2247,8 @@ fn ReviewModel.decide(edit self, pick: u8, command: Str) {
   chosen = waiting[Int(pick) % waiting.size]
   (line, mold, melt) = (chosen.line, chosen.version.mold, chosen.version.melt)
   result = run_command("{command} {chosen.code()}")
-  if command == "accept" and chosen.version.loaded_from != @master(mold) {
+  if (command == "accept" and chosen.version.loaded_from != @master(mold))
+      or (command != "reject" and @master(mold) is :empty) {
     expect result.exit_code == 2
     return
   }
@@ -2240,7 +2257,8 @@ fn ReviewModel.decide(edit self, pick: u8, command: Str) {
   @look_at(line)
   if command != "reject" { @masters[mold].push(melt) }
   if edit @held.get(line) is some(held) and held.mold == mold and held.melt == melt {
-    if command == "reject" { @rejected.add((line, melt)) } else { held.loaded_from = melt }
+    if held.loaded_from != melt { @decided.add((line, mold, melt)) }
+    if command != "reject" { held.loaded_from = melt }
   }
 
   for (owner, _), edit version in @saved {
@@ -2250,18 +2268,18 @@ fn ReviewModel.decide(edit self, pick: u8, command: Str) {
 
 fn ReviewModel.expect_files(self) {
   for mold, versions in @masters {
-    expect read_file("library/{mold.name}.set") == @master(mold).name
+    expect read_file("library/{mold.name}.set") == @master(mold).text
     for number in 1..=versions.size {
       expect read_file("history/{mold.name}.set.{number}")
-        == versions[..versions.size - 1].get(number - 1)?.name
+        == versions[..versions.size - 1].get(number - 1)?.text
     }
   }
 
   for line, version in @held {
-    expect read_file("machines/{line.name}/{version.mold.file()}") == version.melt.name
+    expect read_file("machines/{line.name}/{version.mold.file()}") == version.melt.text
   }
 
-  for (_, path), version in @saved { expect read_file(path) == version.melt.name }
+  for (_, path), version in @saved { expect read_file(path) == version.melt.text }
 }
 
 test "edits and decisions agree with a model of the rules" (actions: Actions) with scenarios {
@@ -2285,12 +2303,12 @@ test "edits and decisions agree with a model of the rules" (actions: Actions) wi
         :load(line, mold) => model.load(line, mold)
         :tune(line, melt) => {
           model.held[line].melt = melt
-          write_file("machines/{line.name}/{model.held[line].mold.file()}", melt.name)
+          write_file("machines/{line.name}/{model.held[line].mold.file()}", melt.text)
         }
         :revise(mold, melt) => {
           _ = model.masters[mold].pop()
           model.masters[mold].push(melt)
-          write_file("library/{mold.name}.set", melt.name)
+          write_file("library/{mold.name}.set", melt.text)
         }
         :accept(pick, overwrite) =>
           model.decide(pick, if overwrite { "accept --overwrite" } else { "accept" })

@@ -79,9 +79,11 @@ pub fn time_until(shift: Shift) -> Duration {
   }
 }
 
+pub type Master = List<u8> where not it.is_empty()
+
 // The masters of some setups. Each is read once, so all the machines get the same revision.
 pub data Library {
-  masters: Map<Text, List<u8>> = Map(),
+  masters: Map<Text, Master> = Map(),
   unreadable: Map<Text, Text> = Map(),  // why each of the others can't be read
 }
 

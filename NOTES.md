@@ -1,7 +1,9 @@
 # Notes
 
 ## Open questions about the spec
-None.
+- Does a decision end when `apply` replaces its copy because that was empty? A reload ends a decision,
+  but seeing a copy empty mustn't. Whoever emptied it may still be saving the rejected bytes, so the
+  decision is kept until a later swap or decision sees other bytes there.
 
 ## Rules that must always hold
 1. Every job's setup is on its machine before its shift starts, or I'm told that the shift is
@@ -21,11 +23,11 @@ None.
 8. A machine that we left Ready and now find empty is never written to or called Ready, unless I say
    that it was emptied. Running `apply` again still finishes an interrupted swap.
 9. Without `--shift`, no machine is changed over an hour before its shift.
-10. Only `accept` changes the library, and only to the bytes that its code stands for. Even after a
-    crash, the master is whole and the one that it replaced is kept.
-11. A saved edit stays listed until it's decided or matches its master.
-12. `apply` never says Ready for a job whose setup it found rejected, or for one that had left the
-    schedule before its turn began.
+10. Only `accept` changes the library, and only to the bytes that its code stands for, which are never
+    empty. Even after a crash, the master is whole and the one that it replaced is kept.
+11. A saved edit that isn't empty stays listed until it's decided or matches its master.
+12. `apply` never says Ready for a job whose setup it found empty or rejected, or for one that had left
+    the schedule before its turn began.
 13. Without names.csv, every answer is what it was before names could be chosen.
 14. A sheet shows each of its setups that names.csv lists under its chosen name, or says that it
     doesn't.
@@ -68,7 +70,7 @@ None.
 - A setup whose master was revised is reloaded when it's next needed. Its old copy will never run,
   so for rule 4 it counts as never needed: it goes before any copy that a job will use, and ties
   with a setup that has no job left. With a.set and b.set in two slots, a.set revised, and c.set and
-  then a.set to come, b.set goes. A rejected copy counts the same, as an edited one.
+  then a.set to come, b.set goes. A rejected or empty copy counts the same, as an edited one.
 - A copy that matches the library's master isn't an edit, and isn't saved for review, whether or not
   a job still needs it, and even if it was once rejected. The next swap records it as what was loaded.
 - Where next uses tie, an unedited setup goes before an edited one, and after that the short name

@@ -59,6 +59,12 @@ That can't catch an unmounted share, which `apply` then loads and calls Ready, i
 So where you can, link to a folder inside the share, which is then reported as missing. Mount shares
 so that they time out, since one that hangs holds up the other machines.
 
+A setup of exactly 0 bytes is never run. An empty master counts as unreadable, so its shifts are
+impossible. An empty copy is treated as a rejected edit: `plan` says that it's empty, `review` doesn't
+list it, and `apply` replaces it when it's next needed. Seeing a copy empty doesn't end a decision on it.
+A partly written setup isn't detected. Such a master is loaded as far as it goes, and such a copy runs as
+an operator's edit.
+
 ## Try it
 
 In an empty folder:
@@ -203,8 +209,8 @@ Proved of a plan:
   leave.
 - A shift loads just those of its setups that are missing or outdated. It unloads a setup only to
   reload it or to make room, and no more than it has to.
-- A copy that differs from today's master is outdated if it was rejected, or isn't known to come
-  from that master. An undecided edit of today's master isn't outdated.
+- A copy that differs from today's master is outdated if it's empty, was rejected, or isn't known to
+  come from that master. Any other undecided edit of today's master isn't outdated.
 - When room is needed, the setups whose next use is furthest away go first, and in a tie an unedited
   one does. A use in an impossible shift doesn't count. An outdated copy counts as never needed, so
   it ties with a setup that has no job left.
@@ -226,6 +232,7 @@ Proved of short names:
 
 Proved of every command:
 - It doesn't read the CSV files until its wait for its turn is over.
+- No empty setup is ever loaded or made a master.
 - Only a swap or a decision changes any file, so `plan`, `sheet` and `review` write none.
 - No report is printed during a run's turn, so one that's left in a pager can't hold up a swap.
 
@@ -240,8 +247,8 @@ Proved of `apply`:
   written in full as NAME.~IN before it gets its real name.
 - Nothing on a machine is renamed but such a file or a setup that's being unloaded, and only to a
   name that was just seen to be free.
-- Each of the shift's setups whose copy was found to be rejected is reloaded, unless it has its
-  master's bytes.
+- Each of the shift's setups whose copy was found empty is reloaded. So is one that was found to be
+  rejected, unless it has its master's bytes.
 - A machine's swap counts as done only if a last listing of its folder is within the slots, and has
   the file name of each of the shift's setups.
 - A swap is marked as unfinished before it removes anything. The mark only goes once that last
@@ -253,8 +260,8 @@ Proved of `apply`:
 - With `--machine` and no `--shift`, it picks a shift in which that machine has a job.
 
 Proved of `review`, `accept` and `reject`:
-- `review` lists just the undecided edits that differ from their masters, among the copies that were
-  found. Finding them, and telling which are decided, is only tested.
+- `review` lists just the undecided edits that aren't empty and differ from their masters, among the
+  copies that were found. Finding them, and telling which are decided, is only tested.
 - `accept` and `reject` wait for their turn before they look for the edit, and act only if just one
   has the given code.
 - Only `accept` opens the library for writing. Neither it nor `reject` opens a machine's folder for
@@ -293,7 +300,7 @@ Only tested:
   revisions.
 - Which copies a decision covers and for how long, which master a copy came from, the codes, the
   list's order and the numbers in history/. A model checks them through random edits, revisions,
-  swaps and decisions.
+  emptied files, swaps and decisions.
 - That no master is lost or torn, no waiting edit is hidden and no rejected copy runs, after a
   simulated kill, power cut or disk failure, and that decisions take turns with other runs.
 - What's printed, which reason is given for an impossible shift, and the exit code.

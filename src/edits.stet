@@ -93,9 +93,11 @@ pub fn saved(machine: Str, edit faults: List<Text>) -> List<SetupCopy> {
 
 // A machine's waiting edits, by setup. Each is shown at the first of `copies` that waits.
 pub fn waiting(machine: Text, copies: [SetupCopy], library: Library) -> List<Edit> {
-  // A copy's edit is listed until that copy is decided or matches its master.
+  // A copy's edit is listed until that copy is decided, matches its master or is emptied.
   claim every found in copies {
-    if found.needs_decision and library.masters.get(found.setup) != found.contents {
+    if found.needs_decision
+        and not found.contents.is_empty()
+        and library.masters.get(found.setup) != found.contents {
       any listed in result {
         listed.shown.setup == found.setup and listed.shown.contents == found.contents
       }
@@ -114,7 +116,9 @@ pub fn waiting(machine: Text, copies: [SetupCopy], library: Library) -> List<Edi
   var edits = Map<(Text, List<u8>), Edit>()
   for at, shown in copies {
     invariant every found in copies[..at] {
-      if found.needs_decision and library.masters.get(found.setup) != found.contents {
+      if found.needs_decision
+          and not found.contents.is_empty()
+          and library.masters.get(found.setup) != found.contents {
         edits.has((found.setup, found.contents))
       }
     }
@@ -129,7 +133,10 @@ pub fn waiting(machine: Text, copies: [SetupCopy], library: Library) -> List<Edi
     }
 
     master: read List<u8>? = library.masters.get(shown.setup)
-    if not shown.needs_decision or master == shown.contents { continue }
+    if not shown.needs_decision or shown.contents.is_empty() or master == shown.contents {
+      continue
+    }
+
     key = (copy shown.setup, copy shown.contents)
     if not edits.has(key) { edits[key] = Edit { machine, shown, master } }
   }

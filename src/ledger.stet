@@ -45,13 +45,14 @@ pub fn Ledger.verdict_on(self, stem: Text, setup: Text, contents: [u8]) -> Verdi
 }
 
 // Drops each decision whose copy has given way to one of these, so that the same edit is a new one
-// if it's made again. One whose setup is just missing is kept, in case the file comes back.
+// if it's made again. One whose setup is just missing or empty is kept, in case it comes back.
 pub fn Ledger.keep_decisions_for(edit self, copies: [Loaded]) {
   var kept = List<Decision>()
   for made in @on_machine {
     if not copies.any(now => made.is_about(now.stem, now.setup)) { kept.push(made) }
     for now in copies {
-      if made.is_about(now.stem, now.setup) and made.contents == Digest.of(now.contents) {
+      if made.is_about(now.stem, now.setup)
+          and (now.contents.is_empty() or made.contents == Digest.of(now.contents)) {
         kept.push_unique(Decision { ..made, stem: now.stem })
       }
     }

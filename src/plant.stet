@@ -91,8 +91,13 @@ pub fn read_library(setups: [Text]) -> Library {
   folder = io.Folder.open_to_read("library") catch e { fail BadInput { message: e.unquoted() } }
   var library = Library {}
   for setup in Set.of(setups) {
-    library.masters[setup] = folder.read(setup) catch e {
+    contents = folder.read(setup) catch e {
       library.unreadable[setup] = e.unquoted()
+      continue
+    }
+
+    library.masters[setup] = Master.of(contents) else {
+      library.unreadable[setup] = "library/{setup}: it's empty"
       continue
     }
   }
@@ -102,9 +107,9 @@ pub fn read_library(setups: [Text]) -> Library {
 
 // What the library has now for a setup, whether or not a job needs it. Returns none if that can't
 // be read, and a changed copy on a machine then counts as an edit, which is the safe side.
-pub fn Library.current_master(self, setup: Text) -> List<u8>? {
+pub fn Library.current_master(self, setup: Text) -> Master? {
   claim if @masters.has(setup) { result == @masters.get(setup) }
 
   if @masters.has(setup) or @unreadable.has(setup) { return @masters.get(setup) }
-  (io.Folder.open_to_read("library").read(setup)) catch _ { none }
+  Master.of(io.Folder.open_to_read("library").read(setup)) catch _ { none }
 }

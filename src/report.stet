@@ -57,7 +57,9 @@ fn state(found: Survey) -> Text {
   for stem, held in found.held {
     name = "{held.file} ({found.setup_of(stem)})"
     if held.is_outdated() { text.add(line(1, "{name} has a newer master.")) }
-    if held.is_edited() {
+    if held.contents.is_empty() {
+      text.add(line(1, "{name} is empty."))
+    } else if held.is_edited() {
       verdict = if held.is_rejected() { ", and rejected" } else { "" }
       text.add(line(1, "{name} was edited on the machine{verdict}:"))
       for change in changes.describe(held.original, held.contents) { text.add(line(2, change)) }

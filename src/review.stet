@@ -52,10 +52,14 @@ pub fn save(source: Source, contents: [u8]) -> Text {
   var known = ledger.read(machine)
   is_decided = known.verdict_on(names.stem_of_file(source.file), source.setup, contents) is not none
 
-  // An edit that's repeated after a decision needs a copy of its own, or it would never wait.
+  // An edit that's repeated after a decision needs a copy of its own, or it would never wait. An
+  // empty copy doesn't take the place of a saved edit that has been emptied, which may come back.
   var name = "{stamp}_{file}", copies = 1
   while (known.rescue_of(name, contents) is some(earlier)
         and (earlier.setup != source.setup or (earlier.is_decided and not is_decided)))
+      or (contents.is_empty()
+        and known.rescues.has(name)
+        and known.rescue_of(name, contents) is none)
       or holds_other(path_of(machine, name), contents) {
     copies += 1
     name = "{stamp}-{copies}_{file}"

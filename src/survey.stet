@@ -2,7 +2,7 @@
 import io
 import ./ledger { Verdict }
 import ./names { Names }
-import ./plant { Library }
+import ./plant { Library, Master }
 import ./records
 import ./schedule { Job, Machine }
 
@@ -11,7 +11,7 @@ pub data Held {
   file: Text,
   contents: List<u8>,
   original: List<u8>?,  // what was loaded, unless the record of that is lost
-  master: List<u8>?,    // what the library has now, unless that can't be read
+  master: Master?,      // what the library has now, unless that can't be read
   verdict: Verdict?,    // an engineer's, on these contents
 }
 
@@ -42,12 +42,15 @@ pub fn Held.needs_reload(self) -> Bool {
   // A job never runs on a rejected copy, unless those bytes have since become the master.
   claim if @verdict == :rejected and @master is some(master) and not result { @contents == master }
 
-  // Without a verdict, only a revised master replaces a copy.
+  // Nor does it run on an empty one.
+  claim if @contents.is_empty() { result }
+
+  // Without a verdict, only a revised master replaces any other copy.
   claim if @is_outdated() { result }
-  claim if @verdict is none { result == @is_outdated() }
+  claim if @verdict is none and not @contents.is_empty() { result == @is_outdated() }
   claim if @master == @contents { not result }
 
-  @is_outdated() or (@verdict is not none and @is_edited())
+  @contents.is_empty() or @is_outdated() or (@verdict is not none and @is_edited())
 }
 
 pub data Survey {

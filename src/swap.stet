@@ -179,7 +179,8 @@ fn forget_old_decisions(found: Survey, batch: Batch, library: Library) {
 
   var copies = List<Loaded>()
   for stem, held in found.held {
-    if batch.unloads.has(stem) { continue }
+    // An empty copy counts even once it's unloaded, since whoever emptied it may still be saving.
+    if batch.unloads.has(stem) and not held.contents.is_empty() { continue }
     copies.push(Loaded { stem, setup: found.setup_of(stem), contents: held.contents })
   }
 

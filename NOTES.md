@@ -23,8 +23,9 @@
 8. A machine that we left Ready and now find empty is never written to or called Ready, unless I say
    that it was emptied. Running `apply` again still finishes an interrupted swap.
 9. Without `--shift`, no machine is changed over an hour before its shift.
-10. Only `accept` changes the library, and only to the bytes that its code stands for, which are never
-    empty. Even after a crash, the master is whole and the one that it replaced is kept.
+10. Only `accept` changes a master, and only to the edit of that setup that its code stands for, which
+    is never empty. Even after a crash, or beside another plant's `accept` on the same computer, the
+    master is whole and the one that it replaced is kept.
 11. A saved edit that isn't empty stays listed until it's decided or matches its master.
 12. `apply` never says Ready for a job whose setup it found empty or rejected, or for one that had left
     the schedule before its turn began.

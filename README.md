@@ -165,6 +165,10 @@ No edits are waiting.
 - After exit code 3, run the command again. It finishes, or says that nothing waits under that code.
   A killed `accept` may leave a file named .accepting beside the master, which the next one in that
   folder removes.
+- Plants may link to one library, so long as their `accept`s run on one computer. On two computers, they
+  could put one setup's edit in another's master. If two plants accept edits of one setup at the same
+  moment, the later may exit with 3 and change no master. An old master is kept in the history/ of the
+  plant that replaced it.
 
 ## Choose the short names
 
@@ -310,6 +314,8 @@ Only tested:
   swap and after a simulated kill, power cut or disk failure.
 - That two runs on one computer take turns. Runs on two computers that share the plant's folder may
   not.
+- That plants that share a library give each master only its own edits, and lose none, at whichever
+  file operation two `accept`s overlap. The proofs about `accept` rest on this.
 
 What can't be ruled out:
 - A machine doesn't wait for its turn. So a file that an operator adds during a swap can overfill the

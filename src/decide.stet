@@ -17,6 +17,7 @@ pub fn accept(chosen: Edit, stock: Stock, may_overwrite: Bool) -> Text {
   // These are its only ways to change a file, and it opens no machine's folder.
   claim never uses files except [
     files.read,
+    io.Folder.lock,
     io.Folder.open_to_edit,
     io.Folder.remove,
     io.Folder.rename,
@@ -100,9 +101,17 @@ fn draft_of(setup: Str) -> Text {
   "{folder}/.accepting"
 }
 
+// Other plants may link to this library, or to a folder in it. So it's the master's own folder that
+// is locked, which keeps them from both the master and its draft.
+fn lock_folder_of(library: io.Folder, setup: Str) -> io.Lock {
+  (folder, some(_)) = setup.cut_last('/') else return library.lock()
+  library.subfolder(folder).lock()
+}
+
 // Fails if somebody has revised the master since it was `kept`.
 fn replace_master(setup: Str, kept: [u8], contents: [u8]) {
   (library, draft) = (io.Folder.open_to_edit(library_path()), draft_of(setup))
+  _turn = lock_folder_of(library, setup)
   library.remove(draft)  // An interrupted run may have left one.
   {
     library.stage(setup, contents, at: draft)

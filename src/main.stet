@@ -510,11 +510,11 @@ fn decide_on(code: Text, verdict: Verdict, may_overwrite: Bool = false) -> Outpu
 
 fn run(command: Command) -> Output {
   // Output that nobody is reading, as in a pager, can't hold up this swap or a later one. All
-  // that's logged is a wait for the lock.
+  // that's logged is a wait for a lock.
   claim never uses Stdout
   claim never uses Console
   claim never uses Stderr
-  claim never uses Log except [io.lock]
+  claim never uses Log except [io.lock, io.Folder.lock]
 
   // Only the edit with the code that was given is decided, and only as the command says.
   claim before decide.accept(chosen, _, may_overwrite) {

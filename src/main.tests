@@ -2852,3 +2852,35 @@ test "an empty master isn't a newer one, even if no job needs it" with scenarios
     expect not run_command("plan").stdout.contains("newer master")
   })
 }
+
+fn twins_fault(first: Str, second: Str) -> Text {
+  "recipes: p1: {first} and {second} differ only in case, so either could be the setup. "
+    + "Move one of them\n"
+}
+
+test "two files with a setup's name stop their machine, and the others are loaded" with scenarios {
+  with_loaded_lid(() => {
+    write_file("machines/p1/lid.set", "melt = 999\n")
+    write_file("machines/p2/sys.cfg", "y\n")
+    stderr = twins_fault("LID.SET", "lid.set")
+    expect run_command(lid_shift) == CommandResult { exit_code: 3, stdout: tub_loaded, stderr }
+    expect run_command("plan --machine p1") == CommandResult { exit_code: 3, stderr }
+  })
+}
+
+test "a rejection outlasts a good copy that's put beside it in another case" with scenarios {
+  with_tuned_lid(() => {
+    remove_file("machines/p1/LID.SET")
+    write_file("machines/p1/lid.set", tuned)
+    reject_tuned()
+    write_file("machines/p1/LID.SET", lid)
+    expect run_command(evening).exit_code == 3
+    save_old_edit(old_rescue, "melt = 1")
+    expect run_command("reject {code_of("lid.set", "melt = 1")}").exit_code == 0
+
+    remove_file("machines/p1/LID.SET")
+    expect listing() == nothing_waits
+    _ = apply_at("05:51")
+    expect read_file("machines/p1/LID.SET") == lid and not has_copy("machines/p1", tuned)
+  })
+}

@@ -2884,3 +2884,28 @@ test "a rejection outlasts a good copy that's put beside it in another case" wit
     expect read_file("machines/p1/LID.SET") == lid and not has_copy("machines/p1", tuned)
   })
 }
+
+test "no two entries that differ in case are told apart by guessing" with scenarios {
+  with_loaded_lid(() => {
+    write_file("machines.csv", "machine,slots\np1,3\np2,3\n")
+    remove_file("machines/p1/LID.SET")
+    (first, second) = each(("LID.SET", "lid.set"), ("LID.set", "Lid.Set"))
+    for file in [first, second] {
+      (inside, contents) = each(("", lid), ("", tuned), ("", ""), ("/MINE", "in a subfolder"))
+      write_file("machines/p1/{file}{inside}", contents)
+    }
+
+    before = written_files()
+    for command in ["plan", "sheet", "review", lid_shift] {
+      result = run_command("{command} --machine p1")
+      expect result.exit_code == 3 and result.stderr == twins_fault(first, second)
+      expect not result.stdout.contains("p1") and written_files() == before
+    }
+
+    // Until that name is recorded, both are other people's.
+    main_host().run_function(() => io.remove_tree("records"))
+    theirs = files_in("machines/p1")
+    for _ in 0..2 { expect run_command(lid_shift).exit_code == 0 }
+    expect files_in("machines/p1") == (theirs + ["LIDJY5.SET"]).sorted()
+  })
+}

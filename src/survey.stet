@@ -109,6 +109,15 @@ pub fn survey(
   claim never uses files except [files.read]
   claim if succeeds { result.machine == machine and result.takes_only_ours() }
 
+  // A file that's said to stay has no name that a later run would take for a setup's.
+  claim if succeeds {
+    every file in result.foreign {
+      if result.names.setups.get(names.stem_of_file(file)) is some(setup) {
+        not file.equals_no_case_ascii(names.file_name(names.stem_of_file(file), setup))
+      }
+    }
+  }
+
   // Every entry in the folder is counted against the slots.
   claim if succeeds {
     last io.Folder.list_names returned listed and result.file_count() == listed.size

@@ -56,7 +56,8 @@
 - A swap records the names for that machine's whole schedule, even if it loads nothing. An `apply`
   that finds its shift impossible, or finds no jobs for it, records none.
 - A file is taken to be a setup if it has that setup's recorded name, in either case. So is an exact
-  copy of the master under the name that it would get, if the schedule lists it for that machine.
+  copy of the master under the name that it would get, if the schedule lists it for that machine and no
+  other entry has that name in another case. If one does, both are other people's.
 - Every entry in a machine's folder takes a slot, even a subfolder or a hidden file. But a subfolder
   or a link under a setup's recorded name stops that machine as unreadable, until it's moved.
 - If `name_length` is lowered, a setup whose name is now too long is loaded from its master under a

@@ -65,6 +65,9 @@ list it, and `apply` replaces it when it's next needed. Seeing a copy empty does
 A partly written setup isn't detected. Such a master is loaded as far as it goes, and such a copy runs as
 an operator's edit.
 
+If two entries on a machine differ only in case and have a setup's final name, such as LID.SET and
+lid.set, that machine is reported with exit code 3 until one is moved. Its decisions stay in force.
+
 ## Try it
 
 In an empty folder:
@@ -218,7 +221,8 @@ Proved of a plan:
 - When room is needed, the setups whose next use is furthest away go first, and in a tie an unedited
   one does. A use in an impossible shift doesn't count. An outdated copy counts as never needed, so
   it ties with a setup that has no job left.
-- Every entry that a folder lists takes a slot.
+- Every entry that a folder lists takes a slot. One that's said to stay doesn't have a setup's name,
+  in any case.
 - A copy counts as edited if, and only if, it matches neither the record of what was loaded nor its
   master, whether or not a job needs it.
 - The next shift is the earliest whose first minute isn't over.
@@ -254,7 +258,7 @@ Proved of `apply`:
 - Each of the shift's setups whose copy was found empty is reloaded. So is one that was found to be
   rejected, unless it has its master's bytes.
 - A machine's swap counts as done only if a last listing of its folder is within the slots, and has
-  the file name of each of the shift's setups.
+  just one entry with the file name of each of the shift's setups.
 - A swap is marked as unfinished before it removes anything. The mark only goes once that last
   listing has passed, and before Ready is said.
 - No swap begins on a folder that was listed as empty, unless `--emptied` was given for that machine
@@ -293,8 +297,7 @@ Only tested:
   at.
 - That a setup gets its chosen name wherever that fits and is free, and is otherwise named as if it
   had no row. A model checks the names and the sheet through random changes to the plant.
-- Telling our files from somebody else's, in both directions. That goes wrong if a folder has two
-  names that differ only in case, and a rejected copy can then run (REVIEWS.md).
+- Telling our files from somebody else's, in both directions.
 - That `apply` picks the earliest of the chosen machines' coming shifts, and isn't refused within
   the hour, on random staggered schedules.
 - That the records say rightly whether a machine was left Ready, through random runs and wipes and

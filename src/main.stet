@@ -169,7 +169,7 @@ fn each_machine(
     [Job],
     Library,
     edit Text,
-  ) -> Status fails io.Error | plant.SharedFolder | records.Damaged | survey.Empty | swap.Disturbed,
+  ) -> Status fails io.Error | plant.SharedFolder | records.Damaged | survey.Empty | survey.Twins | swap.Disturbed,
 ) -> Output {
   library = plant.read_library(jobs.map(job => job.setup))
   var output = Output {}
@@ -184,6 +184,9 @@ fn each_machine(
         survey.Empty(_) =>
           "its folder is empty, and may not be mounted. If the machine really was wiped, "
             + "use --machine {machine.name} --emptied"
+        survey.Twins(twins) =>
+          "{twins.first} and {twins.second} differ only in case, so either could be the setup. "
+            + "Move one of them"
         swap.Disturbed(disturbance) => "{disturbance.message}. Run apply again"
       }
 

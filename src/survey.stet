@@ -95,6 +95,16 @@ pub spec fn Survey.takes_only_ours(self) -> Bool {
 // A machine that we left ready has an empty folder, as it would if its share weren't mounted.
 pub data Empty {}
 
+// Two entries have a setup's name, in different cases.
+pub data Twins { first: Text, second: Text }
+
+pub fn refuse_twins(files: [Text], name: Str) {
+  claim succeeds == (files.count(file => file.equals_no_case_ascii(name)) <= 1)
+
+  [first, second, ..] = files.filter(file => file.equals_no_case_ascii(name)) else return
+  fail Twins { first, second }
+}
+
 // `jobs` are all that the schedule lists for this machine, even the past ones. Names go to the
 // first that asks, so they would otherwise depend on the shift at which a run begins.
 // `is_emptied` is the user's word that the machine was wiped.
@@ -207,7 +217,8 @@ pub fn survey(
       found.half_loaded.push(file)
     } else if file.equals_no_case_ascii(names.outgoing(stem)) {
       found.half_unloaded.push(file)
-    } else if file.equals_no_case_ascii(names.file_name(stem, setup)) and not found.held.has(stem) {
+    } else if file.equals_no_case_ascii(names.file_name(stem, setup)) {
+      refuse_twins(files, names.file_name(stem, setup))
       contents = folder.read(file)
       found.held[stem] = Held {
         file,
@@ -225,10 +236,10 @@ pub fn survey(
 }
 
 // Whether somebody else's file has this stem. An exact copy of the master, under the name that we'd
-// give it, is taken to be the setup.
+// give it, is taken to be the setup, unless another file would then have the setup's name too.
 fn is_blocked(folder: io.Folder, files: [Text], stem: Str, setup: Str, master: [u8]) -> Bool {
   name = names.file_name(stem, setup)
-  if files.first_where(file => file.equals_no_case_ascii(name)) is some(file) {
+  if files.filter(file => file.equals_no_case_ascii(name)) is [file] {
     contents = folder.read(file, max_bytes: master.size) catch io.Error {
       reason: :too_large | :is_folder | :link | :not_file,
       ..,

@@ -278,7 +278,7 @@ pub fn confirm(folder: io.Folder, found: Survey, jobs: [Job]) {
       and listed.size <= found.machine.slots
       and every job in jobs {
         found.names.stem_of(job.setup) is some(stem)
-          and any file in listed { file.equals_no_case_ascii(names.file_name(stem, job.setup)) }
+          and listed.count(file => file.equals_no_case_ascii(names.file_name(stem, job.setup))) == 1
       })
 
   files = folder.list_names()
@@ -288,6 +288,7 @@ pub fn confirm(folder: io.Folder, found: Survey, jobs: [Job]) {
 
   for job in jobs {
     file = found.file_of(found.names.stem_of(job.setup) else panic("a possible job has a stem"))
+    survey.refuse_twins(files, file)
     if not files.any(listed => listed.equals_no_case_ascii(file)) {
       fail Disturbed { message: "{file} has gone missing" }
     }

@@ -80,6 +80,17 @@ test "a machine isn't confirmed if a setup has gone, or it's over its slots" {
   }
 }
 
+test "a machine isn't confirmed if another file has come to have a setup's name" {
+  (folder, found) = surveyed()
+  swap_lid_for_tub(folder, found)
+  folder.save("tub.set", "mine")
+  roomy = Survey { ..found, machine: Machine { ..found.machine, slots: 2 } }
+  expect confirm(folder, roomy, jobs_for("tub.set")) fails survey.Twins {
+    first: "TUB.SET",
+    second: "tub.set",
+  }
+}
+
 test "a name of any allowed length can be loaded, rescued again and again, and reloaded" {
   name_length = names.Length(each(1..=251))
   setup = "{"L".repeat(name_length)}.SET"

@@ -2909,3 +2909,36 @@ test "no two entries that differ in case are told apart by guessing" with scenar
     expect files_in("machines/p1") == (theirs + ["LIDJY5.SET"]).sorted()
   })
 }
+
+// Moves a file or folder away, and leaves a link to `target` in its place.
+fn break_link(path: Str, target: Path = "unmounted/share") {
+  main_host().run_function(() => {
+    here: Path = "."
+    at = here.inside(path) else panic("that's a relative path")
+    io.rename(at, "moved-away")
+    file_details.make_symlink(target, at)
+  })
+}
+
+test "review/ on a share that's down isn't taken to have no edits" with scenarios {
+  with_tuned_lid(() => {
+    _ = apply_at("13:50")
+    break_link("review")
+    expect run_command("review --machine p1") == CommandResult {
+      exit_code: 3,
+      stderr: "recipes: p1: review/ is a link that leads nowhere\n",
+    }
+
+    expect run_command("reject {code_of("lid.set", tuned)}").exit_code == 3
+  })
+}
+
+test "records/ on a share that's down doesn't give a setup another name" with scenarios {
+  with_tuned_lid(() => {
+    break_link("records")
+    expect run_command("{each("plan", "sheet", "apply", "review")} --machine p1") == CommandResult {
+      exit_code: 3,
+      stderr: "recipes: p1: records/ is a link that leads nowhere\n",
+    }
+  })
+}

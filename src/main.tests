@@ -2942,3 +2942,44 @@ test "records/ on a share that's down doesn't give a setup another name" with sc
     }
   })
 }
+
+// Each file in records/ and review/, apart from the notes, and each folder on the way to one.
+fn kept_paths() -> List<Text> {
+  var paths = Set<Text>()
+  for top in ["records", "review"] {
+    for file in files_in(top).filter(name => not name.ends_with(".notes.txt")) {
+      parts = "{top}/{file}".split('/').map(part => copy part)
+      for depth in 1..=parts.size { paths.add(parts[..depth].join("/")) }
+    }
+  }
+
+  paths.keys()
+}
+
+test "whichever link leads nowhere, a command gives its usual answer or names that link"
+    with scenarios {
+  set_time_limit(120s)
+  with_tuned_lid(() => {
+    _ = apply_at("13:50")
+    commands = ["plan --machine p1", "sheet --machine p2", evening]
+    usual = commands.map(command => run_command(command))
+    path = each(kept_paths())
+    break_link(path, if each(false, true) { "/mnt/share" } else { "unmounted/share" })
+    before = written_files()
+    for at, command in commands {
+      result = run_command(command)
+      if result == usual[at] { continue }
+      expect result.exit_code == 3 and result.stdout == "" and result.stderr.contains(path)
+    }
+
+    // These read everything but the originals of setups that aren't loaded.
+    if path == "records/p1/originals/LID" { return }
+    for command in ["review", "accept 00000000", "reject 00000000"] {
+      result = run_command(command)
+      expect result.exit_code == 3 and result.stderr.contains(path)
+      expect result.stdout != nothing_waits and not result.stderr.contains("nothing waits")
+    }
+
+    expect written_files() == before
+  })
+}

@@ -4,6 +4,8 @@
 - Does a decision end when `apply` replaces its copy because that was empty? A reload ends a decision,
   but seeing a copy empty mustn't. Whoever emptied it may still be saving the rejected bytes, so the
   decision is kept until a later swap or decision sees other bytes there.
+- Should one machine's broken link in records/ or review/ stop a decision on another's edit? It would
+  keep a bad edit running, so the decision is made and printed. The link is reported, with exit code 3.
 
 ## Rules that must always hold
 1. Every job's setup is on its machine before its shift starts, or I'm told that the shift is
@@ -32,6 +34,7 @@
 13. Without names.csv, every answer is what it was before names could be chosen.
 14. A sheet shows each of its setups that names.csv lists under its chosen name, or says that it
     doesn't.
+15. Records or saved edits behind a link that leads nowhere are reported, and never taken to be none.
 
 ## Other rules
 - The next shift goes by the local clock, so a second `apply` repeats the first and never runs
@@ -113,8 +116,12 @@
   or the setup is reloaded.
 - A decided copy that's changed and then changed back is still decided, unless a swap or a decision
   saw it in between.
-- `review` says "No edits are waiting." of an empty list even if a machine couldn't be read. It has no
-  `--emptied`. `accept` and `reject` only mention such a machine if the code isn't found.
+- `review` says "No edits are waiting." of an empty list even if a machine couldn't be read, and
+  `accept` and `reject` only mention such a machine if the code isn't found. Neither is so of a broken
+  link in records/ or review/. `review` has no `--emptied`.
+- A link in records/ or review/ that can't be followed counts as leading nowhere, even if that's only
+  because it leaves its folder. While a machine's records are behind one, its saved edits are all listed.
+  `apply` only reads review/ to save an edit. If it can't, the edit stays on the machine as NAME.~RM.
 - A damaged records/NAME/edits.json makes its machine unreadable. Its saved edits are then all listed,
   and deciding one is exit code 3, since the decision can't be recorded.
 - An `accept` that's run again after a failure may keep the old master twice, under two numbers. One

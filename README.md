@@ -30,8 +30,8 @@ can take it, so the lookup sheet ends with a line such as
 `Not final until applied: LID.SET, TUB.SET`. Print that sheet again after the next `apply`.
 
 The exit code is 1 if a shift is impossible, 2 for bad input or a refusal, and 3 if a machine was
-found empty or couldn't be read or changed, a decision couldn't be written, or the report couldn't
-be printed. The other machines still get their turn after a 1 or a 3.
+found empty or couldn't be read or changed, records or saved edits couldn't be read, a decision couldn't
+be written, or the report couldn't be printed. The other machines still get their turn after a 1 or a 3.
 
 ## The plant's folder
 
@@ -58,6 +58,11 @@ That can't catch an unmounted share, which `apply` then loads and calls Ready, i
 
 So where you can, link to a folder inside the share, which is then reported as missing. Mount shares
 so that they time out, since one that hangs holds up the other machines.
+
+review/ and records/ may be links to a share. If either, or anything that's read from it, is a link that
+leads nowhere, the command names that link and exits with 3. It prints no plan or sheet that rests on it,
+doesn't say that no edits are waiting, and decides no edit of a machine that the link affects. Link to a
+folder inside the share, since a bare mount point looks like a folder with nothing in it yet.
 
 A setup of exactly 0 bytes is never run. An empty master counts as unreadable, so its shifts are
 impossible. An empty copy is treated as a rejected edit: `plan` says that it's empty, `review` doesn't
@@ -289,6 +294,7 @@ Checked on every run:
 Only tested:
 - What feeds the proofs: reading the CSV files, the local clock and the masters, opening the right
   machine's folder, and reading back the records that were saved.
+- That a link that leads nowhere is reported, at each path in records/ and review/ but an edit's note.
 - How names and paths are spelled, which the claims share with the code: that short names are legal,
   that temporary names differ from real ones, and that records and rescues go in their own folders.
 - That a sheet warns of just the unrecorded names, and that no other name changes its meaning,

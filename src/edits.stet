@@ -2,6 +2,7 @@
 import codec
 import io
 import sha256
+import ./fault { Fault }
 import ./ledger { Digest, Ledger }
 import ./names
 import ./plant { Library }
@@ -71,17 +72,8 @@ pub fn on_machine(folder: io.Folder, found: Survey) -> List<SetupCopy> {
 }
 
 // The copies that were saved for review, by name.
-pub fn saved(machine: Str, edit faults: List<Text>) -> List<SetupCopy> {
-  known = ledger.read(machine) catch e {
-    message = match e {
-      io.Error(failure) => failure.unquoted()
-      records.Damaged(damage) => damage.message
-    }
-
-    faults.push("{machine}: {message}")
-    Ledger {}
-  }
-
+pub fn saved(machine: Text, edit faults: List<Fault>) -> List<SetupCopy> {
+  known = fault.attempt(machine, edit faults, () => ledger.read(machine)) else Ledger {}
   review.read_all(machine, known, edit faults).map(file => SetupCopy {
     setup: file.setup,
     contents: file.contents,

@@ -3,6 +3,7 @@ import codec
 import io
 import json { Json }
 import sha256
+import ./links
 import ./records { Damaged }
 
 // Stands for a file's bytes.
@@ -75,7 +76,7 @@ pub fn Ledger.is_decided(self, name: Text, setup: Text, contents: [u8]) -> Bool 
 pub fn path_of(machine: Str) -> Path { "records/{machine}/edits.json" }
 
 pub fn read(machine: Str) -> Ledger {
-  saved = io.read(path_of(machine)) catch io.Error { reason: :missing, .. } { return Ledger {} }
+  saved = links.read(records.folders_of(machine), path_of(machine)) else return Ledger {}
   json.decode_saved<Ledger>(saved) catch e {
     fail Damaged { message: "records/{machine}/edits.json is damaged: {e}" }
   }

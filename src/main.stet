@@ -4,8 +4,10 @@ import io
 import system
 import ./decide
 import ./edits { Edit, SetupCopy, Stock }
+import ./fault { Fault }
 import ./forecast
 import ./ledger { Verdict }
+import ./links
 import ./plant { BadInput, Library, Plant }
 import ./records
 import ./report
@@ -105,7 +107,12 @@ table Status | code: u8 {
 data Output {
   code: u8 = 0,
   sections: List<Text> = [],
-  faults: List<Text> = [],  // for standard error
+  faults: List<Fault> = [],  // for standard error
+}
+
+fn output_of(take sections: List<Text>, take faults: List<Fault>) -> Output {
+  status: Status = if faults.is_empty() { :done } else { :fault }
+  Output { code: status.code, sections, faults }
 }
 
 fn chosen_machines(whole: Plant, only: Text?) -> List<Machine> {
@@ -169,7 +176,7 @@ fn each_machine(
     [Job],
     Library,
     edit Text,
-  ) -> Status fails io.Error | plant.SharedFolder | records.Damaged | survey.Empty | survey.Twins | swap.Disturbed,
+  ) -> Status fails io.Error | links.Broken | plant.SharedFolder | records.Damaged | survey.Empty | survey.Twins | swap.Disturbed,
 ) -> Output {
   library = plant.read_library(jobs.map(job => job.setup))
   var output = Output {}
@@ -177,8 +184,9 @@ fn each_machine(
     var text = ""
     own = jobs_on(machine, jobs)
     status = work(machine, own, library, edit text) catch e {
-      message = match e {
+      problem = match e {
         io.Error(failure) => failure.unquoted()
+        links.Broken(link) => link.message
         plant.SharedFolder(folder) => "its folder is also {folder.used_by}"
         records.Damaged(damage) => damage.message
         survey.Empty(_) =>
@@ -190,7 +198,12 @@ fn each_machine(
         swap.Disturbed(disturbance) => "{disturbance.message}. Run apply again"
       }
 
-      output.faults.push("{machine.name}: {message}")
+      output.faults.push(Fault {
+        machine: machine.name,
+        problem,
+        is_broken_link: e is links.Broken(_),
+      })
+
       Status.fault
     }
 
@@ -401,8 +414,11 @@ fn load_machine(
 data Findings {
   edits: List<Edit> = [],            // those that wait, in the order that they're listed
   stocks: Map<Text, Stock> = Map(),  // by machine
-  faults: List<Text>,
+  faults: List<Fault>,
 }
+
+// Edits may be waiting behind these, so nobody is told that none are.
+fn Findings.broken_links(self) -> List<Fault> { @faults.filter(found => found.is_broken_link) }
 
 fn find_edits(whole: Plant, only: Text?) -> Findings {
   machines = chosen_machines(whole, only)
@@ -421,14 +437,11 @@ fn find_edits(whole: Plant, only: Text?) -> Findings {
   // A machine's saved edits still wait after it has been taken out of machines.csv.
   var owners = Set.of(machines.map(machine => machine.name))
   if only is none {
-    owners.extend(review.machines() catch e {
-      findings.faults.push(e.unquoted())
-      []
-    })
+    owners.extend(fault.attempt(none, edit findings.faults, () => review.machines()) else [])
   }
 
   for machine in owners {
-    var faults = List<Text>()
+    var faults = List<Fault>()
     copies = (seen.get(machine) else []) + edits.saved(machine, edit faults)
     library = plant.read_library(copies.map(found => found.setup))
     findings.edits.append(edits.waiting(machine, copies, library))
@@ -438,7 +451,7 @@ fn find_edits(whole: Plant, only: Text?) -> Findings {
       is_review_read: faults.is_empty(),
     }
 
-    for fault in faults { findings.faults.push_unique(fault) }
+    for found in faults { findings.faults.push_unique(found) }
   }
 
   findings
@@ -450,11 +463,14 @@ fn list_edits(scope: Scope) -> Output {
   _turn = take_turn(shared: true)
   whole = plant.load()
   findings = find_edits(whole, scope.machine)
-  status: Status = if findings.faults.is_empty() { :done } else { :fault }
-  Output { code: status.code, sections: [report.waiting(findings.edits)], faults: findings.faults }
+  if findings.edits.is_empty() and not findings.broken_links().is_empty() {
+    return output_of([], findings.faults)
+  }
+
+  output_of([report.waiting(findings.edits)], findings.faults)
 }
 
-// A fault doesn't stop a decision, but may be why an edit isn't found.
+// A fault may be why an edit isn't found.
 fn Findings.edit_with(self, code: Text) -> Edit {
   claim succeeds == (@edits.count(waiting => waiting.code() == code) == 1)
   claim if succeeds { result.code() == code and @edits.has(result) }
@@ -462,7 +478,7 @@ fn Findings.edit_with(self, code: Text) -> Edit {
   match @edits.filter(waiting => waiting.code() == code) {
     [only] => only
     [] => {
-      faults = @faults.map(fault => " ({fault})").join("")
+      faults = @faults.map(found => " ({found.message()})").join("")
       fail BadInput { message: "{code}: nothing waits under that code{faults}" }
     }
     else => fail BadInput { message: "{code}: more than one edit waits under that code" }
@@ -476,7 +492,10 @@ fn decide_on(code: Text, verdict: Verdict, may_overwrite: Bool = false) -> Outpu
   _turn = take_turn(shared: false)
   whole = plant.load()
   findings = find_edits(whole, none)
+  broken = findings.broken_links()
   chosen = findings.edit_with(code) catch e {
+    if not broken.is_empty() { return output_of([], broken) }
+
     // Whoever is told that nothing waits will take an interrupted decision as made.
     for machine, stock in findings.stocks {
       for earlier in stock.copies {
@@ -486,6 +505,9 @@ fn decide_on(code: Text, verdict: Verdict, may_overwrite: Bool = false) -> Outpu
 
     fail e
   }
+
+  // Another machine's broken link is reported, but doesn't hold up this one.
+  if broken.any(link => link.machine == chosen.machine) { return output_of([], broken) }
 
   stock = findings.stocks[chosen.machine]
   said = {
@@ -497,18 +519,19 @@ fn decide_on(code: Text, verdict: Verdict, may_overwrite: Bool = false) -> Outpu
       }
     }
   } catch e {
-    fault = match e {
-      BadInput(refusal) => fail refusal
+    problem = match e {
+      BadInput(refusal) => if broken.is_empty() { fail refusal } else { refusal.message }
       io.Error(failure) => "{failure.unquoted()}. Run the command again"
+      links.Broken(link) => link.message
       records.Damaged(damage) => damage.message
       decide.Unrecorded(late) =>
         "the edit is now the master, but that wasn't recorded: {late.failure.unquoted()}"
     }
 
-    return Output { code: Status.fault.code, faults: [fault] }
+    return output_of([], broken + [Fault { problem }])
   }
 
-  Output { sections: [said] }
+  output_of([said], broken)
 }
 
 fn run(command: Command) -> Output {
@@ -545,7 +568,7 @@ fn complain(status: Status, message: Str) -> u8 {
 fn main() -> u8 {
   command = cli.read<Command>("recipes") catch e { return cli.report(e) }
   output = run(command) catch e { return complain(:bad_input, e.message) }
-  for fault in output.faults { _ = complain(:fault, fault) }
+  for found in output.faults { _ = complain(:fault, found.message()) }
   io.write_stdout(output.sections.join("\n")) catch e {
     return complain(:fault, "the report was lost: {e.unquoted()}")
   }

@@ -2983,3 +2983,35 @@ test "whichever link leads nowhere, a command gives its usual answer or names th
     expect written_files() == before
   })
 }
+
+test "a broken link stops its own machine's decisions, and no other's" with scenarios {
+  with_tuned_lid(() => {
+    for machine in ["p1", "p2"] { write_file("review/{machine}/TO_DO", "not an edit") }
+    path = each("review", "review/p1", "review/p2", "records/p2")
+    break_link(path)
+    listed = run_command("review")
+    expect listed.exit_code == 3
+      and listed.stdout == tuned_at("on the machine as LID.SET") + tuned_changes
+
+    before = written_files()
+    result = run_command("{each("accept", "reject")} {code_of("lid.set", tuned)}")
+    expect result.exit_code == 3 and result.stderr.contains("{path}/ is a link that leads nowhere")
+    expect result.stdout.contains(" from p1.") == path.ends_with("p2")
+    expect (written_files() != before) == path.ends_with("p2")
+  })
+}
+
+test "an edit isn't removed while review/ is down, and is saved once it's back" with scenarios {
+  with_tuned_lid(() => {
+    write_file("review/TO_DO", "not an edit")
+    break_link("review")
+    result = run_command(evening)
+    expect result.exit_code == 3 and result.stderr.starts_with("recipes: p1: review")
+    expect result.stdout.ends_with("NOT READY.\n") and has_copy("machines/p1", tuned)
+
+    main_host().run_function(() => io.make_folders("unmounted/share"))
+    expect listing() == tuned_at("on the machine as LID.~RM") + tuned_changes
+    expect run_command(evening).exit_code == 0
+    expect listing() == tuned_at("saved as {rescue}") + tuned_changes
+  })
+}

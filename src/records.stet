@@ -2,6 +2,7 @@
 // would take a slot.
 import io
 import json { Json }
+import ./links
 import ./names
 
 type Stem = Text where names.is_stem(it), "isn't a short name"
@@ -11,6 +12,9 @@ SavedNames is Json { is_saved = true }
 
 pub data Damaged { message: Text }
 
+// The folders that lead to a machine's records.
+pub fn folders_of(machine: Str) -> List<Path> { ["records", "records/{machine}"] }
+
 fn names_path(machine: Str) -> Path { "records/{machine}/names.json" }
 fn original_path(machine: Str, stem: Str) -> Path { "records/{machine}/originals/{stem}" }
 
@@ -19,7 +23,7 @@ fn unfinished_path(machine: Str) -> Path { "records/{machine}/unfinished" }
 
 // Returns the setup that each of the machine's stems stands for.
 pub fn read_names(machine: Str) -> Map<Text, Text> {
-  saved = io.read(names_path(machine)) catch io.Error { reason: :missing, .. } { return Map() }
+  saved = links.read(folders_of(machine), names_path(machine)) else return Map()
 
   read = json.decode_saved<SavedNames>(saved) catch e {
     fail Damaged { message: "records/{machine}/names.json is damaged: {e}" }
@@ -42,7 +46,8 @@ pub fn save_names(machine: Str, setups: Map<Text, Text>) {
 // Returns the master as it was when it was last loaded under this stem. Comparing with that, and
 // not with the library, tells an operator's edit from a revision of the master.
 pub fn read_original(machine: Str, stem: Str) -> List<u8>? {
-  io.read(original_path(machine, stem)) catch io.Error { reason: :missing, .. } { none }
+  originals: Path = "records/{machine}/originals"
+  links.read(folders_of(machine) + [originals], original_path(machine, stem))
 }
 
 pub fn save_original(machine: Str, stem: Str, master: [u8]) {

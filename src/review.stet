@@ -2,7 +2,9 @@
 import io
 import time
 import ./changes
+import ./fault { Fault }
 import ./ledger { Digest, Ledger, Rescue }
+import ./links
 import ./names
 import ./records
 import ./schedule { Shift }
@@ -107,37 +109,25 @@ fn holds_other(path: Path, contents: [u8]) -> Bool {
 pub data Saved { name: Text, setup: Text, contents: List<u8> }
 
 // The names in review/, which include machines that the plant no longer has.
-pub fn machines() -> List<Text> { names_in("review") }
+pub fn machines() -> List<Text> { links.list_names([], "review") }
 
 // A machine's saved edits, by name. One that can't be read adds to `faults`, and hides no other.
-pub fn read_all(machine: Str, known: Ledger, edit faults: List<Text>) -> List<Saved> {
-  listed = names_in("review/{machine}") catch e {
-    faults.push("{machine}: {e.unquoted()}")
-    return []
-  }
+pub fn read_all(machine: Text, known: Ledger, edit faults: List<Fault>) -> List<Saved> {
+  (top, folder): (Path, Path) = ("review", "review/{machine}")
+  listed = fault.attempt(machine, edit faults, () => links.list_names([top], folder)) else return []
 
   var all = List<Saved>()
   for name in listed {
     if name.ends_with(note_ending) { continue }
-    {
-      if setup_of(machine, name, known) is some(setup) {
-        all.push(Saved { name, setup, contents: io.read(path_of(machine, name)) })
-      }
-    } catch e {
-      message = match e {
-        io.Error(failure) => failure.unquoted()
-        records.Damaged(damage) => damage.message
-      }
-
-      faults.push("{machine}: {message}")
-    }
+    _ = fault.attempt(machine, edit faults, () => {
+      setup = setup_of(machine, name, known) else return
+      path = path_of(machine, name)
+      contents = links.read([top, folder], path) else fail io.error(path, :missing)
+      all.push(Saved { name, setup, contents })
+    })
   }
 
   all
-}
-
-fn names_in(folder: Path) -> List<Text> {
-  io.list_names(folder) catch io.Error { reason: :missing | :not_folder, .. } { [] }
 }
 
 // Returns none for a file that isn't a saved edit.

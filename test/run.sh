@@ -47,6 +47,21 @@ test "$(ls -l library/lid.set | cut -c1-10)" = -rw-r-----
 test "$(cat history/lid.set.1)" = 'melt = 205'
 test "$("$PROGRAM" review)" = 'No edits are waiting.'
 
+# Either folder may be on a share, and is reported while that's down.
+for folder in review records; do
+  mv "$folder" ../share
+  ln -s ../share "$folder"
+  test "$("$PROGRAM" review)" = 'No edits are waiting.'
+  mv ../share ../unmounted
+  code=0
+  "$PROGRAM" review > out 2> err || code=$?
+  test "$code" = 3
+  test ! -s out
+  grep -q "$folder/ is a link that leads nowhere" err
+  rm "$folder"
+  mv ../unmounted "$folder"
+done
+
 # A link can't lead a rescue into the library, and the edit stays on the machine until it's saved.
 printf 'melt = 244\n' > ../mounts/p1/TUB.SET
 rm -r review/p1

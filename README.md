@@ -210,6 +210,19 @@ A bad row stops any command with exit code 2, and gives its line, as in `names.c
 
 A row for a setup that the library lacks is no error, so a misspelled one is just ignored.
 
+## Other limits
+
+- `sheet` leaves out a job whose setup has no readable master and no name yet, and exits with 0. `plan`
+  shows its shift as impossible.
+- If `--machine` is given twice, only the last counts, and the other isn't mentioned.
+- Don't use ditto marks in a CSV file. Two adjacent rows whose job is `"` are read as one, so the first
+  one's setup isn't loaded, and the machine is still called Ready.
+- An edit's description can mislead, so compare the files if in doubt. Where lines repeat, it may name
+  other lines than those that were adjusted. A binary setup with no zero byte is compared as text, so a
+  changed byte may be called a line ending or a trailing space.
+- `review` can take six times as much memory as review/ holds: 5.9 GB for 2,000 edits of 500 KB.
+  `accept` and `reject` read the same files.
+
 ## What's proved, and what's only tested
 
 The proofs are about the files as a run read them.

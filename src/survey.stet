@@ -207,6 +207,13 @@ pub fn survey(
   for at, file in files {
     invariant found.file_count() == at
 
+    // So a second file for a stem would be a twin.
+    invariant every taken, _ in found.held {
+      found.names.setups.get(taken) is some(meaning)
+        and files[..at].count(seen => seen.equals_no_case_ascii(names.file_name(taken, meaning)))
+          > 0
+    }
+
     stem = names.stem_of_file(file)
     setup = found.names.setups.get(stem) else {
       found.foreign.push(file)

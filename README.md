@@ -64,7 +64,7 @@ leads nowhere, the command names that link and exits with 3. It prints no plan o
 doesn't say that no edits are waiting, and decides no edit of a machine that the link affects. Link to a
 folder inside the share, since a bare mount point looks like a folder with nothing in it yet.
 
-A setup of exactly 0 bytes is never run. An empty master counts as unreadable, so its shifts are
+A setup is empty if it has exactly 0 bytes. An empty master counts as unreadable, so its shifts are
 impossible. An empty copy is treated as a rejected edit: `plan` says that it's empty, `review` doesn't
 list it, and `apply` replaces it when it's next needed. Seeing a copy empty doesn't end a decision on it.
 A partly written setup isn't detected. Such a master is loaded as far as it goes, and such a copy runs as
@@ -257,7 +257,7 @@ Proved of short names:
   are only tested.
 
 Proved of every command:
-- It doesn't read the CSV files until its wait for its turn is over.
+- It doesn't read the CSV files until it has waited for the plant's other runs.
 - No empty setup is ever loaded or made a master.
 - Only a swap or a decision changes any file, so `plan`, `sheet` and `review` write none.
 - No report is printed during a run's turn, so one that's left in a pager can't hold up a swap.

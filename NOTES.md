@@ -1,12 +1,5 @@
 # Notes
 
-## Open questions about the spec
-- Does a decision end when `apply` replaces its copy because that was empty? A reload ends a decision,
-  but seeing a copy empty mustn't. Whoever emptied it may still be saving the rejected bytes, so the
-  decision is kept until a later swap or decision sees other bytes there.
-- Should one machine's broken link in records/ or review/ stop a decision on another's edit? It would
-  keep a bad edit running, so the decision is made and printed. The link is reported, with exit code 3.
-
 ## Rules that must always hold
 1. Every job's setup is on its machine before its shift starts, or I'm told that the shift is
    impossible, and why.
@@ -114,6 +107,10 @@
 - If an edit is decided from its saved copy while its machine can't be read, a copy with the same
   bytes that's found there later counts as decided, until a swap or a decision sees other bytes there
   or the setup is reloaded.
+- A decision outlasts the replacing of an empty copy, until a later swap or decision sees other bytes
+  there. Whoever emptied it may still be saving the decided bytes.
+- One machine's broken link in records/ or review/ doesn't stop a decision on another's edit, since that
+  would keep a bad edit running. The decision is made and printed, and the link is reported with exit code 3.
 - A decided copy that's changed and then changed back is still decided, unless a swap or a decision
   saw it in between.
 - `review` says "No edits are waiting." of an empty list even if a machine couldn't be read, and

@@ -170,6 +170,8 @@ No edits are waiting.
   whose master can't be read can only be rejected.
 - A decision covers the copies that exist, and the one that's saved when the machine's is unloaded.
   If an operator changes that copy further, or repeats the edit after a reload, it waits as a new one.
+  The exception is a reload that replaces an empty copy. The decision outlasts that, until a later swap
+  or decision sees other bytes there.
 - After exit code 3, run the command again. It finishes, or says that nothing waits under that code.
   A killed `accept` may leave a file named .accepting beside the master, which the next one in that
   folder removes.

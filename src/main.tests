@@ -208,7 +208,7 @@ test "a sheet stays right while the plant is unchanged, whenever it was printed"
       if at == (if is_by_clock { first } else { 0 }) {
         set_time("2030-01-07 06:0{at}")
         command = if is_by_clock { "sheet" } else { "sheet --shift 2030-01-07T06:0{first}" }
-        for row in run_command(command).stdout.cut_text(warning).0.lines()[2..] {
+        for row in run_command(command).stdout.cut_text(not_final).0.lines()[2..] {
           [file, setup, ..] = row.words().list() else panic("a row has a file and a setup")
           sheet[setup] = file
         }
@@ -632,7 +632,7 @@ test "two machines can't share a folder" with scenarios {
 table Concurrent | arguments: Str {
   plan           | "plan"
   morning        | "apply --shift 2030-01-07T06:00"
-  evening        | "apply --shift 2030-01-07T14:00"
+  afternoon      | "apply --shift 2030-01-07T14:00"
 }
 
 test "two commands at once act as if one ran after the other" (
@@ -649,7 +649,7 @@ test "two commands at once act as if one ran after the other" (
 
 const tuned = "melt = 209\n"
 const revised_cap = "melt = 215\n"
-const evening = "apply --machine p1 --shift 2030-01-07T14:00"
+const afternoon_swap = "apply --machine p1 --shift 2030-01-07T14:00"
 
 // A full machine whose next batch has each kind of step: it rescues and unloads the lid, reloads
 // the cap, and loads the tub.
@@ -688,8 +688,12 @@ const operations = 400
 test "the rules hold before each file operation of a swap" with scenarios {
   with_busy_swap(() => {
     operation = each(1..=operations)
-    (result, paused) =
-      sim.pause_at_file_operation(operation, 1m, () => run_command(evening), _ => expect_safe())
+    (result, paused) = sim.pause_at_file_operation(
+      operation,
+      1m,
+      () => run_command(afternoon_swap),
+      _ => expect_safe(),
+    )
     if operation == operations { expect paused is none }
     expect result.exit_code == 0
     expect_swapped()
@@ -699,11 +703,11 @@ test "the rules hold before each file operation of a swap" with scenarios {
 test "after a kill, a power cut or a failing disk, the rules hold and apply finishes the swap"
     with scenarios {
   with_busy_swap(() => {
-    result = simulate(() => run_command(evening))
+    result = simulate(() => run_command(afternoon_swap))
     expect_safe()
     if result.exit_code == 0 { expect_swapped() }
 
-    expect run_command(evening).exit_code == 0
+    expect run_command(afternoon_swap).exit_code == 0
     power_loss()
     expect_swapped()
   })
@@ -711,11 +715,13 @@ test "after a kill, a power cut or a failing disk, the rules hold and apply fini
 
 test "a review folder whose sync failed is synced by the next run" with scenarios {
   with_busy_swap(() => {
-    result =
-      simulate(replay: "error(Disk.sync_yielding, 13, failed(other))", () => run_command(evening))
+    result = simulate(
+      replay: "error(Disk.sync_yielding, 13, failed(other))",
+      () => run_command(afternoon_swap),
+    )
     expect result.exit_code == 3 and result.stderr.starts_with("recipes: p1: review: ")
     expect result.stdout.ends_with("NOT READY.\n")
-    expect run_command(evening).exit_code == 0
+    expect run_command(afternoon_swap).exit_code == 0
     main_host().edit_disk(disk => disk.restart(each(0..10)))
     expect_swapped()
   })
@@ -740,13 +746,13 @@ test "an edit that's saved at any moment of a swap is kept" with scenarios {
     (_, saved) = sim.pause_at_file_operation(
       operation,
       1m,
-      () => run_command(evening),
+      () => run_command(afternoon_swap),
       _ => { write_file("machines/p1/LID.SET", late) },
     )
     if operation == operations { expect saved is none }
 
     // The operator's save may have taken a slot again, and a second run deals with that.
-    expect run_command(evening).exit_code == 0
+    expect run_command(afternoon_swap).exit_code == 0
     expect files_in("machines/p1") == ["BOTTL8YR.SET", "TUB.SET"]
     expect has_copy("review/p1", if saved is none { tuned } else { late })
   })
@@ -758,7 +764,7 @@ test "a file that arrives during a swap is left alone, and the machine isn't cal
     (result, added) = sim.pause_at_file_operation(
       each(1..=operations),
       1m,
-      () => run_command(evening),
+      () => run_command(afternoon_swap),
       _ => {
         write_file("machines/p1/MINE.SET", "mine")
         files_in("machines/p1")
@@ -789,7 +795,7 @@ fn on_machine(setup: Setup) -> Text { "machines/p1/{setup.name.upper_ascii()}.SE
 
 const own_file = "machines/p1/CONFIG.SYS"
 
-type Model {
+type SwapModel {
   edits: Map<Setup, Text> = Map(),     // those on the machine
   stale: Set<Setup> = Set(),           // on the machine since before their masters were revised
   approved: Map<Setup, Text> = Map(),  // edits taken into the library since the last swap
@@ -807,7 +813,7 @@ fn swaps_in(lines: [Str]) -> List<Text> {
 }
 
 // Checks what the plan says of each copy, and returns the swaps that it shows for its first shift.
-fn Model.preview(self, shift: Str) -> List<Text> {
+fn SwapModel.preview(self, shift: Str) -> List<Text> {
   plan = run_command("plan --shift {shift}").stdout
   for setup in Setup.all {
     expect plan.contains("({setup.name}.set) was edited") == @edits.has(setup)
@@ -817,7 +823,7 @@ fn Model.preview(self, shift: Str) -> List<Text> {
   swaps_in(plan.split_text("\n  2030-").list()[1].lines())
 }
 
-fn Model.run_shift(edit self, minute: Int, needed: Set<Setup>, slots: Slots) {
+fn SwapModel.run_shift(edit self, minute: Int, needed: Set<Setup>, slots: Slots) {
   before = files_in("machines/p1")
   shift = "2030-01-07T06:{minute.zero_pad(2)}"
   previewed = @preview(shift)
@@ -874,7 +880,7 @@ test "a plant's life agrees with a model of the rules" (slots: Slots, steps: Ste
       write_file("library/{setup.name}.set", "master {setup.name}")
     }
 
-    var model = Model {}
+    var model = SwapModel {}
     for minute, step in steps {
       match step {
         :adjust(setup) => if read_file(on_machine(setup)) is not none {
@@ -911,14 +917,14 @@ test "a plant's life agrees with a model of the rules" (slots: Slots, steps: Ste
 test "a setup that's open for writing isn't unloaded" with scenarios {
   with_busy_swap(() => {
     var writer: io.File? = main_host().run_function(() => io.open_to_write("machines/p1/LID.SET"))
-    result = run_command(evening)
+    result = run_command(afternoon_swap)
     expect result.exit_code == 3
       and result.stderr
         == "recipes: p1: LID.SET is being written by another program. Run apply again\n"
     expect read_file("machines/p1/LID.SET") == tuned
 
     main_host().run_function(() => { _ = writer.take() })
-    expect run_command(evening).exit_code == 0
+    expect run_command(afternoon_swap).exit_code == 0
     expect_swapped()
   })
 }
@@ -1181,22 +1187,22 @@ test "apply loads the right machines of any staggered plant, and says when the r
 
     before = written_files()
     result = run_command(command)
-    chosen = if named is none {
+    expected = if named is none {
       earliest(bookings, only, 0)
     } else {
       bookings.first_where(booking => booking.start == named)?.start
     }
 
-    if chosen is none or (named is none and chosen is some(next) and next.minutes_away > 60) {
+    if expected is none or (named is none and expected is some(next) and next.minutes_away > 60) {
       expect result.exit_code == 2 and result.stdout == "" and written_files() == before
-      if chosen is some(far) {
+      if expected is some(far) {
         expect result.stderr.contains("shift, {far.label()},") and result.stderr.contains("--shift")
       }
 
       return
     }
 
-    start = chosen else panic("that was refused above")
+    start = expected else panic("that was refused above")
     var sections = List<Text>()
     for press in Press.all {
       (is_asked, due) = ((only else press) == press, earliest(bookings, press, start.minutes_away))
@@ -1256,7 +1262,7 @@ test "a sheet warns of the names that a rush job could still take" with scenario
   })
 }
 
-const warning = "  Not final until applied: "
+const not_final = "  Not final until applied: "
 
 // Something that happens in a plant just before a sheet is printed.
 type Change =
@@ -1302,7 +1308,7 @@ fn Change.make(self) {
     :wipe => _ = empty_out("p1")
     :set_length(length) => write_file("machines.csv", "machine,slots,name_length\np1,2,{length}\n")
     :set_names(wishes) =>
-      choose(wishes.by_setup().map((setup, name) => "{setup},{name}\n").join(""))
+      choose_names(wishes.by_setup().map((setup, name) => "{setup},{name}\n").join(""))
   }
 }
 
@@ -1320,7 +1326,7 @@ test "a name that's printed with no warning keeps its meaning, however the plant
       printed =
         run_command("{if is_plan { "plan" } else { "sheet" }} --machine p1 --emptied").stdout
       sheet = printed.cut_text("Name lookup sheet for p1\n").1 else panic("there's a sheet")
-      (rows, warned) = sheet.cut_text(warning)
+      (rows, warned) = sheet.cut_text(not_final)
       recorded = read_file("records/p1/names.json") else ""
       var unrecorded = List<Text>()
       for row in rows.cut_text(not_named).0.lines()[1..] {
@@ -1399,7 +1405,7 @@ fn listing() -> Text {
 }
 
 const nothing_waits = "No edits are waiting.\n"
-const stale_warning = "  Made from an older or unknown master.\n"
+const older_master = "  Made from an older or unknown master.\n"
 const tuned_changes = "  - line 1: melt = 205\n  + line 1: melt = 209\n"
 
 // The first line of the tuned lid's entry.
@@ -1444,10 +1450,10 @@ test "review compares an edit with today's master, and warns if it came from ano
     first = tuned_at("on the machine as LID.SET")
     expect listing() == first + tuned_changes
     write_file("library/lid.set", "melt = 200\n")
-    expect listing() == first + stale_warning + tuned_changes.replace("205", "200")
+    expect listing() == first + older_master + tuned_changes.replace("205", "200")
     write_file("library/lid.set", lid)
     remove_file("records/p1/originals/LID")
-    expect listing() == first + stale_warning + tuned_changes
+    expect listing() == first + older_master + tuned_changes
     remove_file("library/lid.set")
     expect listing() == first + "  Its master can't be read.\n"
   })
@@ -1483,7 +1489,7 @@ fn save_old_edit(path: Str, contents: Str) {
 }
 
 fn old_entry() -> Text {
-  tuned_at("saved as {old_rescue}") + stale_warning + tuned_changes
+  tuned_at("saved as {old_rescue}") + older_master + tuned_changes
 }
 
 test "an edit is shown at its first place: the machine, and then saved copies by name"
@@ -1563,16 +1569,16 @@ test "a saved edit has the warning unless it was loaded from today's master" wit
     if is_revised_first { write_file("library/lid.set", "melt = 200\n") }
     _ = apply_at("13:50")
     write_file("library/lid.set", "melt = 200\n")
-    expect listing().starts_with(tuned_at("saved as {rescue}") + stale_warning)
+    expect listing().starts_with(tuned_at("saved as {rescue}") + older_master)
 
     // What was loaded under that name since makes no difference.
     expect run_command("apply --shift 2030-01-07T06:00").exit_code == 0
-    expect listing().contains(stale_warning)
+    expect listing().contains(older_master)
     write_file("library/lid.set", lid)
     expect listing() == tuned_at("saved as {rescue}") + tuned_changes
 
     write_file(rescue, "melt = 208\n")
-    expect listing().contains(stale_warning)
+    expect listing().contains(older_master)
   })
 }
 
@@ -1581,7 +1587,7 @@ test "a saved edit is listed, with the warning, if its ledger is damaged" with s
     _ = apply_at("13:50")
     write_file("records/p1/edits.json", "damaged")
     result = run_command("review")
-    expect result.stdout == tuned_at("saved as {rescue}") + stale_warning + tuned_changes
+    expect result.stdout == tuned_at("saved as {rescue}") + older_master + tuned_changes
     expect result.exit_code == 3 and result.stderr.lines().size == 1
     expect result.stderr.starts_with("recipes: p1: records/p1/edits.json is damaged")
   })
@@ -1589,7 +1595,7 @@ test "a saved edit is listed, with the warning, if its ledger is damaged" with s
 
 test "an edit is listed, with no warning, wherever its rescue is stopped" with scenarios {
   with_busy_swap(() => {
-    _ = simulate(() => run_command(evening))
+    _ = simulate(() => run_command(afternoon_swap))
     expect listing().starts_with(code_of("lid.set", tuned)) and listing().lines().size == 3
     expect run_command("apply --shift 2030-01-07T22:00").exit_code == 0
     expect listing().starts_with(code_of("lid.set", tuned)) and listing().lines().size == 3
@@ -1618,14 +1624,14 @@ test "an edit that's repeated after a reload waits, and is saved apart from the 
   with_tuned_lid(() => {
     is_saved_first = each(false, true)
     if not is_saved_first { reject_tuned() }
-    expect run_command(evening).exit_code == 0
+    expect run_command(afternoon_swap).exit_code == 0
     if is_saved_first { reject_tuned() }
 
     _ = apply_at("05:51")
     write_file("machines/p1/LID.SET", tuned)
     expect listing() == tuned_at("on the machine as LID.SET") + tuned_changes
     expect apply_at("05:52").contains("LID.SET will run with an operator's edits.")
-    expect run_command(evening).exit_code == 0
+    expect run_command(afternoon_swap).exit_code == 0
     expect listing() == tuned_at("saved as review/p1/2030-01-07T1400-2_LID.SET") + tuned_changes
   })
 }
@@ -1794,7 +1800,7 @@ test "an accepted edit doesn't wait again when its master is revised" with scena
 test "accepting a saved edit reloads its machine, whose own copy isn't taken for an edit"
     with scenarios {
   with_tuned_lid(() => {
-    expect run_command(evening).exit_code == 0
+    expect run_command(afternoon_swap).exit_code == 0
     _ = apply_at("05:51")
     expect accept_tuned().exit_code == 0 and listing() == nothing_waits
     expect read_file("machines/p1/LID.SET") == lid and read_file(rescue) == tuned
@@ -1806,7 +1812,7 @@ test "an edit that an interrupted swap moved aside gets the warning once another
     with scenarios {
   with_tuned_lid(() => {
     write_file("machines/p1/LID.~RM", "melt = 211\n")
-    expect accept_tuned().exit_code == 0 and listing().contains("LID.~RM\n{stale_warning}")
+    expect accept_tuned().exit_code == 0 and listing().contains("LID.~RM\n{older_master}")
   })
 }
 
@@ -2104,9 +2110,9 @@ test "decisions, lists and swaps take turns" with scenarios {
     code = code_of("lid.set", tuned)
     (first, second) = each(
       ("accept {code}", "reject {code}"),
-      ("reject {code}", evening),
-      (evening, "accept {code}"),
-      ("review", evening),
+      ("reject {code}", afternoon_swap),
+      (afternoon_swap, "accept {code}"),
+      ("review", afternoon_swap),
     )
     check_concurrent(first, second)
   })
@@ -2181,10 +2187,10 @@ fn ReviewModel.waiting(self) -> List<Listed> {
       }
     }
 
-    for found in places.sorted_by(one => (one.version.mold.name, one.place[..])) {
-      if found.version.melt is :empty { continue }
-      is_new = not all.any(earlier => earlier.code() == found.code())
-      if is_new and found.version.melt != @master(found.version.mold) { all.push(found) }
+    for listed in places.sorted_by(one => (one.version.mold.name, one.place[..])) {
+      if listed.version.melt is :empty { continue }
+      is_new = not all.any(earlier => earlier.code() == listed.code())
+      if is_new and listed.version.melt != @master(listed.version.mold) { all.push(listed) }
     }
   }
 
@@ -2193,15 +2199,15 @@ fn ReviewModel.waiting(self) -> List<Listed> {
 
 fn ReviewModel.listing(self) -> Text {
   var text = ""
-  for found in @waiting() {
-    (version, master) = (found.version, @master(found.version.mold))
-    text.add("{found.code()}  {found.line.name}  {version.mold.name}.set  {found.place}\n")
+  for listed in @waiting() {
+    (version, master) = (listed.version, @master(listed.version.mold))
+    text.add("{listed.code()}  {listed.line.name}  {version.mold.name}.set  {listed.place}\n")
     if master is :empty {
       text.add("  Its master can't be read.\n")
       continue
     }
 
-    if version.loaded_from != master { text.add(stale_warning) }
+    if version.loaded_from != master { text.add(older_master) }
     text.add("  - line 1: {master.text}\n  + line 1: {version.melt.text}\n")
   }
 
@@ -2244,10 +2250,10 @@ fn ReviewModel.load(edit self, line: Line, mold: Mold) {
 fn ReviewModel.decide(edit self, pick: u8, command: Str) {
   waiting = @waiting()
   if waiting.is_empty() { return }
-  chosen = waiting[Int(pick) % waiting.size]
-  (line, mold, melt) = (chosen.line, chosen.version.mold, chosen.version.melt)
-  result = run_command("{command} {chosen.code()}")
-  if (command == "accept" and chosen.version.loaded_from != @master(mold))
+  picked = waiting[Int(pick) % waiting.size]
+  (line, mold, melt) = (picked.line, picked.version.mold, picked.version.melt)
+  result = run_command("{command} {picked.code()}")
+  if (command == "accept" and picked.version.loaded_from != @master(mold))
       or (command != "reject" and @master(mold) is :empty) {
     expect result.exit_code == 2
     return
@@ -2321,18 +2327,18 @@ test "edits and decisions agree with a model of the rules" (actions: Actions) wi
   })
 }
 
-fn choose(rows: Str) { write_file("names.csv", "setup,name\n{rows}") }
+fn choose_names(rows: Str) { write_file("names.csv", "setup,name\n{rows}") }
 
 test "a bad row in names.csv stops any command before it changes anything" with scenarios {
   with_tuned_lid(() => {
     before = written_files()
-    choose("tub.set,M58\nlid.set,m58\n")
+    choose_names("tub.set,M58\nlid.set,m58\n")
     code = code_of("lid.set", tuned)
-    for command in ["plan", "sheet", evening, "review", "accept {code}", "reject {code}"] {
+    for command in ["plan", "sheet", afternoon_swap, "review", "accept {code}", "reject {code}"] {
       expect run_command(command) == refusal("names.csv:3: the name M58 is chosen twice")
     }
 
-    choose("part-58-mold.set,M58.SET\n")
+    choose_names("part-58-mold.set,M58.SET\n")
     expect run_command("plan") == refusal(
       "names.csv:2: a name can only have A to Z, digits, - and _, and can't be a device's, like CON"
     )
@@ -2371,7 +2377,7 @@ fn with_chosen_names(scene: fn()) {
         2030-01-07 06:00,p2,J5,part-58-mold.set
         """,
     )
-    choose("part-58-mold.set,M58\ncaps/bottle-cap-28mm.recipe,cap-28\nnot-made-yet.set,M99\n")
+    choose_names("part-58-mold.set,M58\ncaps/bottle-cap-28mm.recipe,cap-28\nnot-made-yet.set,M99\n")
     write_file("library/part-58-mold.set", part_58)
     write_file("library/caps/bottle-cap-28mm.recipe", cap)
     for machine in ["p1", "p2"] { write_file("machines/{machine}/SYS.CFG", "x\n") }
@@ -2424,7 +2430,7 @@ test "a final name can't be chosen for another setup, even after its own is gone
     _ = apply_at("05:50")
     expect apply_at("13:50").contains("unloaded  M58.SET")
     write_file("schedule.csv", "shift,machine,job,setup\n2030-01-07 22:00,p1,J6,tub.set")
-    choose("tub.set,M58")
+    choose_names("tub.set,M58")
     expect apply_at("21:50").contains("loaded    TUB.SET  tub.set")
   })
 }
@@ -2432,7 +2438,7 @@ test "a final name can't be chosen for another setup, even after its own is gone
 test "an edit under a chosen name is rescued and accepted, even once names.csv is gone"
     with scenarios {
   with_plant(() => {
-    choose("lid.set,L_1")
+    choose_names("lid.set,L_1")
     _ = apply_at("05:50")
     write_file("machines/p1/L_1.SET", tuned)
     remove_file("names.csv")
@@ -2527,7 +2533,7 @@ test "a chosen name that's too long, or that an earlier setup has, is passed ove
         2030-01-07 14:00,p1,J3,part-58-mold.set
         """,
     )
-    choose("tub.set,LID\npart-58-mold.set,MOLD-0058\n")
+    choose_names("tub.set,LID\npart-58-mold.set,MOLD-0058\n")
     expect sheet_lines() == [
       "  LID.SET       lid.set           J1",
       "  PART57Z2.SET  part-58-mold.set  J3",
@@ -2548,7 +2554,7 @@ test "a sheet lists two setups whose chosen names are each other's, even with no
     with scenarios {
   with_chosen_names(() => {
     _ = apply_at("05:50")
-    choose("part-58-mold.set,LID\nlid.set,M58\ntub.set,T1")
+    choose_names("part-58-mold.set,LID\nlid.set,M58\ntub.set,T1")
     if each(false, true) { write_file("schedule.csv", "shift,machine,job,setup\n") }
     expect said_not_named() == "lid.set, part-58-mold.set"
   })
@@ -2559,16 +2565,16 @@ test "a setup with a spare under a longer name is listed by the name that its jo
   with_chosen_names(() => {
     _ = apply_at("05:50")
     write_file("machines.csv", "machine,slots,name_length\np1,5,2\np2,3,4\n")
-    choose("part-58-mold.set,{each("M58", "M-58")}")
+    choose_names("part-58-mold.set,{each("M58", "M-58")}")
     expect sheet_lines().count(line => line.contains(".SET  ") and line.contains("part-58")) == 2
     expect said_not_named() == "part-58-mold.set"
-    choose("part-58-mold.set,58")
+    choose_names("part-58-mold.set,58")
     expect said_not_named() is none
 
     // Once its job is past, the sheet only has the spare.
     set_time("2030-01-07 13:50")
     expect said_not_named() == "part-58-mold.set"
-    choose("part-58-mold.set,M58")
+    choose_names("part-58-mold.set,M58")
     expect said_not_named() is none
   })
 }
@@ -2630,7 +2636,7 @@ fn NamingModel.follow(edit self, change: Change) {
 fn NamingModel.expect_sheet(self) {
   given = @given()
   sheet = run_command("sheet --machine p1 --emptied").stdout
-  (rows, said) = sheet.cut_text(warning).0.cut_text(not_named)
+  (rows, said) = sheet.cut_text(not_final).0.cut_text(not_named)
   var shown = Map<Text, List<Text>>()  // each setup's stems
   for row in rows.lines()[2..] {
     cells = row.words().list()
@@ -2698,10 +2704,10 @@ test "an apply that waited doesn't load a job that has left the schedule" with s
 test "an apply that waited goes by the new slots and names, and a row that was mended"
     with scenarios {
   with_plant(() => {
-    choose("tub.set,CON")
+    choose_names("tub.set,CON")
     result = run_after_wait("apply", () => {
       write_file("machines.csv", "machine,slots\np1,1\np2,1\n")
-      choose("tub.set,M58")
+      choose_names("tub.set,M58")
     })
 
     expect result.exit_code == 1 and files_in("machines") == ["p2/M58.SET"]
@@ -2874,7 +2880,7 @@ test "a rejection outlasts a good copy that's put beside it in another case" wit
     write_file("machines/p1/lid.set", tuned)
     reject_tuned()
     write_file("machines/p1/LID.SET", lid)
-    expect run_command(evening).exit_code == 3
+    expect run_command(afternoon_swap).exit_code == 3
     save_old_edit(old_rescue, "melt = 1")
     expect run_command("reject {code_of("lid.set", "melt = 1")}").exit_code == 0
 
@@ -2961,7 +2967,7 @@ test "whichever link leads nowhere, a command gives its usual answer or names th
   set_time_limit(120s)
   with_tuned_lid(() => {
     _ = apply_at("13:50")
-    commands = ["plan --machine p1", "sheet --machine p2", evening]
+    commands = ["plan --machine p1", "sheet --machine p2", afternoon_swap]
     usual = commands.map(command => run_command(command))
     path = each(kept_paths())
     break_link(path, if each(false, true) { "/mnt/share" } else { "unmounted/share" })
@@ -3005,13 +3011,13 @@ test "an edit isn't removed while review/ is down, and is saved once it's back" 
   with_tuned_lid(() => {
     write_file("review/TO_DO", "not an edit")
     break_link("review")
-    result = run_command(evening)
+    result = run_command(afternoon_swap)
     expect result.exit_code == 3 and result.stderr.starts_with("recipes: p1: review")
     expect result.stdout.ends_with("NOT READY.\n") and has_copy("machines/p1", tuned)
 
     main_host().run_function(() => io.make_folders("unmounted/share"))
     expect listing() == tuned_at("on the machine as LID.~RM") + tuned_changes
-    expect run_command(evening).exit_code == 0
+    expect run_command(afternoon_swap).exit_code == 0
     expect listing() == tuned_at("saved as {rescue}") + tuned_changes
   })
 }

@@ -49,6 +49,10 @@ fn with_plant(scene: fn()) {
   })
 }
 
+fn write_files(files: [(Str, Str)]) {
+  for (path, contents) in files { write_file(path, contents) }
+}
+
 // The names of the files in a folder, which may be missing.
 fn files_in(folder: Str) -> List<Text> {
   main_host().edit_disk(
@@ -299,7 +303,7 @@ test "what an interrupted swap left is shown in the plan, and cleared by apply" 
   with_plant(() => {
     _ = apply_at("05:50")
     for file in ["BOTTL8YR.SET", "LID.SET"] { remove_file("machines/p1/{file}") }
-    write_file("machines/p1/lid.~rm", "melt = 209\n")
+    write_file("machines/p1/lid.~rm", tuned)
     write_file("machines/p1/tub.~in", "mel")
     expect run_command("plan").stdout.lines()[..3] == [
       "p1: 2 of 2 slots in use",
@@ -309,7 +313,7 @@ test "what an interrupted swap left is shown in the plan, and cleared by apply" 
 
     _ = apply_at("13:50")
     expect files_in("machines/p1") == ["TUB.SET"]
-    expect read_file("review/p1/2030-01-07T1400_LID.SET") == "melt = 209\n"
+    expect read_file("review/p1/2030-01-07T1400_LID.SET") == tuned
   })
 }
 
@@ -441,14 +445,12 @@ test "an impossible shift leaves its machine alone, and the others are loaded" w
 }
 
 test "an edited setup is saved for review before it's unloaded" with scenarios {
-  with_plant(() => {
-    _ = apply_at("05:50")
-    write_file("machines/p1/LID.SET", "melt = 209\n")
+  with_tuned_lid(() => {
     write_file("review/p1/2030-01-07T1400_LID.SET", "an earlier edit")
     expect run_command("plan").stdout
       .contains("LID.SET  lid.set  (edited: will be saved for review)")
     expect apply_at("13:50").contains("rescued   LID.SET  to review/p1/2030-01-07T1400-2_LID.SET")
-    expect read_file("review/p1/2030-01-07T1400-2_LID.SET") == "melt = 209\n"
+    expect read_file("review/p1/2030-01-07T1400-2_LID.SET") == tuned
     expect read_file("review/p1/2030-01-07T1400_LID.SET") == "an earlier edit"
   })
 }
@@ -460,9 +462,9 @@ test "an edit is saved for review under the longest name that a machine can have
     write_file("schedule.csv", day.replace("lid.set", name))
     write_file("library/{name}", lid)
     _ = apply_at("05:50")
-    write_file("machines/p1/{name}", "melt = 209\n")
+    write_file("machines/p1/{name}", tuned)
     _ = apply_at("13:50")
-    expect has_copy("review/p1", "melt = 209\n")
+    expect has_copy("review/p1", tuned)
   })
 }
 
@@ -481,10 +483,7 @@ test "an edit stays in use until its master is revised" with scenarios {
 }
 
 test "the plan and the review's note say which settings were adjusted" with scenarios {
-  with_plant(() => {
-    _ = apply_at("05:50")
-    write_file("machines/p1/LID.SET", "melt = 209\n")
-
+  with_tuned_lid(() => {
     // The edit is compared with what was loaded, and not with this later revision.
     write_file("library/lid.set", "melt = 200\n")
     expect run_command("plan").stdout.lines()[..5] == [
@@ -543,7 +542,7 @@ test "a revised setup isn't the first to go if another has no job left" with sce
 test "an edit that's taken into the library is no longer an edit" with scenarios {
   with_plant(() => {
     _ = apply_at("05:50")
-    for path in ["machines/p1/LID.SET", "library/lid.set"] { write_file(path, "melt = 209\n") }
+    for path in ["machines/p1/LID.SET", "library/lid.set"] { write_file(path, tuned) }
     expect not run_command("plan").stdout.contains("edited")
     expect not apply_at("05:51").contains("loaded")
     _ = apply_at("13:50")
@@ -554,7 +553,7 @@ test "an edit that's taken into the library is no longer an edit" with scenarios
 test "an edit that's taken into the library counts the same when no job needs it" with scenarios {
   with_plant(() => {
     _ = apply_at("05:50")
-    for path in ["machines/p1/LID.SET", "library/lid.set"] { write_file(path, "melt = 209\n") }
+    for path in ["machines/p1/LID.SET", "library/lid.set"] { write_file(path, tuned) }
     set_time("2030-01-07 13:50")  // The lid's last job is over.
     plan = run_command("plan")
     expect plan.exit_code == 0 and not plan.stdout.contains("edited")
@@ -565,7 +564,7 @@ test "an edit that's taken into the library counts the same when no job needs it
 test "an edit that's taken into the library is what the next edit is compared with" with scenarios {
   with_plant(() => {
     _ = apply_at("05:50")
-    for path in ["machines/p1/LID.SET", "library/lid.set"] { write_file(path, "melt = 209\n") }
+    for path in ["machines/p1/LID.SET", "library/lid.set"] { write_file(path, tuned) }
     _ = apply_at("05:51")
     write_file("machines/p1/LID.SET", "melt = 211\n")
     expect run_command("plan").stdout.contains("- line 1: melt = 209\n    + line 1: melt = 211\n")
@@ -574,13 +573,11 @@ test "an edit that's taken into the library is what the next edit is compared wi
 }
 
 test "an edit that no job needs is rescued if its master is gone or unreadable" with scenarios {
-  with_plant(() => {
-    _ = apply_at("05:50")
-    write_file("machines/p1/LID.SET", "melt = 209\n")
+  with_tuned_lid(() => {
     remove_file("library/lid.set")
-    if each(false, true) { write_file("library/lid.set/now-a-folder", "melt = 209\n") }
+    if each(false, true) { write_file("library/lid.set/now-a-folder", tuned) }
     _ = apply_at("13:50")
-    expect read_file("review/p1/2030-01-07T1400_LID.SET") == "melt = 209\n"
+    expect read_file("review/p1/2030-01-07T1400_LID.SET") == tuned
   })
 }
 
@@ -640,11 +637,7 @@ test "two commands at once act as if one ran after the other" (
   second: Concurrent,
 ) with scenarios {
   set_time_limit(120s)
-  with_plant(() => {
-    _ = apply_at("05:50")
-    write_file("machines/p1/LID.SET", "melt = 209\n")
-    check_concurrent(first.arguments, second.arguments)
-  })
+  with_tuned_lid(() => { check_concurrent(first.arguments, second.arguments) })
 }
 
 const tuned = "melt = 209\n"
@@ -654,10 +647,8 @@ const afternoon_swap = "apply --machine p1 --shift 2030-01-07T14:00"
 // A full machine whose next batch has each kind of step: it rescues and unloads the lid, reloads
 // the cap, and loads the tub.
 fn with_busy_swap(scene: fn()) {
-  with_plant(() => {
-    _ = apply_at("05:50")
+  with_tuned_lid(() => {
     write_file("schedule.csv", "{day}\n2030-01-07 14:00,p1,J6,caps/bottle-cap-28mm.set")
-    write_file("machines/p1/LID.SET", tuned)
     write_file("library/caps/bottle-cap-28mm.set", revised_cap)
     scene()
   })
@@ -1392,9 +1383,9 @@ test "each machine's sheet warns of just its own unrecorded names" with scenario
   })
 }
 
-// The code of an edit to one of p1's setups.
-fn code_of(setup: Str, contents: Str) -> Text {
-  codec.hex(sha256.sha256("p1\n{setup}\n{contents}")).first_bytes(8)
+// The code that `review` gives an edit.
+fn code_of(setup: Str, contents: Str, machine: Str = "p1") -> Text {
+  codec.hex(sha256.sha256("{machine}\n{setup}\n{contents}")).first_bytes(8)
 }
 
 // What `review` prints, when it finds no fault.
@@ -1877,7 +1868,7 @@ test "the old master's number is a new one on a disk that ignores case" with sce
 
 // A plant that an earlier version has loaded, with three edits on machines and one saved.
 fn with_edited_plant(scene: fn()) {
-  files: [(Str, [u8])] = [
+  files: [(Str, Str)] = [
     ("machines.csv", "machine,slots\np1,2\np2,2\n"),
     (
       "schedule.csv",
@@ -1891,7 +1882,6 @@ fn with_edited_plant(scene: fn()) {
     ),
     ("library/lid.set", "melt = 205\ncool = 12\nhold = 40\n"),
     ("library/cap.set", "melt = 220\n"),
-    ("library/tub.set", "melt = 240\n"),
     ("machines/p1/LID.SET", "melt = 209\ncool = 12\nhold = 40\n"),
     ("machines/p1/CAP.SET", "melt = 260\n"),
     ("machines/p2/LID.SET", "melt = 205\ncool = 12\nhold = 45\n"),
@@ -1915,7 +1905,10 @@ fn with_edited_plant(scene: fn()) {
         """,
     ),
   ]
-  scenarios.run(main, autostart: false, files: files, () => scene())
+  with_plant(() => {
+    write_files(files)
+    scene()
+  })
 }
 
 test "a review from start to end" with scenarios {
@@ -2167,8 +2160,7 @@ fn Mold.file(self) -> Text { "{@name.upper_ascii()}.SET" }
 fn ReviewModel.master(self, mold: Mold) -> Melt { @masters[mold].last() else panic("there's one") }
 
 fn Listed.code(self) -> Text {
-  hash = sha256.sha256("{@line.name}\n{@version.mold.name}.set\n{@version.melt.text}")
-  codec.hex(hash).first_bytes(8)
+  code_of("{@version.mold.name}.set", @version.melt.text, machine: @line.name)
 }
 
 fn ReviewModel.waiting(self) -> List<Listed> {

@@ -29,16 +29,17 @@ fn set_time(time: Str) {
   move_clock(wanted.start - main_host().run_function(() => Clock.now()))
 }
 
-// A plant with two empty machines, ten minutes before the first shift.
-fn with_plant(scene: fn()) {
-  files: [(Str, [u8])] = [
+// A plant with two empty machines, ten minutes before the first shift. `files` are added to
+// the usual ones, or replace them.
+fn with_plant(files: [(Str, [u8])] = [], scene: fn()) {
+  usual: [(Str, [u8])] = [
     ("machines.csv", "machine,slots\np1,2\np2,1\n"),
     ("schedule.csv", day),
     ("library/caps/bottle-cap-28mm.set", cap),
     ("library/lid.set", lid),
     ("library/tub.set", tub),
   ]
-  scenarios.run(main, autostart: false, files: files, () => {
+  scenarios.run(main, autostart: false, files: usual + files, () => {
     main_host().run_function(() => {
       io.make_folders("machines/p1")
       io.make_folders("machines/p2")
@@ -47,10 +48,6 @@ fn with_plant(scene: fn()) {
     set_time("2030-01-07 05:50")
     scene()
   })
-}
-
-fn write_files(files: [(Str, Str)]) {
-  for (path, contents) in files { write_file(path, contents) }
 }
 
 // The names of the files in a folder, which may be missing.
@@ -673,7 +670,7 @@ fn expect_swapped() {
   expect read_file("review/p1/2030-01-07T1400_LID.SET") == tuned
 }
 
-// More than the swap's number of file operations, as the tests that use it confirm.
+// More than a swap's number of file operations, as the tests that use it confirm.
 const operations = 400
 
 test "the rules hold before each file operation of a swap" with scenarios {
@@ -1868,7 +1865,7 @@ test "the old master's number is a new one on a disk that ignores case" with sce
 
 // A plant that an earlier version has loaded, with three edits on machines and one saved.
 fn with_edited_plant(scene: fn()) {
-  files: [(Str, Str)] = [
+  files: [(Str, [u8])] = [
     ("machines.csv", "machine,slots\np1,2\np2,2\n"),
     (
       "schedule.csv",
@@ -1905,10 +1902,7 @@ fn with_edited_plant(scene: fn()) {
         """,
     ),
   ]
-  with_plant(() => {
-    write_files(files)
-    scene()
-  })
+  with_plant(files, scene)
 }
 
 test "a review from start to end" with scenarios {

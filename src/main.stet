@@ -565,7 +565,7 @@ fn complain(status: Status, message: Str) -> u8 {
   io.report(status.code, "recipes: {system.unquoted_line(message)}")
 }
 
-fn main() -> u8 {
+pub fn main() -> u8 {
   command = cli.read<Command>("recipes") catch e { return cli.report(e) }
   output = run(command) catch e { return complain(:bad_input, e.message) }
   for found in output.faults { _ = complain(:fault, found.message()) }

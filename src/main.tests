@@ -1,72 +1,18 @@
 // These tests run the real main on a simulated plant.
-import codec
 import file_details
 import io
-import sha256
 import sim
 import server/scenarios {
-  CommandResult, check_concurrent, power_loss, main_host, move_clock, read_file, read_file_bytes,
-  remove_file, run_command, write_file,
+  CommandResult, check_concurrent, main_host, move_clock, power_loss, read_file, remove_file,
+  run_command, write_file,
 }
 import ./names
-import ./schedule
-
-const cap = "melt = 220\nhold = 4.5\n"
-const lid = "melt = 205\n"
-const tub = "melt = 240\n"
-
-const day = """
-  shift,machine,job,setup
-  2030-01-07 06:00,p1,J1,caps/bottle-cap-28mm.set
-  2030-01-07 06:00,p1,J2,lid.set
-  2030-01-07 06:00,p2,J3,tub.set
-  2030-01-07 14:00,p1,J4,tub.set
-  2030-01-07 22:00,p1,J5,caps/bottle-cap-28mm.set
-  """
-
-fn set_time(time: Str) {
-  wanted = schedule.Shift.parse(time) else panic("that's a time")
-  move_clock(wanted.start - main_host().run_function(() => Clock.now()))
-}
-
-// A plant with two empty machines, ten minutes before the first shift. `files` are added to
-// the usual ones, or replace them.
-fn with_plant(files: [(Str, [u8])] = [], scene: fn()) {
-  usual: [(Str, [u8])] = [
-    ("machines.csv", "machine,slots\np1,2\np2,1\n"),
-    ("schedule.csv", day),
-    ("library/caps/bottle-cap-28mm.set", cap),
-    ("library/lid.set", lid),
-    ("library/tub.set", tub),
-  ]
-  scenarios.run(main, autostart: false, files: usual + files, () => {
-    main_host().run_function(() => {
-      io.make_folders("machines/p1")
-      io.make_folders("machines/p2")
-    })
-
-    set_time("2030-01-07 05:50")
-    scene()
-  })
-}
-
-// The names of the files in a folder, which may be missing.
-fn files_in(folder: Str) -> List<Text> {
-  main_host().edit_disk(
-    disk => disk.files.keys().filter_map(path => copy path.strip_prefix("{folder}/")).sorted()
-  )
-}
-
-// Runs `apply` at this time on the test's day, and returns what it printed.
-fn apply_at(time: Str) -> Text {
-  set_time("2030-01-07 {time}")
-  result = run_command("apply")
-  expect result.exit_code == 0 and result.stderr == ""
-  result.stdout
-}
-
-fn refusal(message: Str) -> CommandResult {
-  CommandResult { exit_code: 2, stderr: "recipes: {message}\n" }
+import ./scenarios/helpers {
+  accept_tuned, afternoon_swap, apply_at, cap, choose_names, code_of, day, empty_out, files_in,
+  has_copy, lid, lid_shift, listing, lone_day, not_named, nothing_waits, old_rescue, older_master,
+  operations, put_back, refusal, reject_tuned, rescue, revised_cap, save_old_edit, set_time,
+  staggered, tub, tub_loaded, tuned, tuned_at, tuned_changes, with_loaded_lid, with_plant,
+  with_staggered_plant, with_tuned_lid, written_files,
 }
 
 test "the sheet gives each file's setup and jobs" with scenarios {
@@ -637,10 +583,6 @@ test "two commands at once act as if one ran after the other" (
   with_tuned_lid(() => { check_concurrent(first.arguments, second.arguments) })
 }
 
-const tuned = "melt = 209\n"
-const revised_cap = "melt = 215\n"
-const afternoon_swap = "apply --machine p1 --shift 2030-01-07T14:00"
-
 // A full machine whose next batch has each kind of step: it rescues and unloads the lid, reloads
 // the cap, and loads the tub.
 fn with_busy_swap(scene: fn()) {
@@ -649,10 +591,6 @@ fn with_busy_swap(scene: fn()) {
     write_file("library/caps/bottle-cap-28mm.set", revised_cap)
     scene()
   })
-}
-
-fn has_copy(folder: Str, contents: Str) -> Bool {
-  files_in(folder).any(file => read_file_bytes("{folder}/{file}") == contents.bytes)
 }
 
 // What has to be true at every moment of that swap.
@@ -669,9 +607,6 @@ fn expect_swapped() {
   expect read_file("machines/p1/TUB.SET") == tub
   expect read_file("review/p1/2030-01-07T1400_LID.SET") == tuned
 }
-
-// More than a swap's number of file operations, as the tests that use it confirm.
-const operations = 400
 
 test "the rules hold before each file operation of a swap" with scenarios {
   with_busy_swap(() => {
@@ -917,21 +852,6 @@ test "a setup that's open for writing isn't unloaded" with scenarios {
   })
 }
 
-// Leaves a machine's folder empty, as a share does when it drops, and returns what it held.
-fn empty_out(machine: Str) -> Map<Text, Text> {
-  var held = Map<Text, Text>()
-  for file in files_in("machines/{machine}") {
-    held[file] = read_file("machines/{machine}/{file}") else panic("it was just listed")
-    remove_file("machines/{machine}/{file}")
-  }
-
-  held
-}
-
-fn put_back(machine: Str, held: Map<Text, Text>) {
-  for file, contents in held { write_file("machines/{machine}/{file}", contents) }
-}
-
 test "a share that has dropped isn't called ready, and gets its revised master once it's back"
     with scenarios {
   with_plant(() => {
@@ -950,25 +870,10 @@ test "a share that has dropped isn't called ready, and gets its revised master o
   })
 }
 
-// Every file that a run may write, with its contents.
-fn written_files() -> List<(Text, List<u8>?)> {
-  ["machines", "records", "review", "library", "history"].flat_map(
-    folder => files_in(folder).map(file => ("{folder}/{file}", read_file_bytes("{folder}/{file}")))
-  )
-}
-
 fn empty_fault(machine: Str) -> Text {
   "recipes: {machine}: its folder is empty, and may not be mounted. If the machine really was "
     + "wiped, use --machine {machine} --emptied\n"
 }
-
-// p2 has one slot, a job in each of three shifts, and no master for the last.
-const lone_day = """
-  shift,machine,job,setup
-  2030-01-07 06:00,p2,J1,tub.set
-  2030-01-07 14:00,p2,J2,lid.set
-  2030-01-07 22:00,p2,J3,gone.set
-  """
 
 table Request | arguments: Str                   | is_swap: Bool | exit_code: Int {
   plan        | "plan"                           | false         | 1
@@ -1106,24 +1011,6 @@ test "the hour before a shift is a real one, even when the clocks change" with s
     move_clock(-wait)
     result = run_command("TZ=CET-1CEST,M3.5.0,M10.5.0/3 apply")
     expect result.exit_code == (if wait > 1h { 2 } else { 0 })
-  })
-}
-
-const staggered = """
-  shift,machine,job,setup
-  2030-01-07 06:00,p1,J1,lid.set
-  2030-01-07 06:05,p2,J2,tub.set
-  2030-01-07 14:00,p2,J3,cap.set
-  """
-
-// The same plant with a third machine, which has no jobs. Each machine has a file of its own.
-fn with_staggered_plant(scene: fn()) {
-  with_plant(() => {
-    write_file("machines.csv", "machine,slots\np1,3\np2,2\np3,2\n")
-    write_file("schedule.csv", staggered)
-    write_file("library/cap.set", cap)
-    for machine in ["p1", "p2", "p3"] { write_file("machines/{machine}/SYS.CFG", "x\n") }
-    scene()
   })
 }
 
@@ -1380,34 +1267,6 @@ test "each machine's sheet warns of just its own unrecorded names" with scenario
   })
 }
 
-// The code that `review` gives an edit.
-fn code_of(setup: Str, contents: Str, machine: Str = "p1") -> Text {
-  codec.hex(sha256.sha256("{machine}\n{setup}\n{contents}")).first_bytes(8)
-}
-
-// What `review` prints, when it finds no fault.
-fn listing() -> Text {
-  result = run_command("review")
-  expect result.exit_code == 0 and result.stderr == ""
-  result.stdout
-}
-
-const nothing_waits = "No edits are waiting.\n"
-const older_master = "  Made from an older or unknown master.\n"
-const tuned_changes = "  - line 1: melt = 205\n  + line 1: melt = 209\n"
-
-// The first line of the tuned lid's entry.
-fn tuned_at(place: Str) -> Text { "{code_of("lid.set", tuned)}  p1  lid.set  {place}\n" }
-
-// Both machines are loaded for the morning, and an operator has tuned p1's lid.
-fn with_tuned_lid(scene: fn()) {
-  with_plant(() => {
-    _ = apply_at("05:50")
-    write_file("machines/p1/LID.SET", tuned)
-    scene()
-  })
-}
-
 test "review lists the edits on machines, by machines.csv and then by setup" with scenarios {
   with_tuned_lid(() => {
     write_file("machines.csv", "machine,slots\np2,1\np1,2\n")
@@ -1463,17 +1322,6 @@ test "an edit that an interrupted swap moved aside is listed, once" with scenari
     remove_file("machines/p1/LID.SET")
     expect listing() == tuned_at("on the machine as LID.~RM") + tuned_changes
   })
-}
-
-const old_rescue = "review/p1/2030-01-06T1400_LID.SET"
-
-// Saves an edit of the lid as an earlier version did.
-fn save_old_edit(path: Str, contents: Str) {
-  write_file(path, contents)
-  write_file(
-    "{path}.notes.txt",
-    "Setup:    lid.set\nMachine:  p1, as LID.SET\nUnloaded: before the 2030-01-06 14:00 shift\n",
-  )
 }
 
 fn old_entry() -> Text {
@@ -1549,8 +1397,6 @@ test "other files in review/ are ignored, and a saved edit that can't be read hi
   })
 }
 
-const rescue = "review/p1/2030-01-07T1400_LID.SET"
-
 test "a saved edit has the warning unless it was loaded from today's master" with scenarios {
   with_tuned_lid(() => {
     is_revised_first = each(false, true)
@@ -1588,11 +1434,6 @@ test "an edit is listed, with no warning, wherever its rescue is stopped" with s
     expect run_command("apply --shift 2030-01-07T22:00").exit_code == 0
     expect listing().starts_with(code_of("lid.set", tuned)) and listing().lines().size == 3
   })
-}
-
-fn reject_tuned() {
-  code = code_of("lid.set", tuned)
-  expect run_command("reject {code}") == CommandResult { stdout: "Rejected {code} from p1.\n" }
 }
 
 test "a decision covers an edit's copies, and the one that's saved when it's unloaded"
@@ -1754,8 +1595,6 @@ test "wherever its reload is stopped, a rejected copy neither runs nor waits aga
     expect listing() == tuned_at("on the machine as LID.SET") + tuned_changes
   })
 }
-
-fn accept_tuned() -> CommandResult { run_command("accept {code_of("lid.set", tuned)}") }
 
 test "an accepted edit is the master, and a further edit of that copy has no warning"
     with scenarios {
@@ -2151,6 +1990,7 @@ type ReviewModel {
 }
 
 fn Mold.file(self) -> Text { "{@name.upper_ascii()}.SET" }
+
 fn ReviewModel.master(self, mold: Mold) -> Melt { @masters[mold].last() else panic("there's one") }
 
 fn Listed.code(self) -> Text {
@@ -2312,8 +2152,6 @@ test "edits and decisions agree with a model of the rules" (actions: Actions) wi
     }
   })
 }
-
-fn choose_names(rows: Str) { write_file("names.csv", "setup,name\n{rows}") }
 
 test "a bad row in names.csv stops any command before it changes anything" with scenarios {
   with_tuned_lid(() => {
@@ -2530,8 +2368,6 @@ test "a chosen name that's too long, or that an earlier setup has, is passed ove
   })
 }
 
-const not_named = "  Not named as in names.csv: "
-
 fn said_not_named() -> Text? {
   (try sheet_lines().first_where(line => line.starts_with(not_named))).trim_prefix(not_named)
 }
@@ -2708,25 +2544,6 @@ test "a folder that isn't a plant yet is told of its other mistakes before machi
     expect run_command("plan --machine p9") == refusal("machines.csv has no machine named p9")
     remove_file("machines.csv")
     expect run_command("review") == refusal("machines.csv: no such file or folder")
-  })
-}
-
-const lid_shift = "apply --shift 2090-01-07T06:00"
-const tub_loaded = "p2: 2090-01-07 06:00, for J2\n  loaded  TUB.SET  tub.set\n  Ready.\n"
-
-// p1 already has the lid that it needs, and p2 needs the tub.
-fn with_loaded_lid(scene: fn()) {
-  with_plant(() => {
-    write_file("machines.csv", "machine,slots\np1,2\np2,3\n")
-    write_file(
-      "schedule.csv",
-      "shift,machine,job,setup\n2090-01-07 06:00,p1,J1,lid.set\n2090-01-07 06:00,p2,J2,tub.set\n",
-    )
-    write_file("records/p1/names.json", `{"setups": {"LID": "lid.set"}}`)
-    write_file("records/p1/originals/LID", lid)
-    write_file("machines/p1/LID.SET", lid)
-    write_file("machines/p2/SYS.CFG", "x\n")
-    scene()
   })
 }
 

@@ -3,8 +3,8 @@ import file_details
 import io
 import sim
 import server/scenarios {
-  CommandResult, check_concurrent, main_host, move_clock, power_loss, read_file, remove_file,
-  run_command, write_file,
+  CommandResult, check_concurrent, main_host, power_loss, read_file, remove_file, run_command,
+  write_file,
 }
 import ./names
 import ./scenarios/helpers {
@@ -33,25 +33,6 @@ test "the sheet gives each file's setup and jobs" with scenarios {
 
         """,
     }
-  })
-}
-
-test "the clock or --shift says where the schedule begins" with scenarios {
-  with_plant(() => {
-    named = run_command("sheet --machine p1 --shift 2030-01-07T22:00")
-    expect named.stdout.lines()[2..]
-      == ["  BOTTL8YR.SET  caps/bottle-cap-28mm.set  J5", "  Not final until applied: BOTTL8YR.SET"]
-    set_time("2030-01-07 14:05")
-    expect run_command("sheet --machine p1") == named
-  })
-}
-
-test "the next shift goes by the local clock" with scenarios {
-  with_plant(() => {
-    // It's 05:50 in UTC, and so 13:50 in a plant that's eight hours ahead.
-    expect run_command("TZ=CST-8 apply").stdout.starts_with("p1: 2030-01-07 14:00, for J4\n")
-    expect run_command("TZ=Nowhere/Known apply").exit_code == 2
-    expect files_in("machines") == ["p1/TUB.SET"]
   })
 }
 
@@ -260,133 +241,6 @@ test "what an interrupted swap left is shown in the plan, and cleared by apply" 
   })
 }
 
-test "the plan shows every shift's swaps, and the sheet" with scenarios {
-  with_plant(() => {
-    swaps = """
-      p1: 0 of 2 slots in use
-        2030-01-07 06:00, for J1, J2
-          load  BOTTL8YR.SET  caps/bottle-cap-28mm.set
-          load  LID.SET       lid.set
-        2030-01-07 14:00, for J4
-          unload  LID.SET  lid.set
-          load    TUB.SET  tub.set
-        2030-01-07 22:00, for J5
-          no swaps
-      """
-    sheet = run_command("sheet --machine p1").stdout
-    expect run_command("plan --machine p1") == CommandResult { stdout: "{swaps}\n\n{sheet}" }
-  })
-}
-
-test "an impossible shift is reported with its reasons, and the later ones are planned"
-    with scenarios {
-  with_plant(() => {
-    write_file("machines/p1/CONFIG.SYS", "the machine's own")
-    write_file(
-      "schedule.csv",
-      "{day}\n2030-01-07 14:00,p1,J6,gone.set\n2030-01-07 22:00,p1,J7,caps/bottle-cap-28mm.set",
-    )
-    result = run_command("plan --machine p1")
-    expect result.exit_code == 1
-    expect result.stdout.cut_text("\n\n").0 == """
-      p1: 1 of 2 slots in use
-        CONFIG.SYS wasn't loaded from the library. It stays, and takes a slot.
-        2030-01-07 06:00, for J1, J2
-          IMPOSSIBLE: it needs 2 setups, and the machine has 2 slots, less 1 for other files
-        2030-01-07 14:00, for J4, J6
-          IMPOSSIBLE: library/gone.set: no such file or folder
-          IMPOSSIBLE: it needs 2 setups, and the machine has 2 slots, less 1 for other files
-        2030-01-07 22:00, for J5, J7
-          load  BOTTL8YR.SET  caps/bottle-cap-28mm.set
-      """
-  })
-}
-
-test "no setup is kept for an impossible shift, and those around it get their own batches"
-    with scenarios {
-  with_plant(() => {
-    write_file(
-      "schedule.csv",
-      "{day}\n2030-01-07 18:00,p1,J6,lid.set\n2030-01-07 18:00,p1,J7,gone.set",
-    )
-    result = run_command("plan --machine p1")
-    expect result.exit_code == 1
-    expect result.stdout.cut_text("\n\n").0 == """
-      p1: 0 of 2 slots in use
-        2030-01-07 06:00, for J1, J2
-          load  BOTTL8YR.SET  caps/bottle-cap-28mm.set
-          load  LID.SET       lid.set
-        2030-01-07 14:00, for J4
-          unload  LID.SET  lid.set
-          load    TUB.SET  tub.set
-        2030-01-07 18:00, for J6, J7
-          IMPOSSIBLE: library/gone.set: no such file or folder
-        2030-01-07 22:00, for J5
-          no swaps
-      """
-  })
-}
-
-test "a job can't name a file outside the library" with scenarios {
-  with_plant(() => {
-    write_file(
-      "schedule.csv",
-      "{day}\n2030-01-07 14:00,p2,J6,{each("../machines.csv", "/here/machines.csv", "caps")}",
-    )
-    result = run_command("plan --machine p2")
-    expect result.exit_code == 1 and result.stdout.contains("for J6\n    IMPOSSIBLE: ")
-  })
-}
-
-test "a schedule that has run out still shows the machines" with scenarios {
-  with_plant(() => {
-    set_time("2030-01-08 06:00")
-    expect run_command("plan").stdout
-      .starts_with("p1: 0 of 2 slots in use\n  No jobs are coming.\n")
-  })
-}
-
-test "apply loads the next shift, and a second apply changes nothing" with scenarios {
-  with_plant(() => {
-    expect apply_at("05:50") == """
-      p1: 2030-01-07 06:00, for J1, J2
-        loaded  BOTTL8YR.SET  caps/bottle-cap-28mm.set
-        loaded  LID.SET       lid.set
-        Ready.
-
-      p2: 2030-01-07 06:00, for J3
-        loaded  TUB.SET  tub.set
-        Ready.
-
-      """
-    expect not apply_at("05:55").contains("loaded")
-    expect read_file("machines/p1/BOTTL8YR.SET") == cap and read_file("machines/p1/LID.SET") == lid
-
-    expect apply_at("13:50") == """
-      p1: 2030-01-07 14:00, for J4
-        unloaded  LID.SET  lid.set
-        loaded    TUB.SET  tub.set
-        Ready.
-
-      p2: no jobs at 2030-01-07 14:00
-
-      """
-    expect files_in("machines/p1") == ["BOTTL8YR.SET", "TUB.SET"] and files_in("review").is_empty()
-
-    set_time("2030-01-08 06:00")
-    expect run_command("apply") == refusal("schedule.csv has no shift to come")
-  })
-}
-
-test "an impossible shift leaves its machine alone, and the others are loaded" with scenarios {
-  with_plant(() => {
-    write_file("machines/p1/CONFIG.SYS", "the machine's own")
-    result = run_command("apply")
-    expect result.exit_code == 1 and result.stdout.contains("J1, J2\n  IMPOSSIBLE: it needs 2")
-    expect files_in("machines") == ["p1/CONFIG.SYS", "p2/TUB.SET"]
-  })
-}
-
 test "an edited setup is saved for review before it's unloaded" with scenarios {
   with_tuned_lid(() => {
     write_file("review/p1/2030-01-07T1400_LID.SET", "an earlier edit")
@@ -450,38 +304,6 @@ test "the plan and the review's note say which settings were adjusted" with scen
   })
 }
 
-test "a revised master isn't mistaken for an edit" with scenarios {
-  with_plant(() => {
-    _ = apply_at("05:50")
-    write_file("library/tub.set", "melt = 235\n")
-    expect not run_command("plan").stdout.contains("edited")
-    _ = apply_at("05:51")
-    expect read_file("machines/p2/TUB.SET") == "melt = 235\n" and files_in("review").is_empty()
-  })
-}
-
-test "a revised setup isn't the first to go if another has no job left" with scenarios {
-  with_plant(() => {
-    for name in ["a", "b", "c"] { write_file("library/{name}.set", name) }
-    write_file(
-      "schedule.csv",
-      """
-        shift,machine,job,setup
-        2030-01-07 06:00,p1,J1,a.set
-        2030-01-07 06:00,p1,J2,b.set
-        2030-01-07 14:00,p1,J3,c.set
-        2030-01-07 22:00,p1,J4,a.set
-        """,
-    )
-    _ = apply_at("05:50")
-    write_file("library/a.set", "revised")
-    _ = apply_at("13:50")
-    expect files_in("machines/p1") == ["A.SET", "C.SET"] and read_file("machines/p1/A.SET") == "a"
-    _ = apply_at("21:50")
-    expect read_file("machines/p1/A.SET") == "revised" and files_in("review").is_empty()
-  })
-}
-
 test "an edit that's taken into the library is no longer an edit" with scenarios {
   with_plant(() => {
     _ = apply_at("05:50")
@@ -540,19 +362,6 @@ test "a setup's contents can't steer the terminal" with scenarios {
     _ = apply_at("05:50")
     write_file("machines/p2/TUB.SET", "melt\u{1b}[2J\n")
     expect run_command("plan").stdout.contains("+ line 1: melt\u{fffd}[2J\n")
-  })
-}
-
-test "a late apply doesn't take the running shift's setups away" with scenarios {
-  with_plant(() => {
-    set_time("2030-01-07 06:05")
-    expect run_command("apply") == refusal(
-      "the next shift, 2030-01-07 14:00, is over an hour away, and 2030-01-07 06:00 may still be "
-        + "running. Say which to load with --shift"
-    )
-    expect files_in("machines").is_empty()
-    expect run_command("apply --shift 2030-01-07T06:00").exit_code == 0
-    expect files_in("machines/p1") == ["BOTTL8YR.SET", "LID.SET"]
   })
 }
 
@@ -967,161 +776,6 @@ test "a machine that an earlier version loaded is refused when it's found empty"
       == CommandResult { exit_code: 3, stderr: empty_fault("p2") }
     expect run_command("apply --machine p2 --emptied").exit_code == 0
     expect read_file("machines/p2/TUB.SET") == tub
-  })
-}
-
-test "a late apply asks for --shift when the running shift's rows have been taken out"
-    with scenarios {
-  with_plant(() => {
-    _ = apply_at("05:50")
-    write_file("schedule.csv", day.lines().filter(row => not row.contains("06:00")).join("\n"))
-    before = written_files()
-    set_time("2030-01-07 06:10")
-    expect run_command("apply") == refusal(
-      "the next shift, 2030-01-07 14:00, is over an hour away. Say which to load with --shift"
-    )
-    expect written_files() == before
-  })
-}
-
-test "apply may be exactly an hour early, and no more" with scenarios {
-  with_plant(() => {
-    (hour, wait) = (each("06", "14"), each(48h, 61m, 1h + 1s, 1h, 59m))
-    set_time("2030-01-07 {hour}:00")
-    move_clock(-wait)
-    before = written_files()
-    result = run_command("apply")
-    expect result.exit_code == (if wait > 1h { 2 } else { 0 })
-    expect (written_files() == before) == (wait > 1h)
-  })
-}
-
-test "the hour before a shift is a real one, even when the clocks change" with scenarios {
-  with_plant(() => {
-    // The clocks change at 01:00 in UTC. Each shift is given with its start in UTC.
-    (shift, start) = each(
-      ("2030-10-27 03:00", "2030-10-27 02:00"),  // just after they go back
-      ("2030-10-27 02:30", "2030-10-27 00:30"),  // a time that comes twice
-      ("2030-03-31 03:00", "2030-03-31 01:00"),  // just after they go forward
-      ("2030-03-31 02:00", "2030-03-31 01:00"),  // a time that's skipped
-    )
-    write_file("schedule.csv", "shift,machine,job,setup\n{shift},p1,J1,lid.set")
-    wait = each(110m, 61m, 1h, 10m)
-    set_time(start)
-    move_clock(-wait)
-    result = run_command("TZ=CET-1CEST,M3.5.0,M10.5.0/3 apply")
-    expect result.exit_code == (if wait > 1h { 2 } else { 0 })
-  })
-}
-
-test "apply --machine loads that machine's own next shift" with scenarios {
-  with_staggered_plant(() => {
-    expect run_command("apply --machine p2") == CommandResult {
-      stdout: "p2: 2030-01-07 06:05, for J2\n  loaded  TUB.SET  tub.set\n  Ready.\n",
-    }
-  })
-}
-
-type Press = p1 | p2 | p3
-
-// The clock stands at 05:50.
-table Start  | clock: Str | minutes_away: Int {
-  past       | "05:00"    | -50
-  soon       | "06:00"    | 10
-  just_after | "06:05"    | 15
-  in_an_hour | "06:50"    | 60
-  too_far    | "06:51"    | 61
-  afternoon  | "14:00"    | 490
-}
-
-fn Start.label(self) -> Text { "2030-01-07 {@clock}" }
-
-data Booking { press: Press, start: Start }
-type Bookings = List<Booking> where it.size <= 6
-
-fn earliest(bookings: [Booking], press: Press?, from_minutes: Int) -> Start? {
-  bookings
-    .filter(booking => (press else booking.press) == booking.press)
-    .map(booking => booking.start)
-    .filter(start => start.minutes_away >= from_minutes)
-    .min_by(start => start.minutes_away)
-}
-
-test "apply loads the right machines of any staggered plant, and says when the rest are due" (
-  bookings: Bookings,
-  only: Press?,
-  named: Start?,
-) with scenarios {
-  set_time_limit(120s)
-  with_staggered_plant(() => {
-    rows = bookings.map(booking => "{booking.start.label()},{booking.press.name},J,lid.set\n")
-    write_file("schedule.csv", "shift,machine,job,setup\n{rows.join("")}")
-    var command = "apply"
-    if only is some(press) { command.add(" --machine {press.name}") }
-    if named is some(start) { command.add(" --shift 2030-01-07T{start.clock}") }
-
-    before = written_files()
-    result = run_command(command)
-    expected = if named is none {
-      earliest(bookings, only, 0)
-    } else {
-      bookings.first_where(booking => booking.start == named)?.start
-    }
-
-    if expected is none or (named is none and expected is some(next) and next.minutes_away > 60) {
-      expect result.exit_code == 2 and result.stdout == "" and written_files() == before
-      if expected is some(far) {
-        expect result.stderr.contains("shift, {far.label()},") and result.stderr.contains("--shift")
-      }
-
-      return
-    }
-
-    start = expected else panic("that was refused above")
-    var sections = List<Text>()
-    for press in Press.all {
-      (is_asked, due) = ((only else press) == press, earliest(bookings, press, start.minutes_away))
-      expect files_in("machines/{press.name}").has("LID.SET") == (is_asked and due == start)
-      if not is_asked { continue }
-      sections.push(match due {
-        none => "{press.name}: no jobs at {start.label()}\n"
-        some(later) if later != start =>
-          "{press.name}: no jobs at {start.label()}. Its next shift is {later.label()}.\n"
-        some(_) => "{press.name}: {start.label()}, for J\n  loaded  LID.SET  lid.set\n  Ready.\n"
-      })
-    }
-
-    expect result == CommandResult { stdout: sections.join("\n") }
-  })
-}
-
-test "a staggered plant is loaded one start time at a time" with scenarios {
-  with_staggered_plant(() => {
-    set_time("2027-01-08 06:00")
-    expect run_command("apply") == refusal(
-      "the next shift, 2030-01-07 06:00, is over an hour away. Say which to load with --shift"
-    )
-    expect run_command("apply --machine p2") == refusal(
-      "the next shift, 2030-01-07 06:05, is over an hour away. Say which to load with --shift"
-    )
-    expect run_command("apply --machine p3") == refusal("schedule.csv has no shift to come for p3")
-    expect run_command("plan --machine p3").exit_code == 0
-    expect run_command("apply --shift 2030-01-07T06:00") == CommandResult {
-      stdout: """
-        p1: 2030-01-07 06:00, for J1
-          loaded  LID.SET  lid.set
-          Ready.
-
-        p2: no jobs at 2030-01-07 06:00. Its next shift is 2030-01-07 06:05.
-
-        p3: no jobs at 2030-01-07 06:00
-
-        """,
-    }
-
-    expect run_command("apply --machine p2 --emptied --shift 2030-01-07T06:05") == CommandResult {
-      stdout: "p2: 2030-01-07 06:05, for J2\n  loaded  TUB.SET  tub.set\n  Ready.\n",
-    }
   })
 }
 

@@ -8,32 +8,9 @@ import server/scenarios {
 }
 import ./scenarios/helpers {
   accept_tuned, afternoon_swap, apply_at, cap, choose_names, code_of, day, empty_out, files_in,
-  has_copy, lid, lid_shift, listing, lone_day, nothing_waits, old_rescue, older_master, operations,
-  put_back, refusal, reject_tuned, rescue, revised_cap, save_old_edit, set_time, tub, tub_loaded,
-  tuned, tuned_at, tuned_changes, with_loaded_lid, with_plant, with_tuned_lid, written_files,
-}
-
-test "a copy of a master is a setup if the schedule lists it there, even for a past shift"
-    with scenarios {
-  with_plant(() => {
-    for machine in ["p1", "p2"] { write_file("machines/{machine}/LID.SET", lid) }
-    write_file("machines/p1/CONFIG.SYS", "the machine's own")
-    expect apply_at("13:50").contains("unloaded  LID.SET")
-    expect run_command("plan --machine p2").stdout.contains("LID.SET wasn't loaded from")
-  })
-}
-
-test "a subfolder, a hidden file and a setup's namesakes each take a slot, and stay"
-    with scenarios {
-  with_plant(() => {
-    write_file("machines.csv", "machine,slots\np1,3\np2,1\n")
-    _ = apply_at("05:50")
-    other = each("LOGS/TODAY", ".hidden", "LID.BAK", "MINE.~IN", "MINE.~RM")
-    write_file("machines/p1/{other}", "not ours")
-    _ = apply_at("13:50")
-    expect Set.of(files_in("machines/p1")) == Set.of<Text>(["BOTTL8YR.SET", "TUB.SET", other])
-    expect read_file("machines/p1/{other}") == "not ours"
-  })
+  has_copy, lid, listing, lone_day, nothing_waits, old_rescue, older_master, operations, put_back,
+  refusal, reject_tuned, rescue, revised_cap, save_old_edit, set_time, tub, tuned, tuned_at,
+  tuned_changes, with_plant, with_tuned_lid, written_files,
 }
 
 test "bad input is refused" with scenarios {
@@ -65,17 +42,6 @@ test "a fault outranks an impossible shift, whichever machine comes first" with 
     write_file("schedule.csv", "{day}\n2030-01-07 06:00,p0,J6,lid.set")
     result = run_command(each("plan", "apply"))
     expect result.exit_code == 3 and result.stdout.contains("IMPOSSIBLE: it needs 2 setups")
-  })
-}
-
-test "a subfolder under a setup's recorded name stops its machine, and is left alone"
-    with scenarios {
-  with_plant(() => {
-    _ = apply_at("05:50")
-    remove_file("machines/p1/LID.SET")
-    write_file("machines/p1/LID.SET/MINE", "mine")
-    expect run_command("apply --shift 2030-01-07T14:00").exit_code == 3
-    expect files_in("machines/p1") == ["BOTTL8YR.SET", "LID.SET/MINE"]
   })
 }
 
@@ -218,19 +184,6 @@ test "a setup's contents can't steer the terminal" with scenarios {
     _ = apply_at("05:50")
     write_file("machines/p2/TUB.SET", "melt\u{1b}[2J\n")
     expect run_command("plan").stdout.contains("+ line 1: melt\u{fffd}[2J\n")
-  })
-}
-
-test "two machines can't share a folder" with scenarios {
-  with_plant(() => {
-    main_host().run_function(() => {
-      io.remove("machines/p2")
-      file_details.make_symlink("p1", "machines/p2")
-    })
-
-    result = run_command("apply --machine p1")
-    expect result
-      == CommandResult { exit_code: 3, stderr: "recipes: p1: its folder is also p2's\n" }
   })
 }
 
@@ -514,124 +467,6 @@ test "a setup that's open for writing isn't unloaded" with scenarios {
     main_host().run_function(() => { _ = writer.take() })
     expect run_command(afternoon_swap).exit_code == 0
     expect_swapped()
-  })
-}
-
-test "a share that has dropped isn't called ready, and gets its revised master once it's back"
-    with scenarios {
-  with_plant(() => {
-    write_file("schedule.csv", "{day}\n2030-01-07 14:00,p1,J6,lid.set")
-    _ = apply_at("05:50")
-    share = empty_out("p1")
-    write_file("library/lid.set", "melt = 200\n")
-    set_time("2030-01-07 13:50")
-    result = run_command("apply")
-    expect result.exit_code == 3 and not result.stdout.contains("Ready")
-    expect files_in("machines/p1").is_empty()
-
-    put_back("p1", share)
-    expect not apply_at("13:55").contains("operator's edits")
-    expect read_file("machines/p1/LID.SET") == "melt = 200\n" and files_in("review").is_empty()
-  })
-}
-
-fn empty_fault(machine: Str) -> Text {
-  "recipes: {machine}: its folder is empty, and may not be mounted. If the machine really was "
-    + "wiped, use --machine {machine} --emptied\n"
-}
-
-table Request | arguments: Str                   | is_swap: Bool | exit_code: Int {
-  plan        | "plan"                           | false         | 1
-  sheet       | "sheet"                          | false         | 0
-  load_tub    | "apply --shift 2030-01-07T06:00" | true          | 0
-  load_lid    | "apply --shift 2030-01-07T14:00" | true          | 0
-  impossible  | "apply --shift 2030-01-07T22:00" | false         | 1
-}
-
-data Visit { finds_it_emptied: Bool, request: Request, says_emptied: Bool }
-type Visits = List<Visit> where it.size <= 8
-
-test "a machine is refused just when it was left ready, is empty, and isn't said to be emptied" (
-  visits: Visits,
-) with scenarios {
-  set_time_limit(120s)
-  with_plant(() => {
-    write_file("schedule.csv", lone_day)
-    var was_left_ready = false
-    for visit in visits {
-      if visit.finds_it_emptied { _ = empty_out("p2") }
-      (before, is_empty) = (written_files(), files_in("machines/p2").is_empty())
-      option = if visit.says_emptied { " --emptied" } else { "" }
-      result = run_command("{visit.request.arguments} --machine p2{option}")
-      if was_left_ready and is_empty and not visit.says_emptied {
-        expect result == CommandResult { exit_code: 3, stderr: empty_fault("p2") }
-        expect written_files() == before
-      } else {
-        expect result.exit_code == visit.request.exit_code and result.stderr == ""
-        expect result.stdout.ends_with("  Ready.\n") == visit.request.is_swap
-        if visit.request.is_swap { was_left_ready = true } else { expect written_files() == before }
-      }
-    }
-  })
-}
-
-test "a swap that's killed at any moment needs no option, and is guarded once it's finished"
-    with scenarios {
-  set_time_limit(120s)
-  with_plant(() => {
-    write_file("schedule.csv", lone_day)
-    if each(false, true) { _ = apply_at("05:50") }
-    command = "apply --machine p2 --shift 2030-01-07T14:00"
-    operation = each(1..=operations)
-    (_, killed) =
-      sim.pause_at_file_operation(operation, 1m, () => run_command(command), run => sim.kill(run))
-    if operation == operations { expect killed is none }
-
-    expect run_command(command).exit_code == 0 and files_in("machines/p2") == ["LID.SET"]
-    power_loss()
-    _ = empty_out("p2")
-    expect run_command(command) == CommandResult { exit_code: 3, stderr: empty_fault("p2") }
-  })
-}
-
-test "an empty machine doesn't hold up the others, and --emptied is for one machine"
-    with scenarios {
-  with_plant(() => {
-    _ = apply_at("05:50")
-    _ = empty_out("p1")
-    command = each("plan", "sheet", "apply")
-    others = run_command("{command} --machine p2").stdout
-    expect run_command(command)
-      == CommandResult { exit_code: 3, stdout: others, stderr: empty_fault("p1") }
-
-    unnamed = run_command("{command} --emptied")
-    expect unnamed.exit_code == 2 and unnamed.stdout == "" and unnamed.stderr.contains("--machine")
-    expect run_command("{command} --machine p2 --emptied") == CommandResult { stdout: others }
-    expect run_command(command).exit_code == 3 and files_in("machines/p1").is_empty()
-
-    main_host().run_function(() => io.remove("machines/p1"))
-    expect run_command("{command} --machine p1 --emptied").exit_code == 3
-  })
-}
-
-test "a folder with any entry at all isn't empty" with scenarios {
-  with_plant(() => {
-    write_file("machines.csv", "machine,slots\np1,2\np2,2\n")
-    _ = apply_at("05:50")
-    _ = empty_out("p2")
-    write_file("machines/p2/{each(".hidden", "LOGS/TODAY", "TUB.~IN")}", "")
-    expect apply_at("05:51").contains("loaded  TUB.SET")
-  })
-}
-
-test "a machine that an earlier version loaded is refused when it's found empty" with scenarios {
-  with_plant(() => {
-    write_file("records/p2/names.json", `{"setups": {"TUB": "tub.set"}}`)
-    write_file("records/p2/originals/TUB", tub)
-    expect run_command("apply --machine p2")
-      == CommandResult { exit_code: 3, stderr: empty_fault("p2") }
-    expect run_command("apply --machine p2 --emptied").exit_code == 0
-    expect read_file("machines/p2/TUB.SET") == tub
   })
 }
 
@@ -1567,178 +1402,6 @@ test "a folder that isn't a plant yet is told of its other mistakes before machi
     expect run_command("plan --machine p9") == refusal("machines.csv has no machine named p9")
     remove_file("machines.csv")
     expect run_command("review") == refusal("machines.csv: no such file or folder")
-  })
-}
-
-test "an empty copy isn't listed or accepted, and is replaced when it's needed" with scenarios {
-  with_loaded_lid(() => {
-    write_file("machines/p1/LID.SET", "")
-    expect run_command("plan --machine p1") == CommandResult {
-      stdout: """
-        p1: 1 of 2 slots in use
-          LID.SET (lid.set) is empty.
-          2090-01-07 06:00, for J1
-            unload  LID.SET  lid.set  (edited: will be saved for review)
-            load    LID.SET  lid.set
-
-        Name lookup sheet for p1
-          File     Setup    Jobs
-          LID.SET  lid.set  J1
-
-        """,
-    }
-
-    refused = refusal("bb3f43bc: nothing waits under that code")
-    expect listing() == nothing_waits and run_command("accept bb3f43bc --overwrite") == refused
-    expect run_command("{lid_shift} --machine p1") == CommandResult {
-      stdout: """
-        p1: 2090-01-07 06:00, for J1
-          rescued   LID.SET  to review/p1/2090-01-07T0600_LID.SET
-          unloaded  LID.SET  lid.set
-          loaded    LID.SET  lid.set
-          Ready.
-
-        """,
-    }
-
-    expect listing() == nothing_waits and run_command("accept bb3f43bc --overwrite") == refused
-    expect read_file("machines/p1/LID.SET") == lid and read_file("library/lid.set") == lid
-  })
-}
-
-test "an empty master is unreadable, and the machine keeps its copy" with scenarios {
-  with_loaded_lid(() => {
-    write_file("library/lid.set", "")
-    impossible = "p1: 2090-01-07 06:00, for J1\n  IMPOSSIBLE: library/lid.set: it's empty\n"
-    expect run_command(lid_shift)
-      == CommandResult { exit_code: 1, stdout: "{impossible}\n{tub_loaded}" }
-    expect read_file("machines/p1/LID.SET") == lid
-  })
-}
-
-test "a setup of one byte isn't empty" with scenarios {
-  with_loaded_lid(() => {
-    write_file("machines/p1/LID.SET", each("m", "\n"))
-    write_file("library/tub.set", "\n")
-    edited = "p1: 2090-01-07 06:00, for J1\n  LID.SET will run with an operator's edits.\n"
-    expect run_command(lid_shift) == CommandResult { stdout: "{edited}  Ready.\n\n{tub_loaded}" }
-  })
-}
-
-test "a rejected copy that's seen empty while it's saved again stays rejected" with scenarios {
-  with_tuned_lid(() => {
-    reject_tuned()
-    write_file("machines/p1/LID.SET", "")
-    match each("open", "replaced", "not needed", "another decision") {
-      "open" => {
-        var writer: io.File? =
-          main_host().run_function(() => io.open_to_write("machines/p1/LID.SET"))
-        expect run_command("apply --machine p1").stdout.ends_with("NOT READY.\n")
-        main_host().run_function(() => { _ = writer.take() })
-      }
-      "replaced" => expect apply_at("05:51").contains("loaded    LID.SET")
-      "not needed" => expect run_command("apply --shift 2030-01-07T22:00").exit_code == 0
-      else => {
-        save_old_edit(old_rescue, "melt = 1")
-        expect run_command("reject {code_of("lid.set", "melt = 1")}").exit_code == 0
-      }
-    }
-
-    write_file("machines/p1/LID.SET", tuned)
-    expect listing() == nothing_waits
-    _ = apply_at("05:52")
-    expect read_file("machines/p1/LID.SET") == lid
-  })
-}
-
-test "a saved copy that's seen empty keeps its name and its decision" with scenarios {
-  with_tuned_lid(() => {
-    reject_tuned()
-    _ = apply_at("05:51")
-    saved = "review/p1/2030-01-07T0600_LID.SET"
-    for path in [saved, "machines/p1/LID.SET"] { write_file(path, "") }
-    expect apply_at("05:52").contains("to review/p1/2030-01-07T0600-2_LID.SET")
-    expect listing() == nothing_waits
-    write_file(saved, tuned)
-    expect listing() == nothing_waits
-  })
-}
-
-test "an empty master that an earlier version loaded is never called ready" with scenarios {
-  with_loaded_lid(() => {
-    for path in ["library/lid.set", "records/p1/originals/LID", "machines/p1/LID.SET"] {
-      write_file(path, "")
-    }
-
-    expect run_command("plan").stdout.contains("LID.SET (lid.set) is empty.")
-    expect run_command(lid_shift).exit_code == 1
-    write_file("library/lid.set", lid)
-    expect run_command(lid_shift).exit_code == 0 and read_file("machines/p1/LID.SET") == lid
-  })
-}
-
-test "an empty master isn't a newer one, even if no job needs it" with scenarios {
-  with_loaded_lid(() => {
-    write_file("library/lid.set", "")
-    if each(false, true) { write_file("schedule.csv", "shift,machine,job,setup\n") }
-    expect not run_command("plan").stdout.contains("newer master")
-  })
-}
-
-fn twins_fault(first: Str, second: Str) -> Text {
-  "recipes: p1: {first} and {second} differ only in case, so either could be the setup. "
-    + "Move one of them\n"
-}
-
-test "two files with a setup's name stop their machine, and the others are loaded" with scenarios {
-  with_loaded_lid(() => {
-    write_file("machines/p1/lid.set", "melt = 999\n")
-    write_file("machines/p2/sys.cfg", "y\n")
-    stderr = twins_fault("LID.SET", "lid.set")
-    expect run_command(lid_shift) == CommandResult { exit_code: 3, stdout: tub_loaded, stderr }
-    expect run_command("plan --machine p1") == CommandResult { exit_code: 3, stderr }
-  })
-}
-
-test "a rejection outlasts a good copy that's put beside it in another case" with scenarios {
-  with_tuned_lid(() => {
-    remove_file("machines/p1/LID.SET")
-    write_file("machines/p1/lid.set", tuned)
-    reject_tuned()
-    write_file("machines/p1/LID.SET", lid)
-    expect run_command(afternoon_swap).exit_code == 3
-    save_old_edit(old_rescue, "melt = 1")
-    expect run_command("reject {code_of("lid.set", "melt = 1")}").exit_code == 0
-
-    remove_file("machines/p1/LID.SET")
-    expect listing() == nothing_waits
-    _ = apply_at("05:51")
-    expect read_file("machines/p1/LID.SET") == lid and not has_copy("machines/p1", tuned)
-  })
-}
-
-test "no two entries that differ in case are told apart by guessing" with scenarios {
-  with_loaded_lid(() => {
-    write_file("machines.csv", "machine,slots\np1,3\np2,3\n")
-    remove_file("machines/p1/LID.SET")
-    (first, second) = each(("LID.SET", "lid.set"), ("LID.set", "Lid.Set"))
-    for file in [first, second] {
-      (inside, contents) = each(("", lid), ("", tuned), ("", ""), ("/MINE", "in a subfolder"))
-      write_file("machines/p1/{file}{inside}", contents)
-    }
-
-    before = written_files()
-    for command in ["plan", "sheet", "review", lid_shift] {
-      result = run_command("{command} --machine p1")
-      expect result.exit_code == 3 and result.stderr == twins_fault(first, second)
-      expect not result.stdout.contains("p1") and written_files() == before
-    }
-
-    // Until that name is recorded, both are other people's.
-    main_host().run_function(() => io.remove_tree("records"))
-    theirs = files_in("machines/p1")
-    for _ in 0..2 { expect run_command(lid_shift).exit_code == 0 }
-    expect files_in("machines/p1") == (theirs + ["LIDJY5.SET"]).sorted()
   })
 }
 

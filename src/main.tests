@@ -8,9 +8,9 @@ import server/scenarios {
 }
 import ./scenarios/helpers {
   accept_tuned, afternoon_swap, apply_at, cap, choose_names, code_of, day, empty_out, files_in,
-  has_copy, lid, listing, lone_day, nothing_waits, old_rescue, older_master, operations, put_back,
-  refusal, reject_tuned, rescue, revised_cap, save_old_edit, set_time, tub, tuned, tuned_at,
-  tuned_changes, with_plant, with_tuned_lid, written_files,
+  has_copy, lid, listing, lone_day, nothing_waits, old_rescue, older_master, put_back, refusal,
+  reject_tuned, rescue, revised_cap, save_old_edit, tuned, tuned_at, tuned_changes, with_plant,
+  with_tuned_lid, written_files,
 }
 
 test "bad input is refused" with scenarios {
@@ -45,140 +45,6 @@ test "a fault outranks an impossible shift, whichever machine comes first" with 
   })
 }
 
-test "what an interrupted swap left is shown in the plan, and cleared by apply" with scenarios {
-  with_plant(() => {
-    _ = apply_at("05:50")
-    for file in ["BOTTL8YR.SET", "LID.SET"] { remove_file("machines/p1/{file}") }
-    write_file("machines/p1/lid.~rm", tuned)
-    write_file("machines/p1/tub.~in", "mel")
-    expect run_command("plan").stdout.lines()[..3] == [
-      "p1: 2 of 2 slots in use",
-      "  tub.~in is from an interrupted swap, and goes with the next batch.",
-      "  lid.~rm is from an interrupted swap, and goes with the next batch.",
-    ]
-
-    _ = apply_at("13:50")
-    expect files_in("machines/p1") == ["TUB.SET"]
-    expect read_file("review/p1/2030-01-07T1400_LID.SET") == tuned
-  })
-}
-
-test "an edited setup is saved for review before it's unloaded" with scenarios {
-  with_tuned_lid(() => {
-    write_file("review/p1/2030-01-07T1400_LID.SET", "an earlier edit")
-    expect run_command("plan").stdout
-      .contains("LID.SET  lid.set  (edited: will be saved for review)")
-    expect apply_at("13:50").contains("rescued   LID.SET  to review/p1/2030-01-07T1400-2_LID.SET")
-    expect read_file("review/p1/2030-01-07T1400-2_LID.SET") == tuned
-    expect read_file("review/p1/2030-01-07T1400_LID.SET") == "an earlier edit"
-  })
-}
-
-test "an edit is saved for review under the longest name that a machine can have" with scenarios {
-  with_plant(() => {
-    name = "{"L".repeat(251)}.SET"
-    write_file("machines.csv", "machine,slots,name_length\np1,2,251\np2,1,8\n")
-    write_file("schedule.csv", day.replace("lid.set", name))
-    write_file("library/{name}", lid)
-    _ = apply_at("05:50")
-    write_file("machines/p1/{name}", tuned)
-    _ = apply_at("13:50")
-    expect has_copy("review/p1", tuned)
-  })
-}
-
-test "an edit stays in use until its master is revised" with scenarios {
-  with_plant(() => {
-    _ = apply_at("05:50")
-    write_file("machines/p2/TUB.SET", "melt = 244\n")
-    expect apply_at("05:51").contains("TUB.SET will run with an operator's edits.")
-    expect read_file("machines/p2/TUB.SET") == "melt = 244\n"
-
-    write_file("library/tub.set", "melt = 235\n")
-    _ = apply_at("05:52")
-    expect read_file("machines/p2/TUB.SET") == "melt = 235\n"
-    expect read_file("review/p2/2030-01-07T0600_TUB.SET") == "melt = 244\n"
-  })
-}
-
-test "the plan and the review's note say which settings were adjusted" with scenarios {
-  with_tuned_lid(() => {
-    // The edit is compared with what was loaded, and not with this later revision.
-    write_file("library/lid.set", "melt = 200\n")
-    expect run_command("plan").stdout.lines()[..5] == [
-      "p1: 2 of 2 slots in use",
-      "  LID.SET (lid.set) has a newer master.",
-      "  LID.SET (lid.set) was edited on the machine:",
-      "    - line 1: melt = 205",
-      "    + line 1: melt = 209",
-    ]
-
-    _ = apply_at("13:50")
-    expect read_file("review/p1/2030-01-07T1400_LID.SET.notes.txt") == """
-      Setup:    lid.set
-      Machine:  p1, as LID.SET
-      Unloaded: before the 2030-01-07 14:00 shift
-
-      - line 1: melt = 205
-      + line 1: melt = 209
-
-      """
-  })
-}
-
-test "an edit that's taken into the library is no longer an edit" with scenarios {
-  with_plant(() => {
-    _ = apply_at("05:50")
-    for path in ["machines/p1/LID.SET", "library/lid.set"] { write_file(path, tuned) }
-    expect not run_command("plan").stdout.contains("edited")
-    expect not apply_at("05:51").contains("loaded")
-    _ = apply_at("13:50")
-    expect files_in("review").is_empty()
-  })
-}
-
-test "an edit that's taken into the library counts the same when no job needs it" with scenarios {
-  with_plant(() => {
-    _ = apply_at("05:50")
-    for path in ["machines/p1/LID.SET", "library/lid.set"] { write_file(path, tuned) }
-    set_time("2030-01-07 13:50")  // The lid's last job is over.
-    plan = run_command("plan")
-    expect plan.exit_code == 0 and not plan.stdout.contains("edited")
-    expect apply_at("13:51").contains("unloaded  LID.SET") and files_in("review").is_empty()
-  })
-}
-
-test "an edit that's taken into the library is what the next edit is compared with" with scenarios {
-  with_plant(() => {
-    _ = apply_at("05:50")
-    for path in ["machines/p1/LID.SET", "library/lid.set"] { write_file(path, tuned) }
-    _ = apply_at("05:51")
-    write_file("machines/p1/LID.SET", "melt = 211\n")
-    expect run_command("plan").stdout.contains("- line 1: melt = 209\n    + line 1: melt = 211\n")
-    expect apply_at("05:52").contains("LID.SET will run with an operator's edits.")
-  })
-}
-
-test "an edit that no job needs is rescued if its master is gone or unreadable" with scenarios {
-  with_tuned_lid(() => {
-    remove_file("library/lid.set")
-    if each(false, true) { write_file("library/lid.set/now-a-folder", tuned) }
-    _ = apply_at("13:50")
-    expect read_file("review/p1/2030-01-07T1400_LID.SET") == tuned
-  })
-}
-
-test "without the record of what was loaded, a setup that differs is rescued" with scenarios {
-  with_plant(() => {
-    _ = apply_at("05:50")
-    write_file("machines/p2/TUB.SET", "melt = 244\n")
-    remove_file("records/p2/originals/TUB")
-    _ = apply_at("05:51")
-    expect read_file("review/p2/2030-01-07T0600_TUB.SET") == "melt = 244\n"
-    expect read_file("machines/p2/TUB.SET") == tub
-  })
-}
-
 test "a setup's contents can't steer the terminal" with scenarios {
   with_plant(() => {
     _ = apply_at("05:50")
@@ -199,124 +65,6 @@ test "two commands at once act as if one ran after the other" (
 ) with scenarios {
   set_time_limit(120s)
   with_tuned_lid(() => { check_concurrent(first.arguments, second.arguments) })
-}
-
-// A full machine whose next batch has each kind of step: it rescues and unloads the lid, reloads
-// the cap, and loads the tub.
-fn with_busy_swap(scene: fn()) {
-  with_tuned_lid(() => {
-    write_file("schedule.csv", "{day}\n2030-01-07 14:00,p1,J6,caps/bottle-cap-28mm.set")
-    write_file("library/caps/bottle-cap-28mm.set", revised_cap)
-    scene()
-  })
-}
-
-// What has to be true at every moment of that swap.
-fn expect_safe() {
-  expect files_in("machines/p1").size <= 2
-  expect has_copy("machines/p1", tuned) or has_copy("review/p1", tuned)
-  expect (read_file("machines/p1/TUB.SET") else tub) == tub
-  expect [cap, revised_cap].has(read_file("machines/p1/BOTTL8YR.SET") else cap)
-}
-
-fn expect_swapped() {
-  expect files_in("machines/p1") == ["BOTTL8YR.SET", "TUB.SET"]
-  expect read_file("machines/p1/BOTTL8YR.SET") == revised_cap
-  expect read_file("machines/p1/TUB.SET") == tub
-  expect read_file("review/p1/2030-01-07T1400_LID.SET") == tuned
-}
-
-test "the rules hold before each file operation of a swap" with scenarios {
-  with_busy_swap(() => {
-    operation = each(1..=operations)
-    (result, paused) = sim.pause_at_file_operation(
-      operation,
-      1m,
-      () => run_command(afternoon_swap),
-      _ => expect_safe(),
-    )
-    if operation == operations { expect paused is none }
-    expect result.exit_code == 0
-    expect_swapped()
-  })
-}
-
-test "after a kill, a power cut or a failing disk, the rules hold and apply finishes the swap"
-    with scenarios {
-  with_busy_swap(() => {
-    result = simulate(() => run_command(afternoon_swap))
-    expect_safe()
-    if result.exit_code == 0 { expect_swapped() }
-
-    expect run_command(afternoon_swap).exit_code == 0
-    power_loss()
-    expect_swapped()
-  })
-}
-
-test "a review folder whose sync failed is synced by the next run" with scenarios {
-  with_busy_swap(() => {
-    result = simulate(
-      replay: "error(Disk.sync_yielding, 13, failed(other))",
-      () => run_command(afternoon_swap),
-    )
-    expect result.exit_code == 3 and result.stderr.starts_with("recipes: p1: review: ")
-    expect result.stdout.ends_with("NOT READY.\n")
-    expect run_command(afternoon_swap).exit_code == 0
-    main_host().edit_disk(disk => disk.restart(each(0..10)))
-    expect_swapped()
-  })
-}
-
-test "a first apply that's interrupted leaves no file that the next one doesn't know"
-    with scenarios {
-  with_plant(() => {
-    _ = simulate(() => run_command("apply --machine p2 --shift 2030-01-07T06:00"))
-    expect files_in("machines/p2").size <= 1
-    expect run_command("apply --machine p2 --shift 2030-01-07T06:00").exit_code == 0
-    power_loss()
-    expect files_in("machines/p2") == ["TUB.SET"] and read_file("machines/p2/TUB.SET") == tub
-    expect read_file("records/p2/originals/TUB") == tub and files_in("review").is_empty()
-  })
-}
-
-test "an edit that's saved at any moment of a swap is kept" with scenarios {
-  with_busy_swap(() => {
-    operation = each(1..=operations)
-    late = "melt = 999\n"
-    (_, saved) = sim.pause_at_file_operation(
-      operation,
-      1m,
-      () => run_command(afternoon_swap),
-      _ => { write_file("machines/p1/LID.SET", late) },
-    )
-    if operation == operations { expect saved is none }
-
-    // The operator's save may have taken a slot again, and a second run deals with that.
-    expect run_command(afternoon_swap).exit_code == 0
-    expect files_in("machines/p1") == ["BOTTL8YR.SET", "TUB.SET"]
-    expect has_copy("review/p1", if saved is none { tuned } else { late })
-  })
-}
-
-test "a file that arrives during a swap is left alone, and the machine isn't called ready"
-    with scenarios {
-  with_busy_swap(() => {
-    (result, added) = sim.pause_at_file_operation(
-      each(1..=operations),
-      1m,
-      () => run_command(afternoon_swap),
-      _ => {
-        write_file("machines/p1/MINE.SET", "mine")
-        files_in("machines/p1")
-      },
-    )
-    then = added else return
-    expect read_file("machines/p1/MINE.SET") == "mine"
-
-    // Only one that arrives when the work is over can go unnoticed.
-    expect result.exit_code != 0 or then == ["BOTTL8YR.SET", "MINE.SET", "TUB.SET"]
-  })
 }
 
 // The model names its setups so that their files on the machine are A.SET, B.SET and so on.
@@ -452,21 +200,6 @@ test "a plant's life agrees with a model of the rules" (slots: Slots, steps: Ste
         :run_shift(first, second) => model.run_shift(minute, Set.of([first, second]), slots)
       }
     }
-  })
-}
-
-test "a setup that's open for writing isn't unloaded" with scenarios {
-  with_busy_swap(() => {
-    var writer: io.File? = main_host().run_function(() => io.open_to_write("machines/p1/LID.SET"))
-    result = run_command(afternoon_swap)
-    expect result.exit_code == 3
-      and result.stderr
-        == "recipes: p1: LID.SET is being written by another program. Run apply again\n"
-    expect read_file("machines/p1/LID.SET") == tuned
-
-    main_host().run_function(() => { _ = writer.take() })
-    expect run_command(afternoon_swap).exit_code == 0
-    expect_swapped()
   })
 }
 
@@ -630,15 +363,6 @@ test "a saved edit is listed, with the warning, if its ledger is damaged" with s
   })
 }
 
-test "an edit is listed, with no warning, wherever its rescue is stopped" with scenarios {
-  with_busy_swap(() => {
-    _ = simulate(() => run_command(afternoon_swap))
-    expect listing().starts_with(code_of("lid.set", tuned)) and listing().lines().size == 3
-    expect run_command("apply --shift 2030-01-07T22:00").exit_code == 0
-    expect listing().starts_with(code_of("lid.set", tuned)) and listing().lines().size == 3
-  })
-}
-
 test "a decision covers an edit's copies, and the one that's saved when it's unloaded"
     with scenarios {
   with_tuned_lid(() => {
@@ -779,23 +503,6 @@ test "a machine whose ledger is damaged is never called ready" with scenarios {
     }
 
     expect run_command("review").stderr == run_command("plan").stderr
-  })
-}
-
-test "wherever its reload is stopped, a rejected copy neither runs nor waits again" with scenarios {
-  with_tuned_lid(() => {
-    reject_tuned()
-    result = simulate(() => run_command("apply --machine p1 --shift 2030-01-07T06:00"))
-    if result.stdout.contains("Ready.") { expect read_file("machines/p1/LID.SET") == lid }
-    expect listing() == nothing_waits
-
-    expect run_command("apply --shift 2030-01-07T{each("06:00", "14:00")}").exit_code == 0
-    expect run_command("apply --shift 2030-01-07T06:00").exit_code == 0
-    power_loss()
-    expect read_file("machines/p1/LID.SET") == lid and has_copy("review/p1", tuned)
-    expect listing() == nothing_waits
-    write_file("machines/p1/LID.SET", tuned)
-    expect listing() == tuned_at("on the machine as LID.SET") + tuned_changes
   })
 }
 

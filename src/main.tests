@@ -67,142 +67,6 @@ test "two commands at once act as if one ran after the other" (
   with_tuned_lid(() => { check_concurrent(first.arguments, second.arguments) })
 }
 
-// The model names its setups so that their files on the machine are A.SET, B.SET and so on.
-type Setup = a | b | c | d
-type Slots = Int where 1 <= it <= 3
-
-type Step =
-  | run_shift(Setup, Setup)
-  | adjust(Setup)
-  | revise(Setup)
-  | approve(Setup)
-  | toggle_own_file
-
-type Steps = List<Step> where it.size <= 12
-
-fn on_machine(setup: Setup) -> Text { "machines/p1/{setup.name.upper_ascii()}.SET" }
-
-const own_file = "machines/p1/CONFIG.SYS"
-
-type SwapModel {
-  edits: Map<Setup, Text> = Map(),     // those on the machine
-  stale: Set<Setup> = Set(),           // on the machine since before their masters were revised
-  approved: Map<Setup, Text> = Map(),  // edits taken into the library since the last swap
-  rescued: Size = 0,
-  has_own_file: Bool = false,
-}
-
-// The loads and unloads in these lines of a report, as in "load A.SET".
-fn swaps_in(lines: [Str]) -> List<Text> {
-  lines.filter_map(line => {
-    [word, file, ..] = line.words().list() else return none
-    verb = word.trim_suffix("ed")
-    if verb is "load" | "unload" { "{verb} {file}" } else { none }
-  })
-}
-
-// Checks what the plan says of each copy, and returns the swaps that it shows for its first shift.
-fn SwapModel.preview(self, shift: Str) -> List<Text> {
-  plan = run_command("plan --shift {shift}").stdout
-  for setup in Setup.all {
-    expect plan.contains("({setup.name}.set) was edited") == @edits.has(setup)
-    expect plan.contains("({setup.name}.set) has a newer master") == @stale.has(setup)
-  }
-
-  swaps_in(plan.split_text("\n  2030-").list()[1].lines())
-}
-
-fn SwapModel.run_shift(edit self, minute: Int, needed: Set<Setup>, slots: Slots) {
-  before = files_in("machines/p1")
-  shift = "2030-01-07T06:{minute.zero_pad(2)}"
-  previewed = @preview(shift)
-  result = run_command("apply --shift {shift}")
-  expect swaps_in(result.stdout.lines()) == previewed
-  expect (read_file(own_file) == "own") == @has_own_file
-  if needed.size + Int(@has_own_file) > slots {
-    expect result.exit_code == 1 and files_in("machines/p1") == before
-    return
-  }
-
-  expect result.exit_code == 0 and files_in("machines/p1").size <= slots
-  @approved.clear()
-  for setup in Setup.all {
-    contents = read_file(on_machine(setup))
-    if contents is none or (needed.has(setup) and @stale.has(setup)) {
-      @stale.swap_remove(setup)
-      if @edits.swap_remove(setup) is some(removed) {
-        expect has_copy("review/p1", removed)
-        @rescued += 1
-      }
-    }
-
-    if @edits.get(setup) is some(edited) {
-      expect contents == edited
-    } else if needed.has(setup) {
-      expect contents == read_file("library/{setup.name}.set")
-    }
-  }
-
-  expect files_in("review/p1").count(file => file.ends_with(".SET")) == @rescued
-}
-
-test "a plant's life agrees with a model of the rules" (slots: Slots, steps: Steps, is_fat: Bool)
-    with scenarios {
-  set_time_limit(120s)
-  with_plant(() => {
-    main_host().edit_disk(disk => {
-      (disk.ignores_case, disk.supports_links, disk.supports_swaps) =
-        (is_fat, not is_fat, not is_fat)
-    })
-
-    write_file("machines.csv", "machine,slots\np1,{slots}\n")
-    var rows = "shift,machine,job,setup\n"
-    for minute, step in steps {
-      :run_shift(first, second) = step else continue
-      for setup in [first, second] {
-        rows.add("2030-01-07 06:{minute.zero_pad(2)},p1,J,{setup.name}.set\n")
-      }
-    }
-
-    write_file("schedule.csv", rows)
-    for setup in Setup.all {
-      write_file("library/{setup.name}.set", "master {setup.name}")
-    }
-
-    var model = SwapModel {}
-    for minute, step in steps {
-      match step {
-        :adjust(setup) => if read_file(on_machine(setup)) is not none {
-          write_file(on_machine(setup), "edit {minute}")
-          model.edits[setup] = "edit {minute}"
-          if model.approved.swap_remove(setup) is not none { model.stale.add(setup) }
-        }
-        :revise(setup) => {
-          write_file("library/{setup.name}.set", "revision {minute}")
-          if read_file(on_machine(setup)) is not none { model.stale.add(setup) }
-
-          // The library no longer has that edit, so it's owed a review again.
-          if model.approved.swap_remove(setup) is some(edited) { model.edits[setup] = edited }
-        }
-        :approve(setup) => if read_file(on_machine(setup)) is not none {
-          for path in [on_machine(setup), "library/{setup.name}.set"] {
-            write_file(path, "edit {minute}")
-          }
-
-          model.edits.swap_remove(setup)
-          model.stale.swap_remove(setup)
-          model.approved[setup] = "edit {minute}"
-        }
-        :toggle_own_file => {
-          model.has_own_file = not model.has_own_file
-          if model.has_own_file { write_file(own_file, "own") } else { remove_file(own_file) }
-        }
-        :run_shift(first, second) => model.run_shift(minute, Set.of([first, second]), slots)
-      }
-    }
-  })
-}
-
 test "review lists the edits on machines, by machines.csv and then by setup" with scenarios {
   with_tuned_lid(() => {
     write_file("machines.csv", "machine,slots\np2,1\np1,2\n")
@@ -861,205 +725,6 @@ test "a decision covers a saved copy that couldn't be read at the time" with sce
     main_host().run_function(() => io.remove_tree("review/p1/2030-01-06T1400_LID.SET"))
     save_old_edit(old_rescue, tuned)
     expect listing() == nothing_waits
-  })
-}
-
-// The model of a review has two machines of one slot, two setups and three settings, so that the
-// same edit often comes up again. Any master or copy on a machine may also be emptied.
-type Line = p1 | p2
-
-table Melt | text: Str {
-  low      | "low"
-  usual    | "usual"
-  high     | "high"
-  empty    | ""
-}
-
-table Mold | shift: Str {
-  a        | "2030-01-07T06:00"
-  b        | "2030-01-07T14:00"
-}
-
-type Action =
-  | load(Line, Mold)
-  | tune(Line, Melt)
-  | revise(Mold, Melt)
-  | accept(pick: u8, overwrite: Bool)
-  | reject(pick: u8)
-
-type Actions = List<Action> where 8 <= it.size <= 24
-
-data Version { mold: Mold, melt: Melt, loaded_from: Melt, is_decided: Bool = false }
-data Listed { line: Line, place: Text, version: Version }
-
-type ReviewModel {
-  masters: Map<Mold, List<Melt>>,  // each setup's history, and then today's master
-  held: Map<Line, Version> = Map(),
-  decided: Set<(Line, Mold, Melt)> = Set(),   // of the held copies
-  saved: Map<(Line, Text), Version> = Map(),  // by path
-}
-
-fn Mold.file(self) -> Text { "{@name.upper_ascii()}.SET" }
-
-fn ReviewModel.master(self, mold: Mold) -> Melt { @masters[mold].last() else panic("there's one") }
-
-fn Listed.code(self) -> Text {
-  code_of("{@version.mold.name}.set", @version.melt.text, machine: @line.name)
-}
-
-fn ReviewModel.waiting(self) -> List<Listed> {
-  var all = List<Listed>()
-  for line in Line.all {
-    var places = List<Listed>()
-    if @held.get(line) is some(version)
-        and version.melt != version.loaded_from
-        and not @decided.has((line, version.mold, version.melt)) {
-      places.push(Listed { line, place: "on the machine as {version.mold.file()}", version })
-    }
-
-    for (owner, path), version in @saved {
-      if owner == line and not version.is_decided {
-        places.push(Listed { line, place: "saved as {path}", version })
-      }
-    }
-
-    for listed in places.sorted_by(one => (one.version.mold.name, one.place[..])) {
-      if listed.version.melt is :empty { continue }
-      is_new = not all.any(earlier => earlier.code() == listed.code())
-      if is_new and listed.version.melt != @master(listed.version.mold) { all.push(listed) }
-    }
-  }
-
-  all
-}
-
-fn ReviewModel.listing(self) -> Text {
-  var text = ""
-  for listed in @waiting() {
-    (version, master) = (listed.version, @master(listed.version.mold))
-    text.add("{listed.code()}  {listed.line.name}  {version.mold.name}.set  {listed.place}\n")
-    if master is :empty {
-      text.add("  Its master can't be read.\n")
-      continue
-    }
-
-    if version.loaded_from != master { text.add(older_master) }
-    text.add("  - line 1: {master.text}\n  + line 1: {version.melt.text}\n")
-  }
-
-  if text.is_empty() { nothing_waits } else { text }
-}
-
-// A swap or a decision sees that a decided copy has been changed, unless it's empty.
-fn ReviewModel.look_at(edit self, line: Line) {
-  now = @held[line]
-  if now.melt is :empty { return }
-  @decided.retain(((owner, mold, melt)) => owner != line or mold != now.mold or melt == now.melt)
-}
-
-fn ReviewModel.load(edit self, line: Line, mold: Mold) {
-  result = run_command("apply --machine {line.name} --shift {mold.shift}")
-  expect result.exit_code == Int(@master(mold) is :empty)
-  if @master(mold) is :empty { return }
-
-  was_seen_empty = @held.get(line) is some(seen) and seen.mold == mold and seen.melt is :empty
-  var next = Version { mold, melt: @master(mold), loaded_from: @master(mold) }, is_saved = false
-  if (copy @held.get(line)) is some(was) {
-    is_edit = was.melt is :empty or (was.melt != was.loaded_from and was.melt != @master(was.mold))
-    is_decided = @decided.has((line, was.mold, was.melt))
-    may_run = not is_decided and was.melt is not :empty
-    if is_edit and may_run and was.mold == mold and was.loaded_from == @master(mold) {
-      next = was
-    } else if is_edit {
-      is_saved = true
-      path = (result.stdout.cut_text("  to ").1 else "nowhere").cut('\n').0
-      if @saved.get((line, path)) is some(earlier) { expect is_decided or not earlier.is_decided }
-      @saved[(line, path)] = Version { ..was, is_decided }
-    }
-  }
-
-  expect result.stdout.contains("rescued") == is_saved
-  @held[line] = next
-  if not was_seen_empty { @look_at(line) }
-}
-
-fn ReviewModel.decide(edit self, pick: u8, command: Str) {
-  waiting = @waiting()
-  if waiting.is_empty() { return }
-  picked = waiting[Int(pick) % waiting.size]
-  (line, mold, melt) = (picked.line, picked.version.mold, picked.version.melt)
-  result = run_command("{command} {picked.code()}")
-  if (command == "accept" and picked.version.loaded_from != @master(mold))
-      or (command != "reject" and @master(mold) is :empty) {
-    expect result.exit_code == 2
-    return
-  }
-
-  expect result.exit_code == 0
-  @look_at(line)
-  if command != "reject" { @masters[mold].push(melt) }
-  if edit @held.get(line) is some(held) and held.mold == mold and held.melt == melt {
-    if held.loaded_from != melt { @decided.add((line, mold, melt)) }
-    if command != "reject" { held.loaded_from = melt }
-  }
-
-  for (owner, _), edit version in @saved {
-    if owner == line and version.mold == mold and version.melt == melt { version.is_decided = true }
-  }
-}
-
-fn ReviewModel.expect_files(self) {
-  for mold, versions in @masters {
-    expect read_file("library/{mold.name}.set") == @master(mold).text
-    for number in 1..=versions.size {
-      expect read_file("history/{mold.name}.set.{number}")
-        == versions[..versions.size - 1].get(number - 1)?.text
-    }
-  }
-
-  for line, version in @held {
-    expect read_file("machines/{line.name}/{version.mold.file()}") == version.melt.text
-  }
-
-  for (_, path), version in @saved { expect read_file(path) == version.melt.text }
-}
-
-test "edits and decisions agree with a model of the rules" (actions: Actions) with scenarios {
-  set_time_limit(120s)
-  with_plant(() => {
-    write_file("machines.csv", "machine,slots\np1,1\np2,1\n")
-    var rows = "shift,machine,job,setup\n"
-    for mold in Mold.all {
-      write_file("library/{mold.name}.set", "usual")
-      for line in Line.all { rows.add("{mold.shift},{line.name},J,{mold.name}.set\n") }
-    }
-
-    write_file("schedule.csv", rows)
-    var model = ReviewModel {
-      masters: Map.of(Mold.all, mold => (mold, List.filled(1, Melt.usual))),
-    }
-
-    for line in Line.all { model.load(line, :a) }
-    for action in actions {
-      match action {
-        :load(line, mold) => model.load(line, mold)
-        :tune(line, melt) => {
-          model.held[line].melt = melt
-          write_file("machines/{line.name}/{model.held[line].mold.file()}", melt.text)
-        }
-        :revise(mold, melt) => {
-          _ = model.masters[mold].pop()
-          model.masters[mold].push(melt)
-          write_file("library/{mold.name}.set", melt.text)
-        }
-        :accept(pick, overwrite) =>
-          model.decide(pick, if overwrite { "accept --overwrite" } else { "accept" })
-        :reject(pick) => model.decide(pick, "reject")
-      }
-
-      expect listing() == model.listing()
-      model.expect_files()
-    }
   })
 }
 

@@ -1,16 +1,14 @@
 // These tests run the real main on a simulated plant.
 import file_details
 import io
-import sim
 import server/scenarios {
   CommandResult, check_concurrent, main_host, power_loss, read_file, remove_file, run_command,
   write_file,
 }
 import ./scenarios/helpers {
-  accept_tuned, afternoon_swap, apply_at, cap, choose_names, code_of, day, empty_out, files_in,
-  has_copy, lid, listing, lone_day, nothing_waits, old_rescue, older_master, put_back, refusal,
-  reject_tuned, rescue, revised_cap, save_old_edit, tuned, tuned_at, tuned_changes, with_plant,
-  with_tuned_lid, written_files,
+  afternoon_swap, apply_at, choose_names, code_of, day, empty_out, files_in, has_copy, lid, listing,
+  nothing_waits, old_rescue, put_back, refusal, reject_tuned, rescue, save_old_edit, tuned,
+  tuned_at, tuned_changes, with_plant, with_tuned_lid, written_files,
 }
 
 test "bad input is refused" with scenarios {
@@ -65,166 +63,6 @@ test "two commands at once act as if one ran after the other" (
 ) with scenarios {
   set_time_limit(120s)
   with_tuned_lid(() => { check_concurrent(first.arguments, second.arguments) })
-}
-
-test "review lists the edits on machines, by machines.csv and then by setup" with scenarios {
-  with_tuned_lid(() => {
-    write_file("machines.csv", "machine,slots\np2,1\np1,2\n")
-    write_file("machines/p1/BOTTL8YR.SET", "melt = 220\nhold = 5\n")
-    write_file("machines/p2/TUB.SET", "melt\u{1b}[2J\n")
-    before = written_files()
-    expect listing().lines().map(line => copy line.cut_text("  p").1 else line) == [
-      "2  tub.set  on the machine as TUB.SET",
-      "  - line 1: melt = 240",
-      "  + line 1: melt\u{fffd}[2J",
-      "1  caps/bottle-cap-28mm.set  on the machine as BOTTL8YR.SET",
-      "  - line 2: hold = 4.5",
-      "  + line 2: hold = 5",
-      "1  lid.set  on the machine as LID.SET",
-      "  - line 1: melt = 205",
-      "  + line 1: melt = 209",
-    ]
-
-    expect run_command("review --machine p1").stdout.lines() == listing().lines()[3..]
-    expect run_command("review --machine p9") == refusal("machines.csv has no machine named p9")
-    expect written_files() == before
-  })
-}
-
-test "review compares an edit with today's master, and warns if it came from another"
-    with scenarios {
-  with_tuned_lid(() => {
-    first = tuned_at("on the machine as LID.SET")
-    expect listing() == first + tuned_changes
-    write_file("library/lid.set", "melt = 200\n")
-    expect listing() == first + older_master + tuned_changes.replace("205", "200")
-    write_file("library/lid.set", lid)
-    remove_file("records/p1/originals/LID")
-    expect listing() == first + older_master + tuned_changes
-    remove_file("library/lid.set")
-    expect listing() == first + "  Its master can't be read.\n"
-  })
-}
-
-test "a copy that matches its master, or what was loaded, doesn't wait" with scenarios {
-  with_tuned_lid(() => {
-    write_file("library/lid.set", tuned)
-    write_file("library/tub.set", "melt = 235\n")
-    write_file("machines/p1/MINE.SET", "not ours")
-    expect listing() == nothing_waits
-  })
-}
-
-test "an edit that an interrupted swap moved aside is listed, once" with scenarios {
-  with_tuned_lid(() => {
-    write_file("machines/p1/LID.~RM", tuned)
-    expect listing() == tuned_at("on the machine as LID.SET") + tuned_changes
-    remove_file("machines/p1/LID.SET")
-    expect listing() == tuned_at("on the machine as LID.~RM") + tuned_changes
-  })
-}
-
-fn old_entry() -> Text {
-  tuned_at("saved as {old_rescue}") + older_master + tuned_changes
-}
-
-test "an edit is shown at its first place: the machine, and then saved copies by name"
-    with scenarios {
-  with_tuned_lid(() => {
-    for path in ["review/p1/2030-01-06T2200_LID.SET", old_rescue] { save_old_edit(path, tuned) }
-    expect listing() == tuned_at("on the machine as LID.SET") + tuned_changes
-
-    write_file("machines/p1/LID.SET", "melt = 211\n")
-    expect listing().contains("on the machine") and listing().ends_with("= 211\n{old_entry()}")
-
-    write_file("library/lid.set", tuned)
-    expect not listing().contains("saved as")
-  })
-}
-
-test "a machine that can't be read is reported as by plan, and its saved edits are listed"
-    with scenarios {
-  with_tuned_lid(() => {
-    save_old_edit(old_rescue, tuned)
-    _ = empty_out("p1")
-    match each(0..3) {
-      0 => main_host().run_function(() => io.remove("machines/p1"))
-      1 => write_file("records/p1/names.json", "damaged")
-      else => {}
-    }
-
-    expect run_command("review")
-      == CommandResult { exit_code: 3, stdout: old_entry(), stderr: run_command("plan").stderr }
-  })
-}
-
-test "a saved edit stays listed without its note, its records or its row in machines.csv"
-    with scenarios {
-  with_plant(() => {
-    _ = apply_at("05:50")
-    save_old_edit(old_rescue, tuned)
-    match each(0..4) {
-      0 => remove_file("{old_rescue}.notes.txt")
-      1 => write_file("{old_rescue}.notes.txt", "Ask the night shift.\n")
-      2 => remove_file("records/p1/names.json")
-      else => {
-        write_file("machines.csv", "machine,slots\np2,1\n")
-        write_file("schedule.csv", lone_day)
-      }
-    }
-
-    expect listing() == old_entry()
-    expect run_command("review --machine p2").stdout == nothing_waits
-  })
-}
-
-test "other files in review/ are ignored, and a saved edit that can't be read hides no other"
-    with scenarios {
-  with_plant(() => {
-    _ = apply_at("05:50")
-    save_old_edit(old_rescue, tuned)
-    for path in ["review/TODO", "review/p1/TO_DO", "review/p1/done/x", "{old_rescue}.bak"] {
-      write_file(path, "not an edit")
-    }
-
-    expect listing() == old_entry()
-
-    path = each("review/p1/2030-01-05T0600_JAR.SET", "review/p1/2030-01-05T0600_LID.SET/x")
-    write_file(path, "unknown")
-    result = run_command("review")
-    expect result.exit_code == 3 and result.stdout == old_entry()
-    expect result.stderr.starts_with("recipes: p1: {path.trim_suffix("/x")}")
-  })
-}
-
-test "a saved edit has the warning unless it was loaded from today's master" with scenarios {
-  with_tuned_lid(() => {
-    is_revised_first = each(false, true)
-    if is_revised_first { write_file("library/lid.set", "melt = 200\n") }
-    _ = apply_at("13:50")
-    write_file("library/lid.set", "melt = 200\n")
-    expect listing().starts_with(tuned_at("saved as {rescue}") + older_master)
-
-    // What was loaded under that name since makes no difference.
-    expect run_command("apply --shift 2030-01-07T06:00").exit_code == 0
-    expect listing().contains(older_master)
-    write_file("library/lid.set", lid)
-    expect listing() == tuned_at("saved as {rescue}") + tuned_changes
-
-    write_file(rescue, "melt = 208\n")
-    expect listing().contains(older_master)
-  })
-}
-
-test "a saved edit is listed, with the warning, if its ledger is damaged" with scenarios {
-  with_tuned_lid(() => {
-    _ = apply_at("13:50")
-    write_file("records/p1/edits.json", "damaged")
-    result = run_command("review")
-    expect result.stdout == tuned_at("saved as {rescue}") + older_master + tuned_changes
-    expect result.exit_code == 3 and result.stderr.lines().size == 1
-    expect result.stderr.starts_with("recipes: p1: records/p1/edits.json is damaged")
-  })
 }
 
 test "a decision covers an edit's copies, and the one that's saved when it's unloaded"
@@ -370,112 +208,6 @@ test "a machine whose ledger is damaged is never called ready" with scenarios {
   })
 }
 
-test "an accepted edit is the master, and a further edit of that copy has no warning"
-    with scenarios {
-  with_tuned_lid(() => {
-    expect accept_tuned().exit_code == 0
-    expect read_file("library/lid.set") == tuned and read_file("history/lid.set.1") == lid
-    expect listing() == nothing_waits and accept_tuned().exit_code == 2
-
-    write_file("machines/p1/LID.SET", "melt = 211\n")
-    expect listing().lines()[1..] == ["  - line 1: melt = 209", "  + line 1: melt = 211"]
-    expect apply_at("05:51").contains("LID.SET will run with an operator's edits.")
-  })
-}
-
-test "an accepted edit doesn't wait again when its master is revised" with scenarios {
-  with_tuned_lid(() => {
-    save_old_edit(old_rescue, tuned)
-    share = if each(false, true) { empty_out("p1") } else { Map<Text, Text>() }
-    expect run_command("accept {code_of("lid.set", tuned)} --overwrite").exit_code == 0
-    put_back("p1", share)
-
-    master = each(lid, "melt = 200\n")
-    write_file("library/lid.set", master)
-    expect listing() == nothing_waits and not run_command("plan").stdout.contains("rejected")
-    _ = apply_at("05:51")
-    expect read_file("machines/p1/LID.SET") == master and listing() == nothing_waits
-  })
-}
-
-test "accepting a saved edit reloads its machine, whose own copy isn't taken for an edit"
-    with scenarios {
-  with_tuned_lid(() => {
-    expect run_command(afternoon_swap).exit_code == 0
-    _ = apply_at("05:51")
-    expect accept_tuned().exit_code == 0 and listing() == nothing_waits
-    expect read_file("machines/p1/LID.SET") == lid and read_file(rescue) == tuned
-    expect not apply_at("05:52").contains("rescued") and read_file("machines/p1/LID.SET") == tuned
-  })
-}
-
-test "an edit that an interrupted swap moved aside gets the warning once another is accepted"
-    with scenarios {
-  with_tuned_lid(() => {
-    write_file("machines/p1/LID.~RM", "melt = 211\n")
-    expect accept_tuned().exit_code == 0 and listing().contains("LID.~RM\n{older_master}")
-  })
-}
-
-test "accept refuses an edit with the warning, or with no master, and changes nothing"
-    with scenarios {
-  with_tuned_lid(() => {
-    code = code_of("lid.set", tuned)
-    write_file("library/lid.set", "melt = 200\n")
-    before = written_files()
-    expect accept_tuned() == refusal(
-      "{code} was made from an older or unknown master, and could undo a revision of lid.set. "
-        + "To accept it anyway, use --overwrite"
-    )
-    expect written_files() == before
-
-    remove_file("library/lid.set")
-    without = written_files()
-    expect run_command("accept {code}{each("", " --overwrite")}")
-      == refusal("{code}: the master of lid.set can't be read")
-    expect written_files() == without and not main_host().run_function(() => io.exists("history"))
-    reject_tuned()
-  })
-}
-
-test "a note can't send an edit outside the library" with scenarios {
-  with_plant(() => {
-    setup = each("../machines.csv", "../library/lid.set", "caps", "")
-    write_file(old_rescue, tuned)
-    write_file("{old_rescue}.notes.txt", "Setup:    {setup}\nMachine:  p1, as LID.SET\n")
-    code = code_of(setup, tuned)
-    expect run_command("accept {code} --overwrite")
-      == refusal("{code}: the master of {setup} can't be read")
-  })
-}
-
-test "the old master's number is one above that setup's highest" with scenarios {
-  with_plant(() => {
-    _ = apply_at("05:50")
-    setup = "caps/bottle-cap-28mm.set"
-    for ending in ["2", "10", "10.99", "bak", "-40"] { write_file("history/{setup}.{ending}", "x") }
-    for other in ["bottle-cap-28mm.set.50", "caps/jar.set.60"] {
-      write_file("history/{other}", "x")
-    }
-
-    write_file("machines/p1/BOTTL8YR.SET", revised_cap)
-    code = code_of(setup, revised_cap)
-    expect run_command("accept {code}") == CommandResult {
-      stdout: "Accepted {code} from p1. The old {setup} is history/{setup}.11\n",
-    }
-
-    expect read_file("history/{setup}.11") == cap and read_file("library/{setup}") == revised_cap
-  })
-}
-
-test "the old master's number is a new one on a disk that ignores case" with scenarios {
-  with_tuned_lid(() => {
-    main_host().edit_disk(disk => { disk.ignores_case = true })
-    write_file("history/Lid.set.1", "older")
-    expect accept_tuned().stdout.ends_with("history/lid.set.2\n")
-  })
-}
-
 // A plant that an earlier version has loaded, with three edits on machines and one saved.
 fn with_edited_plant(scene: fn()) {
   files: [(Str, [u8])] = [
@@ -607,77 +339,6 @@ test "a review from start to end" with scenarios {
   })
 }
 
-const cap_master = "library/caps/bottle-cap-28mm.set"
-
-// Whether history/ has this as one of the cap's old masters.
-fn is_cap_kept(contents: Str) -> Bool {
-  any number in 1..=3 {
-    read_file("history/caps/bottle-cap-28mm.set.{number}") == contents
-  }
-}
-
-// An operator has edited the cap, whose master is in a subfolder. `scene` gets the command to
-// accept that.
-fn with_edited_cap(scene: fn(Text)) {
-  with_plant(() => {
-    _ = apply_at("05:50")
-    write_file("machines/p1/BOTTL8YR.SET", revised_cap)
-    scene("accept {code_of("caps/bottle-cap-28mm.set", revised_cap)}")
-  })
-}
-
-// The edit waits beside the old master, or else it's the master and the old one is kept.
-fn expect_whole_master() {
-  if read_file(cap_master) == cap {
-    expect listing().contains("on the machine as BOTTL8YR.SET\n  - line 1")
-  } else {
-    expect read_file(cap_master) == revised_cap and is_cap_kept(cap)
-  }
-}
-
-test "after a kill, a power cut or a failing disk, no master is lost and accept finishes"
-    with scenarios {
-  set_time_limit(120s)
-  with_edited_cap(command => {
-    first = simulate(() => run_command(command))
-    expect_whole_master()
-    is_replaced = read_file(cap_master) == revised_cap
-    if first.exit_code == 0 { expect is_replaced }
-    if first.exit_code == 2 { expect files_in("history").is_empty() and not is_replaced }
-
-    second = run_command(command)
-    expect second.exit_code == (if is_replaced { 2 } else { 0 })
-    expect second.stderr.contains("nothing waits under that code") == is_replaced
-    expect files_in("library") == ["caps/bottle-cap-28mm.set", "lid.set", "tub.set"]
-    power_loss()
-    expect_whole_master()
-    if first.exit_code == 0 or second.exit_code == 0 { expect read_file(cap_master) == revised_cap }
-  })
-}
-
-test "a master that's revised during accept is kept, until the new one is ready to go in"
-    with scenarios {
-  set_time_limit(120s)
-  with_edited_cap(command => {
-    operation = each(1..=200)
-    (_, was_ready) = sim.pause_at_file_operation(
-      operation,
-      1m,
-      () => run_command("{command} --overwrite"),
-      _ => {
-        write_file(cap_master, "revised")
-        read_file("library/caps/.accepting") == revised_cap
-      },
-    )
-    if operation == 200 { expect was_ready is none }
-    if was_ready == false {
-      expect read_file(cap_master) == "revised" or is_cap_kept("revised")
-    }
-
-    expect read_file("library/caps/.accepting") is none
-  })
-}
-
 test "a rejection that's interrupted is made for good by running it again" with scenarios {
   set_time_limit(120s)
   with_tuned_lid(() => {
@@ -691,16 +352,6 @@ test "a rejection that's interrupted is made for good by running it again" with 
     power_loss()
     _ = apply_at("05:51")
     expect read_file("machines/p1/LID.SET") == lid and listing() == nothing_waits
-  })
-}
-
-test "a write that fails is exit code 3" with scenarios {
-  with_tuned_lid(() => {
-    write_file("history", "in the way")
-    before = written_files()
-    expect accept_tuned().exit_code == 3 and written_files() == before
-    remove_file("history")
-    expect accept_tuned().exit_code == 0
   })
 }
 

@@ -6,7 +6,11 @@ import ./scenarios/helpers { apply_at, day, refusal, with_plant }
 
 test "bad input is refused" with scenarios {
   with_plant(() => {
-    expect run_command("sheet --machine p9") == refusal("machines.csv has no machine named p9")
+    for command in ["plan", "sheet"] {
+      expect run_command("{command} --machine p9")
+        == refusal("machines.csv has no machine named p9")
+    }
+
     expect run_command("sheet --shift 2030-01-07T07:00")
       == refusal("schedule.csv has no shift that starts at 2030-01-07 07:00")
     expect run_command("sheet --shift soon")

@@ -108,6 +108,28 @@ test "the old master's number is one above that setup's highest" with scenarios 
   })
 }
 
+test "a master that's two folders deep is kept under the same folders in history/" with scenarios {
+  files: [(Str, [u8])] = [
+    ("machines.csv", "machine,slots\np1,1\n"),
+    ("schedule.csv", "shift,machine,job,setup\n"),
+    ("library/caps/28mm/cap.set", "melt = 220\n"),
+    ("history/caps/28mm/cap.set.2", "melt = 210\n"),
+    ("history/caps/28mm/cap.set.10", "melt = 215\n"),
+    ("history/caps/cap.set.50", "x\n"),
+    ("records/p1/names.json", `{"setups": {"C28": "caps/28mm/cap.set"}}`),
+    ("records/p1/originals/C28", "melt = 220\n"),
+    ("machines/p1/C28.SET", "melt = 226\n"),
+  ]
+  with_plant(files, () => {
+    kept = "history/caps/28mm/cap.set.11"
+    expect run_command("accept af6952d6") == CommandResult {
+      stdout: "Accepted af6952d6 from p1. The old caps/28mm/cap.set is {kept}\n",
+    }
+
+    expect read_file(kept) == "melt = 220\n"
+  })
+}
+
 test "the old master's number is a new one on a disk that ignores case" with scenarios {
   with_tuned_lid(() => {
     main_host().edit_disk(disk => { disk.ignores_case = true })

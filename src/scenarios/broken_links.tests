@@ -1,7 +1,7 @@
 // Links in records/ and review/ that lead nowhere, as they do while a share is down.
 import file_details
 import io
-import server/scenarios { CommandResult, main_host, run_command, write_file }
+import server/scenarios { CommandResult, main_host, remove_file, run_command, write_file }
 import ./helpers {
   afternoon_swap, apply_at, code_of, files_in, has_copy, listing, nothing_waits, rescue, tuned,
   tuned_at, tuned_changes, with_tuned_lid, written_files,
@@ -95,6 +95,28 @@ test "a broken link stops its own machine's decisions, and no other's" with scen
     expect result.exit_code == 3 and result.stderr.contains("{path}/ is a link that leads nowhere")
     expect result.stdout.contains(" from p1.") == path.ends_with("p2")
     expect (written_files() != before) == path.ends_with("p2")
+  })
+}
+
+test "another machine's broken link comes before a refusal or a failure, with exit code 3"
+    with scenarios {
+  with_tuned_lid(() => {
+    break_link("records/p2")
+    code = code_of("lid.set", tuned)
+    link = "recipes: p2: records/p2/ is a link that leads nowhere\n"
+    expect run_command("accept 00000000") == CommandResult { exit_code: 3, stderr: link }
+
+    write_file("history", "in the way")
+    failed = run_command("accept {code}")
+    expect failed.exit_code == 3 and failed.stdout == ""
+    expect failed.stderr.starts_with("{link}recipes: history")
+    expect failed.stderr.ends_with(". Run the command again\n")
+
+    remove_file("library/lid.set")
+    expect run_command("accept {code}") == CommandResult {
+      exit_code: 3,
+      stderr: "{link}recipes: {code}: the master of lid.set can't be read\n",
+    }
   })
 }
 

@@ -1,7 +1,9 @@
 // Swaps that are killed, lose power, meet a failing disk or are disturbed by another program.
 import io
 import sim
-import server/scenarios { main_host, power_loss, read_file, remove_file, run_command, write_file }
+import server/scenarios {
+  CommandResult, main_host, power_loss, read_file, remove_file, run_command, write_file,
+}
 import ./helpers {
   afternoon_swap, apply_at, cap, code_of, day, files_in, has_copy, lid, listing, nothing_waits,
   operations, reject_tuned, revised_cap, tub, tuned, tuned_at, tuned_changes, with_plant,
@@ -23,6 +25,49 @@ test "what an interrupted swap left is shown in the plan, and cleared by apply" 
     _ = apply_at("13:50")
     expect files_in("machines/p1") == ["TUB.SET"]
     expect read_file("review/p1/2030-01-07T1400_LID.SET") == tuned
+  })
+}
+
+test "an edit that an interrupted swap left is planned, listed and rescued" with scenarios {
+  files: [(Str, [u8])] = [
+    ("machines.csv", "machine,slots\np1,2\n"),
+    ("schedule.csv", "shift,machine,job,setup\n2090-01-07 06:00,p1,J1,tub.set\n"),
+    ("records/p1/names.json", `{"setups": {"LID": "lid.set", "TUB": "tub.set"}}`),
+    ("records/p1/originals/LID", lid),
+    ("records/p1/originals/TUB", tub),
+    ("machines/p1/LID.~RM", tuned),
+    ("machines/p1/TUB.~IN", "mel"),
+  ]
+  with_plant(files, () => {
+    expect run_command("plan") == CommandResult {
+      stdout: """
+        p1: 2 of 2 slots in use
+          TUB.~IN is from an interrupted swap, and goes with the next batch.
+          LID.~RM is from an interrupted swap, and goes with the next batch.
+          2090-01-07 06:00, for J1
+            load  TUB.SET  tub.set
+
+        Name lookup sheet for p1
+          File     Setup    Jobs
+          TUB.SET  tub.set  J1
+
+        """,
+    }
+
+    expect listing() == "9c52c12c  p1  lid.set  on the machine as LID.~RM\n{tuned_changes}"
+    expect run_command("apply --shift 2090-01-07T06:00") == CommandResult {
+      stdout: """
+        p1: 2090-01-07 06:00, for J1
+          rescued   LID.SET  to review/p1/2090-01-07T0600_LID.SET
+          unloaded  LID.SET  lid.set
+          loaded    TUB.SET  tub.set
+          Ready.
+
+        """,
+    }
+
+    expect files_in("machines/p1") == ["TUB.SET"]
+    expect read_file("review/p1/2090-01-07T0600_LID.SET") == tuned
   })
 }
 

@@ -165,3 +165,34 @@ test "a saved edit is listed, with the warning, if its ledger is damaged" with s
     expect result.stderr.starts_with("recipes: p1: records/p1/edits.json is damaged")
   })
 }
+
+test "a machine that has left machines.csv is listed last, and a damaged ledger stops a decision"
+    with scenarios {
+  with_plant(() => {
+    write_file("machines.csv", "machine,slots\np1,2\n")
+    write_file("schedule.csv", "shift,machine,job,setup\n")
+    write_file("machines/p1/SYS.CFG", "x\n")
+    write_file("records/p1/edits.json", "damaged\n")
+    for machine in ["p0", "p1"] {
+      save_old_edit("review/{machine}/2090-01-06T1400_LID.SET", tuned)
+    }
+
+    listed = run_command("review")
+    expect listed.exit_code == 3 and listed.stderr.contains("edits.json")
+    expect listed.stdout == """
+      9c52c12c  p1  lid.set  saved as review/p1/2090-01-06T1400_LID.SET
+        Made from an older or unknown master.
+        - line 1: melt = 205
+        + line 1: melt = 209
+      c6a5ab0b  p0  lid.set  saved as review/p0/2090-01-06T1400_LID.SET
+        Made from an older or unknown master.
+        - line 1: melt = 205
+        + line 1: melt = 209
+
+      """
+
+    rejected = run_command("reject 9c52c12c")
+    expect rejected.exit_code == 3 and rejected.stdout == ""
+    expect rejected.stderr.contains("edits.json")
+  })
+}

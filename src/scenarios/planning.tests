@@ -1,6 +1,6 @@
 // What `plan` shows and `apply` does, and when a shift is impossible.
 import server/scenarios { CommandResult, read_file, run_command, write_file }
-import ./helpers { apply_at, cap, day, files_in, lid, refusal, set_time, with_plant }
+import ./helpers { apply_at, cap, day, files_in, lid, lid, refusal, set_time, tub, with_plant }
 
 test "the plan shows every shift's swaps, and the sheet" with scenarios {
   with_plant(() => {
@@ -158,5 +158,61 @@ test "a revised setup isn't the first to go if another has no job left" with sce
     expect files_in("machines/p1") == ["A.SET", "C.SET"] and read_file("machines/p1/A.SET") == "a"
     _ = apply_at("21:50")
     expect read_file("machines/p1/A.SET") == "revised" and files_in("review").is_empty()
+  })
+}
+
+test "a plan reloads a revised setup, keeps an edit over a plain copy, and reports a full shift"
+    with scenarios {
+  files: [(Str, [u8])] = [
+    ("machines.csv", "machine,slots\np1,3\n"),
+    (
+      "schedule.csv",
+      """
+        shift,machine,job,setup
+        2090-01-07 06:00,p1,J1,cap.set
+        2090-01-07 06:00,p1,J2,jar.set
+        2090-01-07 14:00,p1,J3,cap.set
+        2090-01-07 14:00,p1,J4,jar.set
+        2090-01-07 14:00,p1,J5,lid.set
+        2090-01-07 14:00,p1,J6,tub.set
+        """,
+    ),
+    ("library/cap.set", "melt = 215\n"),
+    ("library/jar.set", "melt = 230\n"),
+    ("records/p1/names.json", `{"setups": {"CAP": "cap.set", "LID": "lid.set", "TUB": "tub.set"}}`),
+    ("records/p1/originals/CAP", "melt = 220\n"),
+    ("records/p1/originals/LID", lid),
+    ("records/p1/originals/TUB", tub),
+    ("machines/p1/CAP.SET", "melt = 220\n"),
+    ("machines/p1/LID.SET", lid),
+    ("machines/p1/TUB.SET", "melt = 244\n"),
+  ]
+  with_plant(files, () => {
+    expect run_command("plan") == CommandResult {
+      exit_code: 1,
+      stdout: """
+        p1: 3 of 3 slots in use
+          CAP.SET (cap.set) has a newer master.
+          TUB.SET (tub.set) was edited on the machine:
+            - line 1: melt = 240
+            + line 1: melt = 244
+          2090-01-07 06:00, for J1, J2
+            unload  CAP.SET  cap.set
+            unload  LID.SET  lid.set
+            load    CAP.SET  cap.set
+            load    JAR.SET  jar.set
+          2090-01-07 14:00, for J3, J4, J5, J6
+            IMPOSSIBLE: it needs 4 setups, and the machine has 3 slots
+
+        Name lookup sheet for p1
+          File     Setup    Jobs
+          CAP.SET  cap.set  J1, J3
+          JAR.SET  jar.set  J2, J4
+          LID.SET  lid.set  J5
+          TUB.SET  tub.set  J6
+          Not final until applied: JAR.SET
+
+        """,
+    }
   })
 }

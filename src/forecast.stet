@@ -73,13 +73,13 @@ fn memory_of(found: Survey) -> Memory {
   }
 
   claim every stem: Text {
-    result.outdated.has(stem) == (found.held.get(stem) is some(held) and held.needs_reload())
+    result.to_reload.has(stem) == (found.held.get(stem) is some(held) and held.needs_reload())
   }
 
   Memory {
     held: Set.of(found.held.keys()),
     edited: Set.of(found.held.filter((_, held) => held.is_edited()).keys()),
-    outdated: Set.of(found.held.filter((_, held) => held.needs_reload()).keys()),
+    to_reload: Set.of(found.held.filter((_, held) => held.needs_reload()).keys()),
   }
 }
 
@@ -146,7 +146,7 @@ pub fn forecast(found: Survey, jobs: [Job], library: Library) -> List<ShiftPlan>
   // The furthest setups go, and no more than have to. None is kept for an impossible shift.
   claim planner.is_thrifty(memory_of(found), free, stems_of(result), batches_of(result))
 
-  // The first shift doesn't run on a copy that was rejected, or whose master was revised.
+  // The first shift doesn't run on a copy that's outdated, rejected or empty.
   claim if result.first() is some(plan) and plan.outcome is :ready(batch) {
     every stem in plan.stems {
       if found.held.get(stem) is some(held) and held.needs_reload() { batch.loads.has(stem) }

@@ -4,12 +4,12 @@
 // The setups in a machine's folder.
 pub data Memory {
   held: Set<Text>,
-  edited: Set<Text> = Set(),    // those that an operator has changed
-  outdated: Set<Text> = Set(),  // those that were rejected, or whose master has been revised
+  edited: Set<Text> = Set(),     // those that an operator has changed
+  to_reload: Set<Text> = Set(),  // those that can't run as they are: outdated, rejected or empty
 }
 
-// The swaps at one shift change. All the unloads come first. An outdated setup that the shift needs
-// is in both sets.
+// The swaps at one shift change. All the unloads come first. A setup that's reloaded is in both
+// sets.
 pub data Batch { unloads: Set<Text>, loads: Set<Text> }
 
 // Whether a setup is in the folder after this batch, given whether it was before.
@@ -21,7 +21,7 @@ fn Memory.after(self, batch: Batch) -> Memory {
   claim every name: Text { result.held.has(name) == batch.leaves(name, @held.has(name)) }
   claim every name: Text {
     result.edited.has(name) == (@edited.has(name) and not batch.unloads.has(name))
-      and result.outdated.has(name) == (@outdated.has(name) and not batch.unloads.has(name))
+      and result.to_reload.has(name) == (@to_reload.has(name) and not batch.unloads.has(name))
   }
 
   claim if @held.has_all(batch.unloads)
@@ -32,22 +32,22 @@ fn Memory.after(self, batch: Batch) -> Memory {
   Memory {
     held: @held.difference(batch.unloads).union(batch.loads),
     edited: @edited.difference(batch.unloads),
-    outdated: @outdated.difference(batch.unloads),
+    to_reload: @to_reload.difference(batch.unloads),
   }
 }
 
-// How many of the later shifts go by before this copy of a setup is used. An outdated copy is never
-// used again, since it would be replaced first.
+// How many of the later shifts go by before this copy of a setup is used. One that needs a reload
+// is never used again, since it would be replaced first.
 fn Memory.next_use(self, name: Text, later: [Set<Text>]) -> Int {
   claim 0 <= result <= later.size
-  claim if @outdated.has(name) {
+  claim if @to_reload.has(name) {
     result == later.size
   } else {
     (every at in 0..result { not later[at].has(name) })
       and (result == later.size or later[result].has(name))
   }
 
-  if @outdated.has(name) { return later.size }
+  if @to_reload.has(name) { return later.size }
   later.find_where(needed => needed.has(name)) else later.size
 }
 
@@ -78,10 +78,10 @@ fn Memory.furthest(self, spare: Set<Text>, keep: Size, later: [Set<Text>]) -> Se
 fn Memory.batch_for(self, needed: Set<Text>, room: Size, later: [Set<Text>]) -> Batch {
   require needed.size <= room
 
-  // The shift has all its setups, and none of them is outdated.
+  // The shift has all its setups, and each that needs a reload gets it.
   claim every name in needed { result.leaves(name, @held.has(name)) }
   claim every name in needed {
-    if @outdated.has(name) { result.loads.has(name) }
+    if @to_reload.has(name) { result.loads.has(name) }
   }
 
   // They fit, and no load writes over a file.
@@ -89,10 +89,10 @@ fn Memory.batch_for(self, needed: Set<Text>, room: Size, later: [Set<Text>]) -> 
   claim @held.has_all(result.unloads)
   claim every name in result.loads { not @held.has(name) or result.unloads.has(name) }
 
-  // Only what's missing or outdated is loaded, and nothing else is unloaded if a slot would be left
-  // free.
+  // Only what's missing or needs a reload is loaded, and nothing else is unloaded if a slot would
+  // be left free.
   claim every name in result.loads {
-    needed.has(name) and (not @held.has(name) or @outdated.has(name))
+    needed.has(name) and (not @held.has(name) or @to_reload.has(name))
   }
 
   claim needed.has_all(result.unloads)
@@ -111,7 +111,7 @@ fn Memory.batch_for(self, needed: Set<Text>, room: Size, later: [Set<Text>]) -> 
   present = needed.intersection(@held)
   missing = needed.difference(@held)
   spare = @held.difference(needed)
-  reloads = present.intersection(@outdated)
+  reloads = present.intersection(@to_reload)
   evicted = @furthest(spare, room - needed.size, later)
 
   proof sizes_add_up(@held, present, spare)
@@ -161,20 +161,21 @@ spec fn Change.is_edited(self, name: Text) -> Bool {
   @start.edited.has(name) and @is_first_copy(name)
 }
 
-spec fn Change.is_outdated(self, name: Text) -> Bool {
-  @start.outdated.has(name) and @is_first_copy(name)
+spec fn Change.needs_reload(self, name: Text) -> Bool {
+  @start.to_reload.has(name) and @is_first_copy(name)
 }
 
 // How many shifts go by before this copy runs.
 spec fn Change.wait(self, name: Text) -> Int {
-  if @is_outdated(name) { return @later.size }
+  if @needs_reload(name) { return @later.size }
   @later.find_where(needed => needed.has(name)) else @later.size
 }
 
-// It loads exactly those of the shift's setups that are missing or outdated, and never over a file.
+// It loads exactly those of the shift's setups that are missing or need a reload, and never over a
+// file.
 spec fn Change.loads_what_it_must(self) -> Bool {
   every name: Text {
-    @batch.loads.has(name) == (@needed.has(name) and (not @holds(name) or @is_outdated(name)))
+    @batch.loads.has(name) == (@needed.has(name) and (not @holds(name) or @needs_reload(name)))
       and (not @batch.loads.has(name) or not @holds(name) or @batch.unloads.has(name))
   }
 }
@@ -238,7 +239,7 @@ pub fn plan(take memory: Memory, room: Size, shifts: [Set<Text>]) -> List<Batch>
   claim is_thrifty(old memory, room, shifts, result)
   claim if shifts.size > 0 {
     every name in shifts[0] {
-      not (old memory).outdated.has(name) or result[0].loads.has(name)
+      not (old memory).to_reload.has(name) or result[0].loads.has(name)
     }
   }
 
@@ -258,7 +259,7 @@ pub fn plan(take memory: Memory, room: Size, shifts: [Set<Text>]) -> List<Batch>
     invariant every name: Text {
       is_first_copy = every batch in batches { not batch.unloads.has(name) }
       memory.edited.has(name) == ((old memory).edited.has(name) and is_first_copy)
-        and memory.outdated.has(name) == ((old memory).outdated.has(name) and is_first_copy)
+        and memory.to_reload.has(name) == ((old memory).to_reload.has(name) and is_first_copy)
     }
 
     invariant every done in 0..at {
@@ -276,7 +277,7 @@ pub fn plan(take memory: Memory, room: Size, shifts: [Set<Text>]) -> List<Batch>
 
     // `memory` is a true account of the folder, so what `batch_for` claims holds of the plan.
     prove every name: Text { change.is_edited(name) == memory.edited.has(name) }
-    prove every name: Text { change.is_outdated(name) == memory.outdated.has(name) }
+    prove every name: Text { change.needs_reload(name) == memory.to_reload.has(name) }
     prove every name: Text { change.wait(name) == memory.next_use(name, shifts[at + 1..]) }
     prove change.loads_what_it_must()
     prove change.unloads_only_what_it_must(room)

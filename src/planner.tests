@@ -27,19 +27,19 @@ test "in a tie, an edited setup stays" {
   expect swaps(Memory { held: setups("ab"), edited: setups("b") }, 2, "c ab") == "-a+c -c+a"
 }
 
-test "an outdated setup is reloaded once, and goes before one that will be used" {
-  memory = Memory { held: setups("ab"), outdated: setups("a") }
+test "a setup that needs a reload gets just one, and goes before one that will be used" {
+  memory = Memory { held: setups("ab"), to_reload: setups("a") }
   expect swaps(memory, 2, "a a") == "-a+a -+"
   expect swaps(memory, 2, "c a b") == "-a+c -c+a -+"
 }
 
-test "an outdated setup ties with one that's never needed" {
-  memory = Memory { held: setups("ab"), outdated: setups("a") }
+test "a setup that needs a reload ties with one that's never needed" {
+  memory = Memory { held: setups("ab"), to_reload: setups("a") }
   expect swaps(memory, 2, "c a") == "-b+c -a+a"
 
   // The tie is settled like any other, by edits and then by names.
   expect swaps(Memory { ..memory, edited: setups("b") }, 2, "c a") == "-a+c -c+a"
-  expect swaps(Memory { ..memory, outdated: setups("b") }, 2, "c b") == "-b+c -c+b"
+  expect swaps(Memory { ..memory, to_reload: setups("b") }, 2, "c b") == "-b+c -c+b"
 }
 
 // A set of five setups, with a bit for each.
@@ -76,7 +76,7 @@ fn fewest_loads(usable: Int, room: Int, shifts: [Bits]) -> Int {
 test "a plan serves every shift with the fewest loads possible" (
   held: Bits,
   edited: Bits,
-  outdated: Bits,
+  to_reload: Bits,
   room: Room,
   wanted: List<Bits>,
 ) {
@@ -84,12 +84,12 @@ test "a plan serves every shift with the fewest loads possible" (
   memory = Memory {
     held: from_bits(held),
     edited: from_bits(held & edited),
-    outdated: from_bits(held & outdated),
+    to_reload: from_bits(held & to_reload),
   }
 
   batches = plan(memory, room, shifts.map(bits => from_bits(bits)))
 
-  var folder = from_bits(held), stale = from_bits(held & outdated)
+  var folder = from_bits(held), stale = from_bits(held & to_reload)
   for at, batch in batches {
     for name in batch.unloads {
       expect folder.swap_remove(name)
@@ -100,7 +100,7 @@ test "a plan serves every shift with the fewest loads possible" (
     expect folder.has_all(from_bits(shifts[at])) and not stale.has_any(from_bits(shifts[at]))
   }
 
-  expect batches.sum(batch => batch.loads.size) == fewest_loads(held & ~outdated, room, shifts)
+  expect batches.sum(batch => batch.loads.size) == fewest_loads(held & ~to_reload, room, shifts)
 }
 
 test "planning again after a batch gives the rest of the same plan" (

@@ -25,7 +25,7 @@ fn columns(depth: Size, rows: [List<Text>]) -> Text {
 pub fn preview(found: Survey, plans: [ShiftPlan], library: Library) -> Text {
   var text = state(found)
 
-  // Only the copies that are on the machine now can be edited or outdated.
+  // Only the copies that are on the machine now can be edited.
   var untouched = Set.of(found.held.keys())
   for plan in plans {
     text.add(line(1, heading(plan)))

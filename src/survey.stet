@@ -24,6 +24,7 @@ pub fn Held.is_edited(self) -> Bool {
   @original != @contents and @master != @contents
 }
 
+// Whether the master has been revised since this copy was loaded, or may have been.
 pub fn Held.is_outdated(self) -> Bool {
   // A job never runs on a copy that's neither the master nor an operator's edit of that master.
   claim if @master is some(master) and not result { @contents == master or @original == master }

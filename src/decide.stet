@@ -199,7 +199,7 @@ fn decided(take known: Ledger, chosen: Edit, stock: Stock, verdict: Verdict) -> 
     is_same_edit = found.setup == setup and found.contents == chosen.shown.contents
     if not is_same_edit or not found.needs_decision { continue }
     match found.place {
-      :held(file) | :aside(file) =>
+      :on_machine(file) =>
         known.on_machine.push(Decision { stem: names.stem_of_file(file), setup, contents, verdict })
       :saved(name) => if known.rescue_of(name, chosen.shown.contents) is none {
         known.rescues[name] = Rescue { setup, contents, original: none }
@@ -215,6 +215,6 @@ fn decided(take known: Ledger, chosen: Edit, stock: Stock, verdict: Verdict) -> 
 }
 
 fn loaded(found: SetupCopy) -> Loaded? {
-  :held(file) | :aside(file) = found.place else return none
+  :on_machine(file) = found.place else return none
   Loaded { stem: names.stem_of_file(file), setup: found.setup, contents: found.contents }
 }

@@ -12,8 +12,8 @@ import ./survey { Survey }
 
 const code_length = 8
 
-// A file on the machine is `aside` if an interrupted swap was unloading it.
-pub type Place = held(file: Text) | aside(file: Text) | saved(name: Text)
+// A file that an interrupted swap left outgoing is still on the machine.
+pub type Place = on_machine(file: Text) | saved(name: Text)
 
 pub data SetupCopy {
   setup: Text,
@@ -49,19 +49,19 @@ pub fn on_machine(folder: io.Folder, found: Survey) -> List<SetupCopy> {
   var copies = found.held.map((stem, held) => SetupCopy {
     setup: found.setup_of(stem),
     contents: held.contents,
-    place: :held(held.file),
+    place: :on_machine(held.file),
     original: held.original.map(master => Digest.of(master)),
     needs_decision: held.original != held.contents and held.verdict is none,
   })
 
-  for file in found.half_unloaded {
+  for file in found.outgoing {
     stem = names.stem_of_file(file)
     setup = found.setup_of(stem)
     (contents, original) = (folder.read(file), records.read_original(found.machine.name, stem))
     copies.push(SetupCopy {
       setup,
       contents,
-      place: :aside(file),
+      place: :on_machine(file),
       original: original.map(master => Digest.of(master)),
       needs_decision: original != contents
         and ledger.read(found.machine.name).verdict_on(stem, setup, contents) is none,

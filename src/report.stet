@@ -43,7 +43,7 @@ pub fn preview(found: Survey, plans: [ShiftPlan], library: Library) -> Text {
 }
 
 fn state(found: Survey) -> Text {
-  leftovers = found.half_loaded + found.half_unloaded
+  leftovers = found.incoming + found.outgoing
   (machine, used) = (found.machine, found.held.size + found.foreign.size + leftovers.size)
   var text = line(0, "{machine.name}: {used} of {machine.slots.with_noun("slot", "slots")} in use")
   for file in found.foreign {
@@ -214,7 +214,7 @@ pub fn waiting(edits: [Edit]) -> Text {
 fn entry(waiting: Edit) -> Text {
   shown = waiting.shown
   place = match shown.place {
-    :held(file) | :aside(file) => "on the machine as {file}"
+    :on_machine(file) => "on the machine as {file}"
     :saved(name) => "saved as {review.shown_path(waiting.machine, name)}"
   }
 

@@ -59,9 +59,9 @@ pub data Survey {
   names: Names,
   recorded: Set<Text>,            // the stems that an earlier swap has made final
   held: Map<Text, Held> = Map(),  // by stem
-  half_loaded: List<Text> = [],   // temporary files that an interrupted run has left
-  half_unloaded: List<Text> = [],
-  foreign: List<Text> = [],  // whatever else is there, which we never touch
+  incoming: List<Text> = [],      // each NAME.~IN that an interrupted swap has left
+  outgoing: List<Text> = [],      // and each NAME.~RM
+  foreign: List<Text> = [],       // whatever else is there, which we never touch
 }
 
 // The number of slots that setups may take.
@@ -74,7 +74,7 @@ pub fn Survey.setup_of(self, stem: Text) -> Text {
 pub fn Survey.file_of(self, stem: Text) -> Text { names.file_name(stem, @setup_of(stem)) }
 
 pub spec fn Survey.file_count(self) -> Int {
-  @held.size + @half_loaded.size + @half_unloaded.size + @foreign.size
+  @held.size + @incoming.size + @outgoing.size + @foreign.size
 }
 
 // Whether each file that a swap may touch has a name that was given to a setup.
@@ -83,11 +83,11 @@ pub spec fn Survey.takes_only_ours(self) -> Bool {
     @names.setups.get(stem) is some(setup)
       and held.file.equals_no_case_ascii(names.file_name(stem, setup))
   })
-    and (every file in @half_loaded {
+    and (every file in @incoming {
       @names.setups.has(names.stem_of_file(file))
         and file.equals_no_case_ascii(names.incoming(names.stem_of_file(file)))
     })
-    and every file in @half_unloaded {
+    and every file in @outgoing {
       @names.setups.has(names.stem_of_file(file))
         and file.equals_no_case_ascii(names.outgoing(names.stem_of_file(file)))
     }
@@ -222,9 +222,9 @@ pub fn survey(
     }
 
     if file.equals_no_case_ascii(names.incoming(stem)) {
-      found.half_loaded.push(file)
+      found.incoming.push(file)
     } else if file.equals_no_case_ascii(names.outgoing(stem)) {
-      found.half_unloaded.push(file)
+      found.outgoing.push(file)
     } else if file.equals_no_case_ascii(names.file_name(stem, setup)) {
       refuse_twins(files, names.file_name(stem, setup))
       contents = folder.read(file)

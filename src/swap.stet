@@ -1,7 +1,7 @@
 // Carries out a batch on a machine. This is the only code that changes a machine's folder.
 //
-// A file is only ever under its real name when it's whole. On its way in or out it has a temporary
-// name in the same slot, and the next run clears any that a crash leaves.
+// A file is only ever under its real name when it's whole. While it's incoming or outgoing it has a
+// temporary name in the same slot, and the next run clears any that a crash leaves.
 import io
 import ./ledger { Loaded }
 import ./names
@@ -61,12 +61,12 @@ pub fn carry_out(
     review.save,
   ]
 
-  // What's removed is a draft of ours, or a setup that was moved aside and is backed up.
+  // What's removed is an incoming file of ours, or an outgoing one that's backed up.
   claim before io.Folder.remove(_, file, _) {
-    found.half_loaded.has(file)
-      or (last io.Folder.stage(at: draft) returned _ and draft == file)
+    found.incoming.has(file)
+      or (last io.Folder.stage(at: incoming) returned _ and incoming == file)
       or (is_backed_up(found.machine.name, file)
-        and (found.half_unloaded.has(file)
+        and (found.outgoing.has(file)
           or any stem in batch.unloads { file == names.outgoing(stem) }))
   }
 
@@ -84,13 +84,13 @@ pub fn carry_out(
       and after io.Folder.rename returned _ { io.Folder.exists called }
   }
 
-  // It's a setup that the batch unloads, or a draft that was written in full.
+  // It's a setup that the batch unloads, or an incoming file that was written in full.
   claim before io.Folder.rename(_, from, to) {
     (any stem in batch.unloads {
       found.held.get(stem) is some(held) and from == held.file and to == names.outgoing(stem)
     })
-      or (last io.Folder.stage(path: file, at: draft, durable: is_synced) returned _
-        and from == draft
+      or (last io.Folder.stage(path: file, at: incoming, durable: is_synced) returned _
+        and from == incoming
         and to == file
         and is_synced)
   }
@@ -102,22 +102,22 @@ pub fn carry_out(
       and after io.Folder.stage returned _ { io.Folder.list_names called }
   }
 
-  // It's the master of a setup that the batch loads, under its draft's name.
-  claim before io.Folder.stage(_, file, contents, draft) {
+  // It's the master of a setup that the batch loads, under its incoming name.
+  claim before io.Folder.stage(_, file, contents, incoming) {
     any stem in batch.loads {
-      draft == names.incoming(stem)
+      incoming == names.incoming(stem)
         and is_file_of(found, stem, file)
         and master_of(found, library, stem) == contents
     }
   }
 
   // The next run will know the file, and what it held.
-  claim before io.Folder.stage(_, _, contents, draft) {
+  claim before io.Folder.stage(_, _, contents, incoming) {
     (any records.save_names(name, setups) returned _ {
       name == found.machine.name and identical(setups, found.names.setups)
     })
       and last records.save_original(_, stem, original) returned _
-      and draft == names.incoming(stem)
+      and incoming == names.incoming(stem)
       and original == contents
   }
 
@@ -142,8 +142,8 @@ pub fn carry_out(
   records.save_names(machine.name, found.names.setups)
   records.mark_unfinished(machine.name)
   folder.sync()  // A run that was killed may have left changes that a power cut would undo.
-  for file in found.half_loaded { folder.remove(file) }
-  for file in found.half_unloaded { discard(folder, found, shift, file, edit events) }
+  for file in found.incoming { folder.remove(file) }
+  for file in found.outgoing { discard(folder, found, shift, file, edit events) }
 
   for stem, held in found.held {
     if held.master == held.contents and held.original != held.contents {
@@ -152,7 +152,7 @@ pub fn carry_out(
   }
 
   for stem in batch.unloads.keys().sorted() {
-    move_aside(folder, found.held[stem].file, names.outgoing(stem))
+    make_outgoing(folder, found.held[stem].file, names.outgoing(stem))
     discard(folder, found, shift, names.outgoing(stem), edit events)
   }
 
@@ -194,17 +194,17 @@ fn forget_old_decisions(found: Survey, batch: Batch, library: Library) {
   if known.on_machine != before { ledger.save(found.machine.name, known) }
 }
 
-// Moving a setup aside before it's read means that no last-moment edit can be removed unseen.
-fn move_aside(folder: io.Folder, file: Str, aside: Str) {
+// Renaming a setup before it's read means that no last-moment edit can be removed unseen.
+fn make_outgoing(folder: io.Folder, file: Str, outgoing: Str) {
   refuse_if_open(folder, file)
-  if folder.exists(aside) {
-    fail Disturbed { message: "another program has just saved {aside}" }
+  if folder.exists(outgoing) {
+    fail Disturbed { message: "another program has just saved {outgoing}" }
   }
 
-  folder.rename(file, aside)
+  folder.rename(file, outgoing)
 }
 
-// Removes a setup that has been moved aside.
+// Removes an outgoing file, once any edit in it is saved for review.
 fn discard(folder: io.Folder, found: Survey, shift: Shift, file: Str, edit events: List<Event>) {
   // What's removed is exactly what we loaded, or else has been saved for review.
   claim before io.Folder.remove(_, removed, _) {

@@ -33,7 +33,7 @@ fn swap_lid_for_tub(folder: io.Folder, found: Survey) {
   carry_out(folder, found, morning, batch, masters(), edit events)
 }
 
-test "a setup isn't moved aside onto a file that has arrived since the survey" {
+test "a setup isn't renamed onto a file that has arrived since the survey" {
   (folder, found) = surveyed()
   folder.save("LID.~RM", "an edit")
   expect swap_lid_for_tub(folder, found) fails Disturbed {
@@ -53,7 +53,7 @@ test "nothing is loaded once another file has taken the slot" {
   expect folder.list_names() == ["MINE.SET"]
 }
 
-test "a load doesn't replace a file that has taken its name, and leaves no draft" {
+test "a load doesn't replace a file that has taken its name, and leaves no incoming file" {
   (folder, found) = surveyed()
   folder.save("TUB.SET", "mine")
   roomy = Survey { ..found, machine: Machine { ..found.machine, slots: 2 } }

@@ -49,7 +49,7 @@ test "accepting a saved edit reloads its machine, whose own copy isn't taken for
   })
 }
 
-test "an edit that an interrupted swap moved aside gets the warning once another is accepted"
+test "an edit that an interrupted swap left outgoing gets the warning once another is accepted"
     with scenarios {
   with_tuned_lid(() => {
     write_file("machines/p1/LID.~RM", "melt = 211\n")

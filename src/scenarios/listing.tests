@@ -54,7 +54,7 @@ test "a copy that matches its master, or what was loaded, doesn't wait" with sce
   })
 }
 
-test "an edit that an interrupted swap moved aside is listed, once" with scenarios {
+test "an edit that an interrupted swap left outgoing is listed, once" with scenarios {
   with_tuned_lid(() => {
     write_file("machines/p1/LID.~RM", tuned)
     expect listing() == tuned_at("on the machine as LID.SET") + tuned_changes

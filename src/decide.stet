@@ -13,7 +13,7 @@ fn library_path() -> Path { "library" }
 fn history_path() -> Path { "history" }
 
 // Makes an edit the master, and returns where the old one is kept.
-pub fn accept(chosen: Edit, stock: Stock, may_overwrite: Bool) -> Text {
+pub fn accept(waiting: Edit, stock: Stock, may_overwrite: Bool) -> Text {
   // These are its only ways to change a file, and it opens no machine's folder.
   claim never uses files except [
     files.read,
@@ -28,15 +28,15 @@ pub fn accept(chosen: Edit, stock: Stock, may_overwrite: Bool) -> Text {
   ]
 
   claim before io.Folder.open_to_edit(path) { path == library_path() or path == history_path() }
-  claim before io.Folder.remove(_, file, _) { file == draft_of(chosen.shown.setup) }
+  claim before io.Folder.remove(_, file, _) { file == draft_of(waiting.shown.setup) }
 
   // A master is only replaced by this edit's bytes, once they have been written in full.
   claim before io.Folder.stage(_, _, contents, draft) {
-    contents == chosen.shown.contents and draft == draft_of(chosen.shown.setup)
+    contents == waiting.shown.contents and draft == draft_of(waiting.shown.setup)
   }
 
   claim before io.Folder.rename(_, from, to) {
-    to == chosen.shown.setup
+    to == waiting.shown.setup
       and last io.Folder.stage(at: draft, durable: is_synced) returned _
       and draft == from
       and is_synced
@@ -54,7 +54,7 @@ pub fn accept(chosen: Edit, stock: Stock, may_overwrite: Bool) -> Text {
   // The records never call an edit accepted that the library didn't get.
   claim before ledger.save { io.Folder.rename returned _ }
   claim before records.save_original(name, _, contents) {
-    io.Folder.rename returned _ and name == chosen.machine and contents == chosen.shown.contents
+    io.Folder.rename returned _ and name == waiting.machine and contents == waiting.shown.contents
   }
 
   claim if succeeds { io.Folder.rename returned _ and ledger.save returned _ }
@@ -62,17 +62,17 @@ pub fn accept(chosen: Edit, stock: Stock, may_overwrite: Bool) -> Text {
   // It's refused just when there's no master, or it could undo a revision without consent. Nothing
   // is written then.
   spec is_allowed =
-    chosen.master is some(today) and (may_overwrite or chosen.shown.original == Digest.of(today))
+    waiting.master is some(today) and (may_overwrite or waiting.shown.original == Digest.of(today))
   claim (fails BadInput(_)) == not is_allowed
   claim before keep_in_history { is_allowed }
   claim before io.Folder.open_to_edit { is_allowed }
 
-  (machine, setup, contents) = (chosen.machine, chosen.shown.setup, chosen.shown.contents)
-  master = chosen.master
-    else fail BadInput { message: "{chosen.code()}: the master of {setup} can't be read" }
-  if not chosen.is_from_master() and not may_overwrite {
+  (machine, setup, contents) = (waiting.machine, waiting.shown.setup, waiting.shown.contents)
+  master = waiting.master
+    else fail BadInput { message: "{waiting.code()}: the master of {setup} can't be read" }
+  if not waiting.is_from_master() and not may_overwrite {
     fail BadInput {
-      message: "{chosen.code()} was made from an older or unknown master, and could undo a "
+      message: "{waiting.code()} was made from an older or unknown master, and could undo a "
         + "revision of {setup}. To accept it anyway, use --overwrite",
     }
   }
@@ -83,11 +83,11 @@ pub fn accept(chosen: Edit, stock: Stock, may_overwrite: Bool) -> Text {
 
   // The records come last, or a failure could hide an edit that the library never got.
   {
-    for stem in stems_with_only(chosen.shown, stock.copies.filter_map(loaded)) {
+    for stem in stems_with_only(waiting.shown, stock.copies.filter_map(loaded)) {
       records.save_original(machine, stem, contents)
     }
 
-    ledger.save(machine, decided(known, chosen, stock, :accepted))
+    ledger.save(machine, decided(known, waiting, stock, :accepted))
   } catch failure {
     fail Unrecorded { failure }
   }
@@ -167,10 +167,10 @@ fn stems_with_only(accepted: SetupCopy, copies: [Loaded]) -> Set<Text> {
   Set.of(same.map(now => now.stem)).difference(Set.of(other.map(now => now.stem)))
 }
 
-pub fn reject(chosen: Edit, stock: Stock) {
+pub fn reject(waiting: Edit, stock: Stock) {
   claim never uses files except [files.read, ledger.save]
 
-  ledger.save(chosen.machine, decided(ledger.read(chosen.machine), chosen, stock, :rejected))
+  ledger.save(waiting.machine, decided(ledger.read(waiting.machine), waiting, stock, :rejected))
 }
 
 // A run that was killed may have left a decision on this setup that a power cut would undo. This is
@@ -184,8 +184,8 @@ pub fn sync_earlier(machine: Str, setup: Str) {
 }
 
 // The ledger, once a verdict covers each copy of this edit.
-fn decided(take known: Ledger, chosen: Edit, stock: Stock, verdict: Verdict) -> Ledger {
-  (setup, contents) = (chosen.shown.setup, Digest.of(chosen.shown.contents))
+fn decided(take known: Ledger, waiting: Edit, stock: Stock, verdict: Verdict) -> Ledger {
+  (setup, contents) = (waiting.shown.setup, Digest.of(waiting.shown.contents))
   known.keep_decisions_for(stock.copies.filter_map(loaded))
 
   // What couldn't be read may have a copy too.
@@ -195,13 +195,13 @@ fn decided(take known: Ledger, chosen: Edit, stock: Stock, verdict: Verdict) -> 
 
   if not stock.is_review_read { known.unread.push(Unread { setup, contents }) }
 
-  for found in stock.copies {
-    is_same_edit = found.setup == setup and found.contents == chosen.shown.contents
-    if not is_same_edit or not found.needs_decision { continue }
-    match found.place {
+  for setup_copy in stock.copies {
+    is_same_edit = setup_copy.setup == setup and setup_copy.contents == waiting.shown.contents
+    if not is_same_edit or not setup_copy.needs_decision { continue }
+    match setup_copy.place {
       :on_machine(file) =>
         known.on_machine.push(Decision { stem: names.stem_of_file(file), setup, contents, verdict })
-      :saved(name) => if known.rescue_of(name, chosen.shown.contents) is none {
+      :saved(name) => if known.rescue_of(name, waiting.shown.contents) is none {
         known.rescues[name] = Rescue { setup, contents, original: none }
       }
     }
@@ -214,7 +214,7 @@ fn decided(take known: Ledger, chosen: Edit, stock: Stock, verdict: Verdict) -> 
   known
 }
 
-fn loaded(found: SetupCopy) -> Loaded? {
-  :on_machine(file) = found.place else return none
-  Loaded { stem: names.stem_of_file(file), setup: found.setup, contents: found.contents }
+fn loaded(setup_copy: SetupCopy) -> Loaded? {
+  :on_machine(file) = setup_copy.place else return none
+  Loaded { stem: names.stem_of_file(file), setup: setup_copy.setup, contents: setup_copy.contents }
 }

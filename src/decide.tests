@@ -14,8 +14,8 @@ fn accept_own_edit() -> u8 {
   }
 
   {
-    chosen = Edit { machine, shown, master: plant.read_library([setup]).masters.get(setup) }
-    _ = accept(chosen, Stock { copies: [], is_machine_read: true, is_review_read: true }, true)
+    waiting = Edit { machine, shown, master: plant.read_library([setup]).masters.get(setup) }
+    _ = accept(waiting, Stock { copies: [], is_machine_read: true, is_review_read: true }, true)
   } catch _ {
     return 3
   }

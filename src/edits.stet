@@ -84,14 +84,14 @@ pub fn saved(machine: Text, edit faults: List<Fault>) -> List<SetupCopy> {
 }
 
 // A machine's waiting edits, by setup. Each is shown at the first of `copies` that waits.
-pub fn waiting(machine: Text, copies: [SetupCopy], library: Library) -> List<Edit> {
+pub fn list_waiting(machine: Text, copies: [SetupCopy], library: Library) -> List<Edit> {
   // A copy's edit is listed until that copy is decided, matches its master or is emptied.
-  claim every found in copies {
-    if found.needs_decision
-        and not found.contents.is_empty()
-        and library.masters.get(found.setup) != found.contents {
+  claim every candidate in copies {
+    if candidate.needs_decision
+        and not candidate.contents.is_empty()
+        and library.masters.get(candidate.setup) != candidate.contents {
       any listed in result {
-        listed.shown.setup == found.setup and listed.shown.contents == found.contents
+        listed.shown.setup == candidate.setup and listed.shown.contents == candidate.contents
       }
     }
   }
@@ -107,11 +107,11 @@ pub fn waiting(machine: Text, copies: [SetupCopy], library: Library) -> List<Edi
 
   var edits = Map<(Text, List<u8>), Edit>()
   for at, shown in copies {
-    invariant every found in copies[..at] {
-      if found.needs_decision
-          and not found.contents.is_empty()
-          and library.masters.get(found.setup) != found.contents {
-        edits.has((found.setup, found.contents))
+    invariant every candidate in copies[..at] {
+      if candidate.needs_decision
+          and not candidate.contents.is_empty()
+          and library.masters.get(candidate.setup) != candidate.contents {
+        edits.has((candidate.setup, candidate.contents))
       }
     }
 
@@ -133,5 +133,5 @@ pub fn waiting(machine: Text, copies: [SetupCopy], library: Library) -> List<Edi
     if not edits.has(key) { edits[key] = Edit { machine, shown, master } }
   }
 
-  edits.values().sorted_by(found => found.shown.setup)
+  edits.values().sorted_by(listed => listed.shown.setup)
 }

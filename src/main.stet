@@ -115,7 +115,7 @@ fn output_of(take sections: List<Text>, take faults: List<Fault>) -> Output {
   Output { code: status.code, sections, faults }
 }
 
-fn chosen_machines(whole: Plant, only: Text?) -> List<Machine> {
+fn selected_machines(whole: Plant, only: Text?) -> List<Machine> {
   name = only else return whole.machines
   [
     whole.machines.first_where(machine => machine.name == name)
@@ -127,18 +127,18 @@ fn chosen_machines(whole: Plant, only: Text?) -> List<Machine> {
 // reported first.
 fn take_turn(shared: Bool, only: Text? = none) -> io.Lock {
   plant.lock(shared) catch e {
-    _ = chosen_machines(plant.load(), only)
+    _ = selected_machines(plant.load(), only)
     fail e
   }
 }
 
-fn chosen_jobs(whole: Plant, options: Options) -> List<Job> {
+fn selected_jobs(whole: Plant, options: Options) -> List<Job> {
   whole.jobs.filter(job => options.machine is none or options.machine == job.machine)
 }
 
-// Returns none if the chosen machines have no shift to come.
+// Returns none if the selected machines have no shift to come.
 fn first_shift(whole: Plant, options: Options) -> Shift? {
-  start = options.shift else return schedule.next_shift(chosen_jobs(whole, options), plant.now())
+  start = options.shift else return schedule.next_shift(selected_jobs(whole, options), plant.now())
   shift = Shift.parse(start)
     else fail BadInput { message: "--shift takes a shift's start, such as \"2027-01-08 06:00\"" }
   if not whole.jobs.any(job => job.shift == shift) {
@@ -219,7 +219,7 @@ fn preview(options: Options, has_swaps: Bool) -> Output {
 
   _turn = take_turn(shared: true, only: options.machine)
   whole = plant.load()
-  machines = chosen_machines(whole, options.machine)
+  machines = selected_machines(whole, options.machine)
   first = first_shift(whole, options)
   each_machine(machines, whole.jobs, (machine, own, library, edit text) => {
     coming = jobs_from(first, own)
@@ -252,7 +252,7 @@ fn shift_to_apply(whole: Plant, options: Options) -> Shift {
   // Whoever applies a batch over an hour early may really be late for a shift that has started,
   // whether or not the schedule still lists it.
   if options.shift is none and plant.time_until(shift) > 1h {
-    running = schedule.shift_before(chosen_jobs(whole, options), shift)
+    running = schedule.shift_before(selected_jobs(whole, options), shift)
         .map(earlier => ", and {earlier.label()} may still be running")
       else ""
     fail BadInput {
@@ -265,7 +265,7 @@ fn shift_to_apply(whole: Plant, options: Options) -> Shift {
 }
 
 fn apply(options: Options) -> Output {
-  // A machine is loaded for the chosen shift, looking ahead at all its own jobs and no others.
+  // A machine is loaded for the shift to apply, looking ahead at all its own jobs and no others.
   claim before load_machine(machine, _, jobs) {
     last plant.load returned whole
       and last shift_to_apply returned shift
@@ -295,7 +295,7 @@ fn apply(options: Options) -> Output {
 
   _turn = take_turn(shared: false, only: options.machine)
   whole = plant.load()
-  machines = chosen_machines(whole, options.machine)
+  machines = selected_machines(whole, options.machine)
   shift = shift_to_apply(whole, options)
   each_machine(machines, whole.jobs, (machine, own, library, edit text) => {
     coming = jobs_from(shift, own)
@@ -418,10 +418,10 @@ data Findings {
 }
 
 // Edits may be waiting behind these, so nobody is told that none are.
-fn Findings.broken_links(self) -> List<Fault> { @faults.filter(found => found.is_broken_link) }
+fn Findings.broken_links(self) -> List<Fault> { @faults.filter(each => each.is_broken_link) }
 
 fn find_edits(whole: Plant, only: Text?) -> Findings {
-  machines = chosen_machines(whole, only)
+  machines = selected_machines(whole, only)
 
   // No jobs are passed, since only a file with a recorded name can be an edit.
   var seen = Map<Text, List<SetupCopy>>()
@@ -443,15 +443,15 @@ fn find_edits(whole: Plant, only: Text?) -> Findings {
   for machine in owners {
     var faults = List<Fault>()
     copies = (seen.get(machine) else []) + edits.saved(machine, edit faults)
-    library = plant.read_library(copies.map(found => found.setup))
-    findings.edits.append(edits.waiting(machine, copies, library))
+    library = plant.read_library(copies.map(setup_copy => setup_copy.setup))
+    findings.edits.append(edits.list_waiting(machine, copies, library))
     findings.stocks[machine] = Stock {
       copies,
       is_machine_read: seen.has(machine),
       is_review_read: faults.is_empty(),
     }
 
-    for found in faults { findings.faults.push_unique(found) }
+    for each in faults { findings.faults.push_unique(each) }
   }
 
   findings
@@ -467,7 +467,7 @@ fn list_edits(scope: Scope) -> Output {
     return output_of([], findings.faults)
   }
 
-  output_of([report.waiting(findings.edits)], findings.faults)
+  output_of([report.review_list(findings.edits)], findings.faults)
 }
 
 // A fault may be why an edit isn't found.
@@ -478,7 +478,7 @@ fn Findings.edit_with(self, code: Text) -> Edit {
   match @edits.filter(waiting => waiting.code() == code) {
     [only] => only
     [] => {
-      faults = @faults.map(found => " ({found.message()})").join("")
+      faults = @faults.map(each => " ({each.message()})").join("")
       fail BadInput { message: "{code}: nothing waits under that code{faults}" }
     }
     else => fail BadInput { message: "{code}: more than one edit waits under that code" }
@@ -493,7 +493,7 @@ fn decide_on(code: Text, verdict: Verdict, may_overwrite: Bool = false) -> Outpu
   whole = plant.load()
   findings = find_edits(whole, none)
   broken = findings.broken_links()
-  chosen = findings.edit_with(code) catch e {
+  waiting = findings.edit_with(code) catch e {
     if not broken.is_empty() { return output_of([], broken) }
 
     // Whoever is told that nothing waits will take an interrupted decision as made.
@@ -507,15 +507,15 @@ fn decide_on(code: Text, verdict: Verdict, may_overwrite: Bool = false) -> Outpu
   }
 
   // Another machine's broken link is reported, but doesn't hold up this one.
-  if broken.any(link => link.machine == chosen.machine) { return output_of([], broken) }
+  if broken.any(link => link.machine == waiting.machine) { return output_of([], broken) }
 
-  stock = findings.stocks[chosen.machine]
+  stock = findings.stocks[waiting.machine]
   said = {
     match verdict {
-      :accepted => report.accepted(chosen, decide.accept(chosen, stock, may_overwrite))
+      :accepted => report.accepted(waiting, decide.accept(waiting, stock, may_overwrite))
       :rejected => {
-        decide.reject(chosen, stock)
-        report.rejected(chosen)
+        decide.reject(waiting, stock)
+        report.rejected(waiting)
       }
     }
   } catch e {
@@ -543,13 +543,13 @@ fn run(command: Command) -> Output {
   claim never uses Log except [io.lock, io.Folder.lock]
 
   // Only the edit with the code that was given is decided, and only as the command says.
-  claim before decide.accept(chosen, _, may_overwrite) {
+  claim before decide.accept(waiting, _, may_overwrite) {
     command is :accept(code, consent)
-      and chosen.code() == code
+      and waiting.code() == code
       and may_overwrite == consent.overwrite
   }
 
-  claim before decide.reject(chosen) { command is :reject(code) and chosen.code() == code }
+  claim before decide.reject(waiting) { command is :reject(code) and waiting.code() == code }
 
   match command {
     :plan(options) => preview(options, has_swaps: true)
@@ -568,7 +568,7 @@ fn complain(status: Status, message: Str) -> u8 {
 pub fn main() -> u8 {
   command = cli.read<Command>("recipes") catch e { return cli.report(e) }
   output = run(command) catch e { return complain(:bad_input, e.message) }
-  for found in output.faults { _ = complain(:fault, found.message()) }
+  for each in output.faults { _ = complain(:fault, each.message()) }
   io.write_stdout(output.sections.join("\n")) catch e {
     return complain(:fault, "the report was lost: {e.unquoted()}")
   }

@@ -89,15 +89,15 @@ test "a plan serves every shift with the fewest loads possible" (
 
   batches = plan(memory, room, shifts.map(bits => from_bits(bits)))
 
-  var folder = from_bits(held), stale = from_bits(held & to_reload)
+  var folder = from_bits(held), not_reloaded = from_bits(held & to_reload)
   for at, batch in batches {
     for name in batch.unloads {
       expect folder.swap_remove(name)
-      stale.swap_remove(name)
+      not_reloaded.swap_remove(name)
     }
 
     for name in batch.loads { expect folder.add(name) and folder.size <= room }
-    expect folder.has_all(from_bits(shifts[at])) and not stale.has_any(from_bits(shifts[at]))
+    expect folder.has_all(from_bits(shifts[at])) and not not_reloaded.has_any(from_bits(shifts[at]))
   }
 
   expect batches.sum(batch => batch.loads.size) == fewest_loads(held & ~to_reload, room, shifts)

@@ -207,7 +207,7 @@ fn is_shown_as(names: Names, shown: Set<Text>, setup: Text, stem: Text) -> Bool 
 }
 
 // What `review` prints.
-pub fn waiting(edits: [Edit]) -> Text {
+pub fn review_list(edits: [Edit]) -> Text {
   if edits.is_empty() { line(0, "No edits are waiting.") } else { edits.map(entry).join("") }
 }
 
@@ -225,11 +225,13 @@ fn entry(waiting: Edit) -> Text {
   text
 }
 
-pub fn accepted(chosen: Edit, kept_as: Str) -> Text {
+pub fn accepted(waiting: Edit, kept_as: Str) -> Text {
   line(
     0,
-    "Accepted {chosen.code()} from {chosen.machine}. The old {chosen.shown.setup} is {kept_as}",
+    "Accepted {waiting.code()} from {waiting.machine}. The old {waiting.shown.setup} is {kept_as}",
   )
 }
 
-pub fn rejected(chosen: Edit) -> Text { line(0, "Rejected {chosen.code()} from {chosen.machine}.") }
+pub fn rejected(waiting: Edit) -> Text {
+  line(0, "Rejected {waiting.code()} from {waiting.machine}.")
+}

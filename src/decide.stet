@@ -1,7 +1,7 @@
 // Carries out an engineer's decision on an edit. This is the only code that changes the library.
 import io
 import ./edits { Edit, SetupCopy, Stock }
-import ./ledger { Decision, Digest, Ledger, Loaded, Rescue, Unread, Verdict }
+import ./ledger { Decision, Digest, Ledger, Rescue, Sighting, Unread, Verdict }
 import ./names
 import ./plant { BadInput }
 import ./records
@@ -83,7 +83,7 @@ pub fn accept(waiting: Edit, stock: Stock, may_overwrite: Bool) -> Text {
 
   // The records come last, or a failure could hide an edit that the library never got.
   {
-    for stem in stems_with_only(waiting.shown, stock.copies.filter_map(loaded)) {
+    for stem in stems_with_only(waiting.shown, stock.sightings()) {
       records.save_original(machine, stem, contents)
     }
 
@@ -159,10 +159,10 @@ fn keep_in_history(setup: Str, master: [u8]) -> Text {
 
 // The stems that hold this edit and nothing else. After an interrupted swap a stem can have a
 // second file, which still needs the record of what it was loaded from.
-fn stems_with_only(accepted: SetupCopy, copies: [Loaded]) -> Set<Text> {
+fn stems_with_only(accepted: SetupCopy, seen: [Sighting]) -> Set<Text> {
   (same, other) = (
-    copies.filter(now => now.setup == accepted.setup and now.contents == accepted.contents),
-    copies.filter(now => now.contents != accepted.contents),
+    seen.filter(now => now.setup == accepted.setup and now.contents == accepted.contents),
+    seen.filter(now => now.contents != accepted.contents),
   )
   Set.of(same.map(now => now.stem)).difference(Set.of(other.map(now => now.stem)))
 }
@@ -186,7 +186,7 @@ pub fn sync_earlier(machine: Str, setup: Str) {
 // The ledger, once a verdict covers each copy of this edit.
 fn decided(take known: Ledger, waiting: Edit, stock: Stock, verdict: Verdict) -> Ledger {
   (setup, contents) = (waiting.shown.setup, Digest.of(waiting.shown.contents))
-  known.keep_decisions_for(stock.copies.filter_map(loaded))
+  known.keep_decisions_for(stock.sightings())
 
   // What couldn't be read may have a copy too.
   if not stock.is_machine_read {
@@ -212,9 +212,4 @@ fn decided(take known: Ledger, waiting: Edit, stock: Stock, verdict: Verdict) ->
   }
 
   known
-}
-
-fn loaded(setup_copy: SetupCopy) -> Loaded? {
-  :on_machine(file) = setup_copy.place else return none
-  Loaded { stem: names.stem_of_file(file), setup: setup_copy.setup, contents: setup_copy.contents }
 }

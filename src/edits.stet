@@ -3,7 +3,7 @@ import codec
 import io
 import sha256
 import ./fault { Fault }
-import ./ledger { Digest, Ledger }
+import ./ledger { Digest, Ledger, Sighting }
 import ./names
 import ./plant { Library }
 import ./records
@@ -15,6 +15,8 @@ const code_length = 8
 // A file that an interrupted swap left outgoing is still on the machine.
 pub type Place = on_machine(file: Text) | saved(name: Text)
 
+// A copy of a setup as a review sees it, on a machine or in review/. A plan goes by `survey.Held`,
+// which has the whole of the original, where only its digest is kept for a saved copy.
 pub data SetupCopy {
   setup: Text,
   contents: List<u8>,
@@ -25,6 +27,17 @@ pub data SetupCopy {
 
 // The copies that were found for one machine, whether or not they wait. Its own come first.
 pub data Stock { copies: List<SetupCopy>, is_machine_read: Bool, is_review_read: Bool }
+
+pub fn Stock.sightings(self) -> List<Sighting> {
+  @copies.filter_map(setup_copy => {
+    :on_machine(file) = setup_copy.place else return none
+    Sighting {
+      stem: names.stem_of_file(file),
+      setup: setup_copy.setup,
+      contents: setup_copy.contents,
+    }
+  })
+}
 
 pub data Edit {
   machine: Text,
@@ -71,16 +84,22 @@ pub fn on_machine(folder: io.Folder, found: Survey) -> List<SetupCopy> {
   copies
 }
 
-// The copies that were saved for review, by name.
+// The copies that were saved for review, by name. One that can't be read adds to `faults`, and
+// hides no other.
 pub fn saved(machine: Text, edit faults: List<Fault>) -> List<SetupCopy> {
   known = fault.attempt(machine, edit faults, () => ledger.read(machine)) else Ledger {}
-  review.read_all(machine, known, edit faults).map(file => SetupCopy {
-    setup: file.setup,
-    contents: file.contents,
-    place: :saved(file.name),
-    original: known.rescue_of(file.name, file.contents)?.original,
-    needs_decision: not known.is_decided(file.name, file.setup, file.contents),
-  })
+  var copies = List<SetupCopy>()
+  for name in fault.attempt(machine, edit faults, () => review.list_names(machine)) else [] {
+    _ = fault.attempt(machine, edit faults, () => {
+      setup = review.setup_of(machine, name, known) else return
+      contents = review.contents_of(machine, name)
+      original = known.rescue_of(name, contents)?.original
+      needs_decision = not known.is_decided(name, setup, contents)
+      copies.push(SetupCopy { setup, contents, place: :saved(name), original, needs_decision })
+    })
+  }
+
+  copies
 }
 
 // A machine's waiting edits, by setup. Each is shown at the first of `copies` that waits.

@@ -23,8 +23,9 @@ fn Decision.is_about(self, stem: Text, setup: Text) -> Bool {
   @setup == setup and (@stem is none or @stem == stem)
 }
 
-// What the machine has under a stem.
-pub data Loaded { stem: Text, setup: Text, contents: List<u8> }
+// What a swap or a decision has seen under a stem, or is about to load there. It's what ends an
+// earlier decision.
+pub data Sighting { stem: Text, setup: Text, contents: List<u8> }
 
 // An edit that was decided while some saved copies couldn't be read. It covers those that have no
 // entry, which are older than the ledger.
@@ -45,13 +46,13 @@ pub fn Ledger.verdict_on(self, stem: Text, setup: Text, contents: [u8]) -> Verdi
   )?.verdict
 }
 
-// Drops each decision whose copy has given way to one of these, so that the same edit is a new one
+// Drops each decision whose copy is seen to have other bytes, so that the same edit is a new one
 // if it's made again. One whose setup is just missing or empty is kept, in case it comes back.
-pub fn Ledger.keep_decisions_for(edit self, copies: [Loaded]) {
+pub fn Ledger.keep_decisions_for(edit self, seen: [Sighting]) {
   var kept = List<Decision>()
   for made in @on_machine {
-    if not copies.any(now => made.is_about(now.stem, now.setup)) { kept.push(made) }
-    for now in copies {
+    if not seen.any(now => made.is_about(now.stem, now.setup)) { kept.push(made) }
+    for now in seen {
       if made.is_about(now.stem, now.setup)
           and (now.contents.is_empty() or made.contents == Digest.of(now.contents)) {
         kept.push_unique(Decision { ..made, stem: now.stem })

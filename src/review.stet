@@ -2,7 +2,6 @@
 import io
 import time
 import ./changes
-import ./fault { Fault }
 import ./ledger { Digest, Ledger, Rescue }
 import ./links
 import ./names
@@ -106,32 +105,21 @@ fn holds_other(path: Path, contents: [u8]) -> Bool {
   there != contents
 }
 
-pub data Saved { name: Text, setup: Text, contents: List<u8> }
-
 // The names in review/, which include machines that the plant no longer has.
 pub fn machines() -> List<Text> { links.list_names([], "review") }
 
-// A machine's saved edits, by name. One that can't be read adds to `faults`, and hides no other.
-pub fn read_all(machine: Text, known: Ledger, edit faults: List<Fault>) -> List<Saved> {
-  (top, folder): (Path, Path) = ("review", "review/{machine}")
-  listed = fault.attempt(machine, edit faults, () => links.list_names([top], folder)) else return []
+// The names in a machine's folder there, apart from the notes.
+pub fn list_names(machine: Str) -> List<Text> {
+  links.list_names(["review"], "review/{machine}").filter(name => not name.ends_with(note_ending))
+}
 
-  var all = List<Saved>()
-  for name in listed {
-    if name.ends_with(note_ending) { continue }
-    _ = fault.attempt(machine, edit faults, () => {
-      setup = setup_of(machine, name, known) else return
-      path = path_of(machine, name)
-      contents = links.read([top, folder], path) else fail io.error(path, :missing)
-      all.push(Saved { name, setup, contents })
-    })
-  }
-
-  all
+pub fn contents_of(machine: Str, name: Str) -> List<u8> {
+  path = path_of(machine, name)
+  links.read(["review", "review/{machine}"], path) else fail io.error(path, :missing)
 }
 
 // Returns none for a file that isn't a saved edit.
-fn setup_of(machine: Str, name: Text, known: Ledger) -> Text? {
+pub fn setup_of(machine: Str, name: Text, known: Ledger) -> Text? {
   if known.rescues.get(name) is some(rescue) { return rescue.setup }
   if noted_setup(machine, name) is some(setup) { return setup }
 

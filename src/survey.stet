@@ -6,7 +6,7 @@ import ./plant { Library, Master }
 import ./records
 import ./schedule { Job, Machine }
 
-// One of the library's setups, as it is on the machine.
+// One of the library's setups, as it is on the machine, with all that a plan compares it with.
 pub data Held {
   file: Text,
   contents: List<u8>,

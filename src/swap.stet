@@ -3,7 +3,7 @@
 // A file is only ever under its real name when it's whole. While it's incoming or outgoing it has a
 // temporary name in the same slot, and the next run clears any that a crash leaves.
 import io
-import ./ledger { Loaded }
+import ./ledger { Sighting }
 import ./names
 import ./planner { Batch }
 import ./plant { Library }
@@ -177,20 +177,20 @@ fn forget_old_decisions(found: Survey, batch: Batch, library: Library) {
   var known = ledger.read(found.machine.name)
   if known.on_machine.is_empty() { return }
 
-  var copies = List<Loaded>()
+  var seen = List<Sighting>()
   for stem, held in found.held {
     // An empty copy counts even once it's unloaded, since whoever emptied it may still be saving.
     if batch.unloads.has(stem) and not held.contents.is_empty() { continue }
-    copies.push(Loaded { stem, setup: found.setup_of(stem), contents: held.contents })
+    seen.push(Sighting { stem, setup: found.setup_of(stem), contents: held.contents })
   }
 
   for stem in batch.loads {
     setup = found.setup_of(stem)
-    copies.push(Loaded { stem, setup, contents: library.masters[setup] })
+    seen.push(Sighting { stem, setup, contents: library.masters[setup] })
   }
 
   before = copy known.on_machine
-  known.keep_decisions_for(copies)
+  known.keep_decisions_for(seen)
   if known.on_machine != before { ledger.save(found.machine.name, known) }
 }
 

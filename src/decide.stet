@@ -3,13 +3,12 @@ import io
 import ./edits { Edit, SetupCopy, Stock }
 import ./ledger { Decision, Digest, Ledger, Rescue, Sighting, Unread, Verdict }
 import ./names
-import ./plant { BadInput }
+import ./plant { BadInput, library_path }
 import ./records
 
 // The edit has become the master, but the records don't say so.
 pub data Unrecorded { failure: io.Error }
 
-fn library_path() -> Path { "library" }
 fn history_path() -> Path { "history" }
 
 // Makes an edit the master, and returns where the old one is kept.
@@ -178,7 +177,7 @@ pub fn reject(waiting: Edit, stock: Stock) {
 pub fn sync_earlier(machine: Str, setup: Str) {
   claim never uses files except [files.read, io.sync, io.Folder.sync]
 
-  io.sync("records/{machine}") catch _ {}
+  io.sync(records.folder_of(machine)) catch _ {}
   (folder, name) = setup.cut_last('/')
   (io.Folder.open_to_read(library_path()).sync(if name is none { "" } else { folder })) catch _ {}
 }

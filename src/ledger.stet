@@ -74,12 +74,12 @@ pub fn Ledger.is_decided(self, name: Text, setup: Text, contents: [u8]) -> Bool 
     else @unread.any(made => made.setup == setup and made.contents == Digest.of(contents))
 }
 
-pub fn path_of(machine: Str) -> Path { "records/{machine}/edits.json" }
+pub fn path_of(machine: Str) -> Path { "{records.folder_of(machine)}/edits.json" }
 
 pub fn read(machine: Str) -> Ledger {
-  saved = links.read(records.folders_of(machine), path_of(machine)) else return Ledger {}
+  saved = links.read(records.folders_to(machine), path_of(machine)) else return Ledger {}
   json.decode_saved<Ledger>(saved) catch e {
-    fail Damaged { message: "records/{machine}/edits.json is damaged: {e}" }
+    fail Damaged { message: "{path_of(machine).display()} is damaged: {e}" }
   }
 }
 
@@ -88,7 +88,6 @@ pub fn save(machine: Str, ledger: Ledger) {
   claim before io.save(path, _, durable) { path == path_of(machine) and durable }
   claim if succeeds { io.save returned _ }
 
-  io.make_folders("records")  // This syncs it, in case an interrupted run made it.
-  io.make_folders("records/{machine}")
+  records.make_folder(machine)
   io.save(path_of(machine), "{json.pretty(json.encode(ledger))}\n")
 }

@@ -224,7 +224,7 @@ fn preview(options: Options, has_swaps: Bool) -> Output {
   each_machine(machines, whole.jobs, (machine, own, library, edit text) => {
     coming = jobs_from(first, own)
     plant.check_folder(machine, whole.machines)
-    folder = io.Folder.open_to_read(folder_of(machine))
+    folder = io.Folder.open_to_read(plant.folder_of(machine))
     found = survey.survey(folder, machine, own, library, whole.chosen_stems, options.emptied)
     var status = Status.done
     if has_swaps {
@@ -309,8 +309,6 @@ fn apply(options: Options) -> Output {
   })
 }
 
-fn folder_of(machine: Machine) -> Path { "machines/{machine.name}" }
-
 // Gets a machine ready for the first shift of `jobs`. `scheduled` has its earlier jobs too.
 fn load_machine(
   machine: Machine,
@@ -369,14 +367,14 @@ fn load_machine(
         or (last records.was_left_ready(name) returned false and name == machine.name))
   }
 
-  claim before io.Folder.open_to_edit(path) { path == folder_of(machine) }
+  claim before io.Folder.open_to_edit(path) { path == plant.folder_of(machine) }
 
   // Otherwise the shift is called impossible, and the machine is left as it was.
   claim if succeeds and result is not :done {
     result is :impossible and swap.carry_out never called
   }
 
-  folder = io.Folder.open_to_edit(folder_of(machine))
+  folder = io.Folder.open_to_edit(plant.folder_of(machine))
   found = survey.survey(folder, machine, scheduled, library, chosen_stems, is_emptied)
   plan = forecast.forecast(found, jobs, library)[0]
   text.add(report.line(0, "{machine.name}: {report.heading(plan)}"))
@@ -427,7 +425,7 @@ fn find_edits(whole: Plant, only: Text?) -> Findings {
   var seen = Map<Text, List<SetupCopy>>()
   surveyed = each_machine(machines, [], (machine, _, library, edit _text) => {
     plant.check_folder(machine, whole.machines)
-    folder = io.Folder.open_to_read(folder_of(machine))
+    folder = io.Folder.open_to_read(plant.folder_of(machine))
     seen[machine.name] = edits.on_machine(folder, survey.survey(folder, machine, [], library))
     :done
   })

@@ -41,20 +41,23 @@ pub fn lock(shared: Bool) -> io.Lock {
   io.lock("machines/", shared: shared) catch e { fail BadInput { message: e.unquoted() } }
 }
 
+pub fn folder_of(machine: Machine) -> Path { "machines/{machine.name}" }
+pub fn library_path() -> Path { "library" }
+
 pub data SharedFolder { used_by: Text }
 
 // Refuses a machine's folder that a link or a mount has made part of something else, whose files
 // would then be unloaded.
 pub fn check_folder(machine: Machine, all: [Machine]) {
-  folder: Path = "machines/{machine.name}"
-  if io.is_within(folder, "library") { fail SharedFolder { used_by: "in the library" } }
+  folder = folder_of(machine)
+  if io.is_within(folder, library_path()) { fail SharedFolder { used_by: "in the library" } }
 
   own = io.stat(folder) else fail io.error(folder, :missing)
   for other in all {
     if other.name == machine.name { continue }
 
     // A folder that can't be reached isn't this one, and is reported in its own turn.
-    theirs = io.stat("machines/{other.name}") catch _ { continue }
+    theirs = io.stat(folder_of(other)) catch _ { continue }
     if theirs is some(stat) and stat.is_same_file(own) {
       fail SharedFolder { used_by: "{other.name}'s" }
     }
@@ -88,7 +91,10 @@ pub data Library {
 }
 
 pub fn read_library(setups: [Text]) -> Library {
-  folder = io.Folder.open_to_read("library") catch e { fail BadInput { message: e.unquoted() } }
+  folder = io.Folder.open_to_read(library_path()) catch e {
+    fail BadInput { message: e.unquoted() }
+  }
+
   var library = Library {}
   for setup in Set.of(setups) {
     contents = folder.read(setup) catch e {
@@ -111,5 +117,5 @@ pub fn Library.current_master(self, setup: Text) -> Master? {
   claim if @masters.has(setup) { result == @masters.get(setup) }
 
   if @masters.has(setup) or @unreadable.has(setup) { return @masters.get(setup) }
-  Master.of(io.Folder.open_to_read("library").read(setup)) catch _ { none }
+  Master.of(io.Folder.open_to_read(library_path()).read(setup)) catch _ { none }
 }

@@ -12,21 +12,29 @@ SavedNames is Json { is_saved = true }
 
 pub data Damaged { message: Text }
 
-// The folders that lead to a machine's records.
-pub fn folders_of(machine: Str) -> List<Path> { ["records", "records/{machine}"] }
-
-fn names_path(machine: Str) -> Path { "records/{machine}/names.json" }
-fn original_path(machine: Str, stem: Str) -> Path { "records/{machine}/originals/{stem}" }
+fn top() -> Path { "records" }
+pub fn folder_of(machine: Str) -> Path { "{top()}/{machine}" }
+fn names_path(machine: Str) -> Path { "{folder_of(machine)}/names.json" }
+fn originals_folder(machine: Str) -> Path { "{folder_of(machine)}/originals" }
+fn original_path(machine: Str, stem: Str) -> Path { "{originals_folder(machine)}/{stem}" }
 
 // This file is there from the start of a swap until one ends with the machine ready.
-fn unfinished_path(machine: Str) -> Path { "records/{machine}/unfinished" }
+fn unfinished_path(machine: Str) -> Path { "{folder_of(machine)}/unfinished" }
+
+// The folders that lead to a machine's records.
+pub fn folders_to(machine: Str) -> List<Path> { [top(), folder_of(machine)] }
+
+// Each folder is made by itself, which syncs it in case an interrupted run made it.
+pub fn make_folder(machine: Str) {
+  for folder in folders_to(machine) { io.make_folders(folder) }
+}
 
 // Returns the setup that each of the machine's stems stands for.
 pub fn read_names(machine: Str) -> Map<Text, Text> {
-  saved = links.read(folders_of(machine), names_path(machine)) else return Map()
+  saved = links.read(folders_to(machine), names_path(machine)) else return Map()
 
   read = json.decode_saved<SavedNames>(saved) catch e {
-    fail Damaged { message: "records/{machine}/names.json is damaged: {e}" }
+    fail Damaged { message: "{names_path(machine).display()} is damaged: {e}" }
   }
 
   Map.of_pairs(read.setups.map((stem, setup) => (copy stem, copy setup)))
@@ -38,16 +46,14 @@ pub fn save_names(machine: Str, setups: Map<Text, Text>) {
   claim if succeeds { io.save returned _ }
 
   saved = SavedNames { setups: Map.of_pairs(setups.map((stem, setup) => (Stem(stem), copy setup))) }
-  io.make_folders("records")  // This syncs it, in case an interrupted run made it.
-  io.make_folders("records/{machine}")
+  make_folder(machine)
   io.save(names_path(machine), "{json.pretty(json.encode(saved))}\n")
 }
 
 // Returns the master as it was when it was last loaded under this stem. Comparing with that, and
 // not with the library, tells an operator's edit from a revision of the master.
 pub fn read_original(machine: Str, stem: Str) -> List<u8>? {
-  originals: Path = "records/{machine}/originals"
-  links.read(folders_of(machine) + [originals], original_path(machine, stem))
+  links.read(folders_to(machine) + [originals_folder(machine)], original_path(machine, stem))
 }
 
 pub fn save_original(machine: Str, stem: Str, master: [u8]) {
@@ -58,7 +64,7 @@ pub fn save_original(machine: Str, stem: Str, master: [u8]) {
 
   claim if succeeds { io.save returned _ }
 
-  io.make_folders("records/{machine}/originals")
+  io.make_folders(originals_folder(machine))
   io.save(original_path(machine, stem), master)
 }
 
@@ -82,5 +88,5 @@ pub fn mark_ready(machine: Str) {
 // Whether the machine's last swap ended ready. Every such swap leaves an original. It's the
 // unfinished swap that's marked, so that records from before there were marks count as ready.
 pub fn was_left_ready(machine: Str) -> Bool {
-  io.exists("records/{machine}/originals") and not io.exists(unfinished_path(machine))
+  io.exists(originals_folder(machine)) and not io.exists(unfinished_path(machine))
 }

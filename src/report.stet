@@ -215,7 +215,7 @@ fn entry(waiting: Edit) -> Text {
   shown = waiting.shown
   place = match shown.place {
     :on_machine(file) => "on the machine as {file}"
-    :saved(name) => "saved as {review.shown_path(waiting.machine, name)}"
+    :saved(name) => "saved as {review.path_of(waiting.machine, name).display()}"
   }
 
   var text = line(0, "{waiting.code()}  {waiting.machine}  {shown.setup}  {place}")

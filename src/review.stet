@@ -17,6 +17,11 @@ const max_name_bytes = 200
 
 const note_ending = ".notes.txt"
 
+fn top() -> Path { "review" }
+fn folder_of(machine: Str) -> Path { "{top()}/{machine}" }
+pub fn path_of(machine: Str, name: Str) -> Path { "{folder_of(machine)}/{name}" }
+fn note_name(name: Str) -> Text { name + note_ending }
+
 // Saves an edited setup durably, beside a note of what changed, and returns where. It never
 // replaces different contents, and reuses the copy that an interrupted run made.
 pub fn save(source: Source, contents: [u8]) -> Text {
@@ -47,8 +52,8 @@ pub fn save(source: Source, contents: [u8]) -> Text {
 
   // An interrupted run may have made either folder without syncing it, and a call only makes up for
   // that for the deepest.
-  io.make_folders("review")
-  io.make_folders("review/{machine}")
+  io.make_folders(top())
+  io.make_folders(folder_of(machine))
   stamp = source.shift.label().replace(" ", "T").replace(":", "")
   var known = ledger.read(machine)
   is_decided = known.verdict_on(names.stem_of_file(source.file), source.setup, contents) is not none
@@ -77,12 +82,8 @@ pub fn save(source: Source, contents: [u8]) -> Text {
   ledger.save(machine, known)
   io.save(path_of(machine, name), contents)
   io.save(path_of(machine, note_name(name)), note(source, contents))
-  shown_path(machine, name)
+  path_of(machine, name).display()
 }
-
-pub fn shown_path(machine: Str, name: Str) -> Text { "review/{machine}/{name}" }
-fn path_of(machine: Str, name: Str) -> Path { "review/{machine}/{name}" }
-fn note_name(name: Str) -> Text { name + note_ending }
 
 fn note(source: Source, contents: [u8]) -> Text {
   """
@@ -106,16 +107,16 @@ fn holds_other(path: Path, contents: [u8]) -> Bool {
 }
 
 // The names in review/, which include machines that the plant no longer has.
-pub fn machines() -> List<Text> { links.list_names([], "review") }
+pub fn machines() -> List<Text> { links.list_names([], top()) }
 
 // The names in a machine's folder there, apart from the notes.
 pub fn list_names(machine: Str) -> List<Text> {
-  links.list_names(["review"], "review/{machine}").filter(name => not name.ends_with(note_ending))
+  links.list_names([top()], folder_of(machine)).filter(name => not name.ends_with(note_ending))
 }
 
 pub fn contents_of(machine: Str, name: Str) -> List<u8> {
   path = path_of(machine, name)
-  links.read(["review", "review/{machine}"], path) else fail io.error(path, :missing)
+  links.read([top(), folder_of(machine)], path) else fail io.error(path, :missing)
 }
 
 // Returns none for a file that isn't a saved edit.
@@ -132,7 +133,9 @@ pub fn setup_of(machine: Str, name: Text, known: Ledger) -> Text? {
     if names.file_name(stem, setup).last_bytes(max_name_bytes) == file { return setup }
   }
 
-  fail records.Damaged { message: "{shown_path(machine, name)} has no note to name its setup" }
+  fail records.Damaged {
+    message: "{path_of(machine, name).display()} has no note to name its setup",
+  }
 }
 
 fn noted_setup(machine: Str, name: Str) -> Text? {

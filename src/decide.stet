@@ -94,17 +94,23 @@ pub fn accept(waiting: Edit, stock: Stock, may_overwrite: Bool) -> Text {
   kept_as
 }
 
+// Splits a path in the library into its folder, which is "" at the top, and its own name.
+fn split_path(path: Str) -> (Str, Str) {
+  (folder, some(name)) = path.cut_last('/') else return ("", path)
+  (folder, name)
+}
+
 // A new master has this name, beside the old one, until it's whole.
 fn draft_of(setup: Str) -> Text {
-  (folder, some(_)) = setup.cut_last('/') else return ".accepting"
-  "{folder}/.accepting"
+  (folder, _) = split_path(setup)
+  if folder.is_empty() { ".accepting" } else { "{folder}/.accepting" }
 }
 
 // Other plants may link to this library, or to a folder in it. So it's the master's own folder that
 // is locked, which keeps them from both the master and its draft.
 fn lock_folder_of(library: io.Folder, setup: Str) -> io.Lock {
-  (folder, some(_)) = setup.cut_last('/') else return library.lock()
-  library.subfolder(folder).lock()
+  (folder, _) = split_path(setup)
+  if folder.is_empty() { library.lock() } else { library.subfolder(folder).lock() }
 }
 
 // Fails if somebody has revised the master since it was `kept`.
@@ -137,14 +143,8 @@ fn keep_in_history(setup: Str, master: [u8]) -> Text {
 
   io.make_folders(history_path())
   history = io.Folder.open_to_edit(history_path())
-
-  // Each folder is made by itself, which syncs it in case an interrupted run made it.
-  var folder = "", name = copy setup
-  for at, byte in setup.bytes {
-    if byte != '/' { continue }
-    (folder, name) = (setup[..at], setup[at + 1..])
-    history.make_folders(folder)
-  }
+  (folder, name) = split_path(setup)
+  make_each_folder(history, folder)
 
   numbers = history.list_names(folder).filter_map(
     kept => try (try (try kept.strip_prefix("{name}.")).parse_digits(10)).checked_add(1)
@@ -154,6 +154,14 @@ fn keep_in_history(setup: Str, master: [u8]) -> Text {
   path = "{setup}.{number}"
   history.save_new(path, master)
   "history/{path}"
+}
+
+// Each folder on the way is made by itself, which syncs it in case an interrupted run made it.
+fn make_each_folder(history: io.Folder, folder: Str) {
+  if folder.is_empty() { return }
+  (parent, _) = split_path(folder)
+  make_each_folder(history, parent)
+  history.make_folders(folder)
 }
 
 // The stems that hold this edit and nothing else. After an interrupted swap a stem can have a
@@ -178,8 +186,8 @@ pub fn sync_earlier(machine: Str, setup: Str) {
   claim never uses files except [files.read, io.sync, io.Folder.sync]
 
   io.sync(records.folder_of(machine)) catch _ {}
-  (folder, name) = setup.cut_last('/')
-  (io.Folder.open_to_read(library_path()).sync(if name is none { "" } else { folder })) catch _ {}
+  (folder, _) = split_path(setup)
+  (io.Folder.open_to_read(library_path()).sync(folder)) catch _ {}
 }
 
 // The ledger, once a verdict covers each copy of this edit.

@@ -56,29 +56,23 @@ pub fn save(source: Source, contents: [u8]) -> Text {
   io.make_folders(folder_of(machine))
   stamp = source.shift.label().replace(" ", "T").replace(":", "")
   var known = ledger.read(machine)
-  is_decided = known.verdict_on(names.stem_of_file(source.file), source.setup, contents) is not none
+  verdict = known.verdict_on(names.stem_of_file(source.file), source.setup, contents)
+  rescue = Rescue {
+    setup: source.setup,
+    contents: Digest.of(contents),
+    original: source.original.map(master => Digest.of(master)),
+    is_decided: verdict is not none,
+  }
 
-  // An edit that's repeated after a decision needs a copy of its own, or it would never wait. An
-  // empty copy doesn't take the place of a saved edit that has been emptied, which may come back.
   var name = "{stamp}_{file}", copies = 1
-  while (known.rescue_of(name, contents) is some(earlier)
-        and (earlier.setup != source.setup or (earlier.is_decided and not is_decided)))
-      or (contents.is_empty()
-        and known.rescues.has(name)
-        and known.rescue_of(name, contents) is none)
+  while is_reserved(known, name, rescue, is_empty: contents.is_empty())
       or holds_other(path_of(machine, name), contents) {
     copies += 1
     name = "{stamp}-{copies}_{file}"
   }
 
   // The ledger comes first, so that the copy is never there without its entry.
-  known.rescues[name] = Rescue {
-    setup: source.setup,
-    contents: Digest.of(contents),
-    original: source.original.map(master => Digest.of(master)),
-    is_decided,
-  }
-
+  known.rescues[name] = rescue
   ledger.save(machine, known)
   io.save(path_of(machine, name), contents)
   io.save(path_of(machine, note_name(name)), note(source, contents))
@@ -94,6 +88,21 @@ fn note(source: Source, contents: [u8]) -> Text {
     {changes.describe(source.original, contents).join("\n")}
 
     """
+}
+
+// Whether the ledger has an entry under this name that a new rescue mustn't replace.
+fn is_reserved(known: Ledger, name: Text, rescue: Rescue, is_empty: Bool) -> Bool {
+  earlier = known.rescues.get(name) else return false
+
+  // An empty copy doesn't take the place of a saved edit that has been emptied, which may come
+  // back.
+  if earlier.contents != rescue.contents { return is_empty }
+
+  // Another setup's edit is a different one, even with the same bytes.
+  if earlier.setup != rescue.setup { return true }
+
+  // An edit that's repeated after a decision needs a copy of its own, or it would never wait.
+  earlier.is_decided and not rescue.is_decided
 }
 
 fn holds_other(path: Path, contents: [u8]) -> Bool {

@@ -6,9 +6,6 @@ import ./names
 import ./plant { BadInput, library_path }
 import ./records
 
-// The edit has become the master, but the records don't say so.
-pub data Unrecorded { failure: io.Error }
-
 fn history_path() -> Path { "history" }
 
 // Makes an edit the master, and returns where the old one is kept.
@@ -88,7 +85,7 @@ pub fn accept(waiting: Edit, stock: Stock, may_overwrite: Bool) -> Text {
 
     ledger.save(machine, decided(known, waiting, stock, :accepted))
   } catch failure {
-    fail Unrecorded { failure }
+    fail records.Unrecorded { failure }
   }
 
   kept_as

@@ -108,6 +108,7 @@ data Output {
   code: u8 = 0,
   sections: List<Text> = [],
   faults: List<Fault> = [],  // for standard error
+  refusal: Text? = none,     // follows the faults
 }
 
 fn output_of(take sections: List<Text>, take faults: List<Fault>) -> Output {
@@ -183,30 +184,11 @@ fn each_machine(
   for machine in machines {
     var text = ""
     own = jobs_on(machine, jobs)
-    status = work(machine, own, library, edit text) catch e {
-      problem = match e {
-        io.Error(failure) => failure.unquoted()
-        links.Broken(link) => link.message
-        plant.SharedFolder(folder) => "its folder is also {folder.used_by}"
-        records.Damaged(damage) => damage.message
-        survey.Empty(_) =>
-          "its folder is empty, and may not be mounted. If the machine really was wiped, "
-            + "use --machine {machine.name} --emptied"
-        survey.Twins(twins) =>
-          "{twins.first} and {twins.second} differ only in case, so either could be the setup. "
-            + "Move one of them"
-        swap.Disturbed(disturbance) => "{disturbance.message}. Run apply again"
-      }
-
-      output.faults.push(Fault {
-        machine: machine.name,
-        problem,
-        is_broken_link: e is links.Broken(_),
-      })
-
-      Status.fault
-    }
-
+    status = fault.attempt(
+      machine.name,
+      edit output.faults,
+      () => work(machine, own, library, edit text),
+    ) else :fault
     output.code = max(output.code, status.code)
     if not text.is_empty() { output.sections.push(text) }
   }
@@ -508,28 +490,19 @@ fn decide_on(code: Text, verdict: Verdict, may_overwrite: Bool = false) -> Outpu
   if broken.any(link => link.machine == waiting.machine) { return output_of([], broken) }
 
   stock = findings.stocks[waiting.machine]
-  said = {
-    match verdict {
-      :accepted => report.accepted(waiting, decide.accept(waiting, stock, may_overwrite))
-      :rejected => {
-        decide.reject(waiting, stock)
-        report.rejected(waiting)
-      }
+  var faults = copy broken
+  said = fault.attempt(none, edit faults, advice: ". Run the command again", () => match verdict {
+    :accepted => report.accepted(waiting, decide.accept(waiting, stock, may_overwrite))
+    :rejected => {
+      decide.reject(waiting, stock)
+      report.rejected(waiting)
     }
-  } catch e {
-    problem = match e {
-      BadInput(refusal) => if broken.is_empty() { fail refusal } else { refusal.message }
-      io.Error(failure) => "{failure.unquoted()}. Run the command again"
-      links.Broken(link) => link.message
-      records.Damaged(damage) => damage.message
-      decide.Unrecorded(late) =>
-        "the edit is now the master, but that wasn't recorded: {late.failure.unquoted()}"
-    }
-
-    return output_of([], broken + [Fault { problem }])
+  }) catch refusal {
+    if broken.is_empty() { fail refusal }
+    return Output { code: Status.fault.code, faults: broken, refusal: refusal.message }
   }
 
-  output_of([said], broken)
+  output_of(if said is some(text) { [text] } else { [] }, faults)
 }
 
 fn run(command: Command) -> Output {
@@ -567,6 +540,7 @@ pub fn main() -> u8 {
   command = cli.read<Command>("recipes") catch e { return cli.report(e) }
   output = run(command) catch e { return complain(:bad_input, e.message) }
   for each in output.faults { _ = complain(:fault, each.message()) }
+  if output.refusal is some(message) { _ = complain(:bad_input, message) }
   io.write_stdout(output.sections.join("\n")) catch e {
     return complain(:fault, "the report was lost: {e.unquoted()}")
   }

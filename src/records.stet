@@ -10,7 +10,11 @@ type Stem = Text where names.is_stem(it), "isn't a short name"
 data SavedNames { setups: Map<Stem, Text> }
 SavedNames is Json { is_saved = true }
 
+// A record is there, but can't be understood.
 pub data Damaged { message: Text }
+
+// An edit has become the master, but the records don't say so.
+pub data Unrecorded { failure: io.Error }
 
 fn top() -> Path { "records" }
 pub fn folder_of(machine: Str) -> Path { "{top()}/{machine}" }

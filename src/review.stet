@@ -128,6 +128,9 @@ pub fn contents_of(machine: Str, name: Str) -> List<u8> {
   links.read([top(), folder_of(machine)], path) else fail io.error(path, :missing)
 }
 
+// A file is named as a saved edit, but nothing says which setup it's an edit of.
+pub data UnknownSetup { path: Text }
+
 // Returns none for a file that isn't a saved edit.
 pub fn setup_of(machine: Str, name: Text, known: Ledger) -> Text? {
   if known.rescues.get(name) is some(rescue) { return rescue.setup }
@@ -142,9 +145,7 @@ pub fn setup_of(machine: Str, name: Text, known: Ledger) -> Text? {
     if names.file_name(stem, setup).last_bytes(max_name_bytes) == file { return setup }
   }
 
-  fail records.Damaged {
-    message: "{path_of(machine, name).display()} has no note to name its setup",
-  }
+  fail UnknownSetup { path: path_of(machine, name).display() }
 }
 
 fn noted_setup(machine: Str, name: Str) -> Text? {

@@ -94,7 +94,7 @@ pub spec fn Survey.takes_only_ours(self) -> Bool {
 }
 
 // A machine that we left ready has an empty folder, as it would if its share weren't mounted.
-pub data Empty {}
+pub data Empty { machine: Text }
 
 // Two entries have a setup's name, in different cases.
 pub data Twins { first: Text, second: Text }
@@ -182,7 +182,9 @@ pub fn survey(
   }
 
   files = folder.list_names()
-  if files.is_empty() and not is_emptied and records.was_left_ready(machine.name) { fail Empty {} }
+  if files.is_empty() and not is_emptied and records.was_left_ready(machine.name) {
+    fail Empty { machine: machine.name }
+  }
 
   setups = records.read_names(machine.name)
   known = ledger.read(machine.name)

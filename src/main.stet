@@ -8,6 +8,8 @@ import ./fault { Fault }
 import ./forecast
 import ./ledger { Verdict }
 import ./links
+import ./loader
+import ./output { Output, Status }
 import ./plant { BadInput, Library, Plant }
 import ./records
 import ./report
@@ -29,10 +31,10 @@ claim never uses files except [
   decide.sync_earlier,
 ]
 
-claim never uses records.mark_ready except [load_machine]
+claim never uses records.mark_ready except [loader.load_machine]
 
 // Only `accept` opens the library for writing.
-claim never uses io.Folder.open_to_edit except [load_machine, decide.accept]
+claim never uses io.Folder.open_to_edit except [loader.load_machine, decide.accept]
 
 // The lock is only held within `run`, which prints nothing.
 claim never uses io.lock except [run]
@@ -95,27 +97,6 @@ Consent is cli.Cli
 Scope is cli.Cli { machine as "--machine NAME" }
 Options is cli.Cli { machine as "--machine NAME", shift as "--shift START" }
 
-// How a run ended. Where machines differ, the highest code counts.
-table Status | code: u8 {
-  done       | 0
-  impossible | 1
-  bad_input  | 2
-  fault      | 3
-}
-
-// What a run has to print once it's over, and its exit code.
-data Output {
-  code: u8 = 0,
-  sections: List<Text> = [],
-  faults: List<Fault> = [],  // for standard error
-  refusal: Text? = none,     // follows the faults
-}
-
-fn output_of(take sections: List<Text>, take faults: List<Fault>) -> Output {
-  status: Status = if faults.is_empty() { :done } else { :fault }
-  Output { code: status.code, sections, faults }
-}
-
 fn selected_machines(whole: Plant, only: Text?) -> List<Machine> {
   name = only else return whole.machines
   [
@@ -149,25 +130,6 @@ fn first_shift(whole: Plant, options: Options) -> Shift? {
   shift
 }
 
-fn jobs_from(first: Shift?, jobs: [Job]) -> List<Job> {
-  claim if schedule.is_in_order(jobs) { schedule.is_in_order(result) }
-  claim every job: Job {
-    result.has(job) == (jobs.has(job) and first is some(from) and job.shift.start >= from.start)
-  }
-
-  shift = first else return []
-  jobs.filter(job => job.shift.start >= shift.start)
-}
-
-fn jobs_on(machine: Machine, jobs: [Job]) -> List<Job> {
-  claim if schedule.is_in_order(jobs) { schedule.is_in_order(result) }
-  claim every job: Job {
-    result.has(job) == (jobs.has(job) and job.machine == machine.name)
-  }
-
-  jobs.filter(job => job.machine == machine.name)
-}
-
 // Does `work` for each machine, given its jobs. A fault on one machine doesn't hold up the others.
 fn each_machine(
   machines: [Machine],
@@ -183,13 +145,10 @@ fn each_machine(
   var output = Output {}
   for machine in machines {
     var text = ""
-    own = jobs_on(machine, jobs)
-    status = fault.attempt(
-      machine.name,
-      edit output.faults,
-      () => work(machine, own, library, edit text),
-    ) else :fault
-    output.code = max(output.code, status.code)
+    own = schedule.jobs_on(machine, jobs)
+    status =
+      fault.attempt(machine.name, edit output.faults, () => work(machine, own, library, edit text))
+    if status == :impossible { output.has_impossible_shift = true }
     if not text.is_empty() { output.sections.push(text) }
   }
 
@@ -204,7 +163,7 @@ fn preview(options: Options, has_swaps: Bool) -> Output {
   machines = selected_machines(whole, options.machine)
   first = first_shift(whole, options)
   each_machine(machines, whole.jobs, (machine, own, library, edit text) => {
-    coming = jobs_from(first, own)
+    coming = schedule.jobs_from(first, own)
     plant.check_folder(machine, whole.machines)
     folder = io.Folder.open_to_read(plant.folder_of(machine))
     found = survey.survey(folder, machine, own, library, whole.chosen_stems, options.emptied)
@@ -248,7 +207,7 @@ fn shift_to_apply(whole: Plant, options: Options) -> Shift {
 
 fn apply(options: Options) -> Output {
   // A machine is loaded for the shift to apply, looking ahead at all its own jobs and no others.
-  claim before load_machine(machine, _, jobs) {
+  claim before loader.load_machine(machine, _, jobs) {
     last plant.load returned whole
       and last shift_to_apply returned shift
       and jobs.first()?.shift == shift
@@ -261,7 +220,7 @@ fn apply(options: Options) -> Output {
   }
 
   // Without --shift, no machine is changed over an hour before its shift.
-  claim before load_machine(_, _, jobs) {
+  claim before loader.load_machine(_, _, jobs) {
     options.shift is not none
       or (last plant.time_until(shift) returned wait
         and jobs.first()?.shift == shift
@@ -280,115 +239,23 @@ fn apply(options: Options) -> Output {
   machines = selected_machines(whole, options.machine)
   shift = shift_to_apply(whole, options)
   each_machine(machines, whole.jobs, (machine, own, library, edit text) => {
-    coming = jobs_from(shift, own)
+    coming = schedule.jobs_from(shift, own)
     if coming.first()?.shift != shift {
       text.add(report.no_jobs(machine.name, shift, coming.first()?.shift))
       return :done
     }
 
     plant.check_folder(machine, whole.machines)
-    load_machine(machine, own, coming, library, whole.chosen_stems, options.emptied, edit text)
+    loader.load_machine(
+      machine,
+      own,
+      coming,
+      library,
+      whole.chosen_stems,
+      options.emptied,
+      edit text,
+    )
   })
-}
-
-// Gets a machine ready for the first shift of `jobs`. `scheduled` has its earlier jobs too.
-fn load_machine(
-  machine: Machine,
-  scheduled: [Job],
-  jobs: [Job],
-  library: Library,
-  chosen_stems: Map<Text, Text>,
-  is_emptied: Bool,
-  edit text: Text,
-) -> Status {
-  proved require schedule.is_in_order(jobs)
-
-  claim before forecast.forecast(found, planned) { found.machine == machine and planned == jobs }
-  claim before report.ready { swap.confirm returned _ and records.mark_ready returned _ }
-  claim before records.mark_ready(name) { name == machine.name and swap.confirm returned _ }
-
-  // It's only done if the folder was confirmed after the swap, for every job of that shift.
-  claim if succeeds and result is :done {
-    swap.carry_out returned _
-      and (after swap.carry_out returned _ { swap.confirm returned _ })
-      and last swap.confirm(_, _, confirmed) returned _
-      and every job in jobs { job.shift != jobs[0].shift or confirmed.has(job) }
-  }
-
-  // Each of those jobs whose copy was rejected gets its master, unless that has the same bytes.
-  claim before swap.carry_out(_, found, _, batch) {
-    every job in jobs {
-      if job.shift == jobs[0].shift
-          and found.names.stem_of(job.setup) is some(stem)
-          and found.held.get(stem) is some(held)
-          and held.verdict == :rejected
-          and held.master is some(master)
-          and held.contents != master {
-        batch.loads.has(stem)
-      }
-    }
-  }
-
-  // So does each whose copy was found empty, whatever the records say.
-  claim before swap.carry_out(_, found, _, batch) {
-    every job in jobs {
-      if job.shift == jobs[0].shift
-          and found.names.stem_of(job.setup) is some(stem)
-          and found.held.get(stem) is some(held)
-          and held.contents.is_empty() {
-        batch.loads.has(stem)
-      }
-    }
-  }
-
-  // `apply`'s rule on empty machines rests on this.
-  claim before swap.carry_out(_, found) {
-    found.machine == machine
-      and (found.file_count() > 0
-        or is_emptied
-        or (last records.was_left_ready(name) returned false and name == machine.name))
-  }
-
-  claim before io.Folder.open_to_edit(path) { path == plant.folder_of(machine) }
-
-  // Otherwise the shift is called impossible, and the machine is left as it was.
-  claim if succeeds and result is not :done {
-    result is :impossible and swap.carry_out never called
-  }
-
-  folder = io.Folder.open_to_edit(plant.folder_of(machine))
-  found = survey.survey(folder, machine, scheduled, library, chosen_stems, is_emptied)
-  plan = forecast.forecast(found, jobs, library)[0]
-  text.add(report.line(0, "{machine.name}: {report.heading(plan)}"))
-  match plan.outcome {
-    :impossible(obstacles) => {
-      text.add(report.reasons(1, found, obstacles, library))
-      :impossible
-    }
-    :ready(batch) => {
-      prove every job in jobs { job.shift != jobs[0].shift or plan.jobs.has(job) }
-      prove every job in plan.jobs {
-        found.names.stem_of(job.setup) is some(stem) and plan.stems.has(stem)
-      }
-
-      prove every stem, held in found.held {
-        if plan.stems.has(stem) and held.needs_reload() { batch.loads.has(stem) }
-      }
-
-      var events = List<swap.Event>()
-      {
-        swap.carry_out(folder, found, plan.shift, batch, library, edit events)
-        swap.confirm(folder, found, plan.jobs)
-        records.mark_ready(machine.name)
-      } catch e {
-        text.add(report.progress(found, events) + report.line(1, "NOT READY."))
-        fail e
-      }
-
-      text.add(report.progress(found, events) + report.ready(found, plan.stems, batch))
-      :done
-    }
-  }
 }
 
 data Findings {
@@ -444,10 +311,10 @@ fn list_edits(scope: Scope) -> Output {
   whole = plant.load()
   findings = find_edits(whole, scope.machine)
   if findings.edits.is_empty() and not findings.broken_links().is_empty() {
-    return output_of([], findings.faults)
+    return Output { faults: findings.faults }
   }
 
-  output_of([report.review_list(findings.edits)], findings.faults)
+  Output { faults: findings.faults, sections: [report.review_list(findings.edits)] }
 }
 
 // A fault may be why an edit isn't found.
@@ -474,7 +341,7 @@ fn decide_on(code: Text, verdict: Verdict, may_overwrite: Bool = false) -> Outpu
   findings = find_edits(whole, none)
   broken = findings.broken_links()
   waiting = findings.edit_with(code) catch e {
-    if not broken.is_empty() { return output_of([], broken) }
+    if not broken.is_empty() { return Output { faults: broken } }
 
     // Whoever is told that nothing waits will take an interrupted decision as made.
     for machine, stock in findings.stocks {
@@ -487,7 +354,7 @@ fn decide_on(code: Text, verdict: Verdict, may_overwrite: Bool = false) -> Outpu
   }
 
   // Another machine's broken link is reported, but doesn't hold up this one.
-  if broken.any(link => link.machine == waiting.machine) { return output_of([], broken) }
+  if broken.any(link => link.machine == waiting.machine) { return Output { faults: broken } }
 
   stock = findings.stocks[waiting.machine]
   var faults = copy broken
@@ -499,10 +366,10 @@ fn decide_on(code: Text, verdict: Verdict, may_overwrite: Bool = false) -> Outpu
     }
   }) catch refusal {
     if broken.is_empty() { fail refusal }
-    return Output { code: Status.fault.code, faults: broken, refusal: refusal.message }
+    return Output { faults: broken, refusal: refusal.message }
   }
 
-  output_of(if said is some(text) { [text] } else { [] }, faults)
+  Output { faults, sections: if said is some(text) { [text] } else { [] } }
 }
 
 fn run(command: Command) -> Output {
@@ -539,11 +406,11 @@ fn complain(status: Status, message: Str) -> u8 {
 pub fn main() -> u8 {
   command = cli.read<Command>("recipes") catch e { return cli.report(e) }
   output = run(command) catch e { return complain(:bad_input, e.message) }
-  for each in output.faults { _ = complain(:fault, each.message()) }
+  for fault in output.faults { _ = complain(:fault, fault.message()) }
   if output.refusal is some(message) { _ = complain(:bad_input, message) }
   io.write_stdout(output.sections.join("\n")) catch e {
     return complain(:fault, "the report was lost: {e.unquoted()}")
   }
 
-  output.code
+  output.status().code
 }

@@ -146,6 +146,25 @@ pub fn read_jobs(text: Str, machines: [Machine]) -> List<Job> {
   jobs
 }
 
+pub fn jobs_from(first: Shift?, jobs: [Job]) -> List<Job> {
+  claim if is_in_order(jobs) { is_in_order(result) }
+  claim every job: Job {
+    result.has(job) == (jobs.has(job) and first is some(from) and job.shift.start >= from.start)
+  }
+
+  shift = first else return []
+  jobs.filter(job => job.shift.start >= shift.start)
+}
+
+pub fn jobs_on(machine: Machine, jobs: [Job]) -> List<Job> {
+  claim if is_in_order(jobs) { is_in_order(result) }
+  claim every job: Job {
+    result.has(job) == (jobs.has(job) and job.machine == machine.name)
+  }
+
+  jobs.filter(job => job.machine == machine.name)
+}
+
 // Splits jobs that are in order into a list for each shift.
 pub fn by_shift(jobs: [Job]) -> List<List<Job>> {
   claim are_shifts_of(result, jobs)

@@ -3,8 +3,8 @@ import cli
 import io
 import system
 import ./decide
-import ./edits { Edit, SetupCopy, Stock }
-import ./fault { Fault }
+import ./fault
+import ./findings { find_edits }
 import ./forecast
 import ./ledger { Verdict }
 import ./links
@@ -13,7 +13,6 @@ import ./output { Output, Status }
 import ./plant { BadInput, Library, Plant }
 import ./records
 import ./report
-import ./review
 import ./schedule { Job, Machine, Shift }
 import ./survey
 import ./swap
@@ -45,6 +44,7 @@ claim before io.lock {
 }
 
 claim before each_machine { io.lock returned _ and plant.load returned _ }
+claim before find_edits { io.lock returned _ and plant.load returned _ }
 
 // A swap carries out the first batch that was planned from the survey, once the lock was taken.
 claim before swap.carry_out(_, found, shift, batch) {
@@ -97,19 +97,11 @@ Consent is cli.Cli
 Scope is cli.Cli { machine as "--machine NAME" }
 Options is cli.Cli { machine as "--machine NAME", shift as "--shift START" }
 
-fn selected_machines(whole: Plant, only: Text?) -> List<Machine> {
-  name = only else return whole.machines
-  [
-    whole.machines.first_where(machine => machine.name == name)
-      else fail BadInput { message: "machines.csv has no machine named {name}" },
-  ]
-}
-
 // Without machines/ there's no turn to take. Any mistake in the CSV files or in `only` is then
 // reported first.
 fn take_turn(shared: Bool, only: Text? = none) -> io.Lock {
   plant.lock(shared) catch e {
-    _ = selected_machines(plant.load(), only)
+    _ = plant.load().selected_machines(only)
     fail e
   }
 }
@@ -160,7 +152,7 @@ fn preview(options: Options, has_swaps: Bool) -> Output {
 
   _turn = take_turn(shared: true, only: options.machine)
   whole = plant.load()
-  machines = selected_machines(whole, options.machine)
+  machines = whole.selected_machines(options.machine)
   first = first_shift(whole, options)
   each_machine(machines, whole.jobs, (machine, own, library, edit text) => {
     coming = schedule.jobs_from(first, own)
@@ -236,7 +228,7 @@ fn apply(options: Options) -> Output {
 
   _turn = take_turn(shared: false, only: options.machine)
   whole = plant.load()
-  machines = selected_machines(whole, options.machine)
+  machines = whole.selected_machines(options.machine)
   shift = shift_to_apply(whole, options)
   each_machine(machines, whole.jobs, (machine, own, library, edit text) => {
     coming = schedule.jobs_from(shift, own)
@@ -258,52 +250,6 @@ fn apply(options: Options) -> Output {
   })
 }
 
-data Findings {
-  edits: List<Edit> = [],            // those that wait, in the order that they're listed
-  stocks: Map<Text, Stock> = Map(),  // by machine
-  faults: List<Fault>,
-}
-
-// Edits may be waiting behind these, so nobody is told that none are.
-fn Findings.broken_links(self) -> List<Fault> { @faults.filter(each => each.is_broken_link) }
-
-fn find_edits(whole: Plant, only: Text?) -> Findings {
-  machines = selected_machines(whole, only)
-
-  // No jobs are passed, since only a file with a recorded name can be an edit.
-  var seen = Map<Text, List<SetupCopy>>()
-  surveyed = each_machine(machines, [], (machine, _, library, edit _text) => {
-    plant.check_folder(machine, whole.machines)
-    folder = io.Folder.open_to_read(plant.folder_of(machine))
-    seen[machine.name] = edits.on_machine(folder, survey.survey(folder, machine, [], library))
-    :done
-  })
-
-  var findings = Findings { faults: surveyed.faults }
-
-  // A machine's saved edits still wait after it has been taken out of machines.csv.
-  var owners = Set.of(machines.map(machine => machine.name))
-  if only is none {
-    owners.extend(fault.attempt(none, edit findings.faults, () => review.machines()) else [])
-  }
-
-  for machine in owners {
-    var faults = List<Fault>()
-    copies = (seen.get(machine) else []) + edits.saved(machine, edit faults)
-    library = plant.read_library(copies.map(setup_copy => setup_copy.setup))
-    findings.edits.append(edits.list_waiting(machine, copies, library))
-    findings.stocks[machine] = Stock {
-      copies,
-      is_machine_read: seen.has(machine),
-      is_review_read: faults.is_empty(),
-    }
-
-    for each in faults { findings.faults.push_unique(each) }
-  }
-
-  findings
-}
-
 fn list_edits(scope: Scope) -> Output {
   claim never uses files except [files.read, io.lock]
 
@@ -315,21 +261,6 @@ fn list_edits(scope: Scope) -> Output {
   }
 
   Output { faults: findings.faults, sections: [report.review_list(findings.edits)] }
-}
-
-// A fault may be why an edit isn't found.
-fn Findings.edit_with(self, code: Text) -> Edit {
-  claim succeeds == (@edits.count(waiting => waiting.code() == code) == 1)
-  claim if succeeds { result.code() == code and @edits.has(result) }
-
-  match @edits.filter(waiting => waiting.code() == code) {
-    [only] => only
-    [] => {
-      faults = @faults.map(each => " ({each.message()})").join("")
-      fail BadInput { message: "{code}: nothing waits under that code{faults}" }
-    }
-    else => fail BadInput { message: "{code}: more than one edit waits under that code" }
-  }
 }
 
 fn decide_on(code: Text, verdict: Verdict, may_overwrite: Bool = false) -> Output {

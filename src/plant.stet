@@ -14,6 +14,15 @@ pub data Plant {
   chosen_stems: Map<Text, Text>,  // by setup
 }
 
+// The machine that --machine names, or else all of them.
+pub fn Plant.selected_machines(self, only: Text?) -> List<Machine> {
+  name = only else return @machines
+  [
+    @machines.first_where(machine => machine.name == name)
+      else fail BadInput { message: "machines.csv has no machine named {name}" },
+  ]
+}
+
 pub fn load() -> Plant {
   claim if succeeds { schedule.is_in_order(result.jobs) }
 

@@ -1,12 +1,59 @@
 // Carries out an engineer's decision on an edit. This is the only code that changes the library.
 import io
 import ./edits { Edit, SetupCopy, Stock }
+import ./fault
+import ./findings { Findings }
 import ./ledger { Decision, Digest, Ledger, Rescue, Sighting, Unread, Verdict }
 import ./names
+import ./output { Output }
 import ./plant { BadInput, library_path }
 import ./records
+import ./report
 
 fn history_path() -> Path { "history" }
+
+// Decides the edit that has this code. The output begins with every broken link that was found,
+// and then has what came of the decision, if one was tried: a report, a fault or a refusal.
+pub fn by_code(findings: Findings, code: Text, verdict: Verdict, may_overwrite: Bool) -> Output {
+  var output = Output { faults: findings.broken_links() }
+  {
+    waiting = edit_to_decide(findings, code) else return output
+    stock = findings.stocks[waiting.machine]
+    _ = fault.attempt(none, edit output.faults, advice: ". Run the command again", () => {
+      output.sections.push(match verdict {
+        :accepted => report.accepted(waiting, accept(waiting, stock, may_overwrite))
+        :rejected => {
+          reject(waiting, stock)
+          report.rejected(waiting)
+        }
+      })
+    })
+  } catch refusal {
+    output.refusal = refusal.message
+  }
+
+  output
+}
+
+// Returns none if a broken link stands in the way. One of the edit's own machine does, and so does
+// any if the code doesn't pick out an edit, since that may be behind it.
+fn edit_to_decide(findings: Findings, code: Text) -> Edit? {
+  broken = findings.broken_links()
+  waiting = findings.edit_with(code) catch e {
+    if not broken.is_empty() { return none }
+
+    // Whoever is told that nothing waits will take an interrupted decision as made.
+    for machine, stock in findings.stocks {
+      for earlier in stock.copies {
+        if earlier.code(machine) == code { sync_earlier(machine, earlier.setup) }
+      }
+    }
+
+    fail e
+  }
+
+  if broken.any(link => link.machine == waiting.machine) { none } else { waiting }
+}
 
 // Makes an edit the master, and returns where the old one is kept.
 pub fn accept(waiting: Edit, stock: Stock, may_overwrite: Bool) -> Text {

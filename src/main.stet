@@ -268,39 +268,7 @@ fn decide_on(code: Text, verdict: Verdict, may_overwrite: Bool = false) -> Outpu
   claim before find_edits { plant.lock(shared: false) returned _ }
 
   _turn = take_turn(shared: false)
-  whole = plant.load()
-  findings = find_edits(whole, none)
-  broken = findings.broken_links()
-  waiting = findings.edit_with(code) catch e {
-    if not broken.is_empty() { return Output { faults: broken } }
-
-    // Whoever is told that nothing waits will take an interrupted decision as made.
-    for machine, stock in findings.stocks {
-      for earlier in stock.copies {
-        if earlier.code(machine) == code { decide.sync_earlier(machine, earlier.setup) }
-      }
-    }
-
-    fail e
-  }
-
-  // Another machine's broken link is reported, but doesn't hold up this one.
-  if broken.any(link => link.machine == waiting.machine) { return Output { faults: broken } }
-
-  stock = findings.stocks[waiting.machine]
-  var faults = copy broken
-  said = fault.attempt(none, edit faults, advice: ". Run the command again", () => match verdict {
-    :accepted => report.accepted(waiting, decide.accept(waiting, stock, may_overwrite))
-    :rejected => {
-      decide.reject(waiting, stock)
-      report.rejected(waiting)
-    }
-  }) catch refusal {
-    if broken.is_empty() { fail refusal }
-    return Output { faults: broken, refusal: refusal.message }
-  }
-
-  Output { faults, sections: if said is some(text) { [text] } else { [] } }
+  decide.by_code(find_edits(plant.load(), none), code, verdict, may_overwrite)
 }
 
 fn run(command: Command) -> Output {
@@ -336,7 +304,7 @@ fn complain(status: Status, message: Str) -> u8 {
 
 pub fn main() -> u8 {
   command = cli.read<Command>("recipes") catch e { return cli.report(e) }
-  output = run(command) catch e { return complain(:bad_input, e.message) }
+  output = run(command) catch e { Output { refusal: e.message } }
   for fault in output.faults { _ = complain(:fault, fault.message()) }
   if output.refusal is some(message) { _ = complain(:bad_input, message) }
   io.write_stdout(output.sections.join("\n")) catch e {

@@ -34,27 +34,17 @@ pub fn load_machine(
       and every job in jobs { job.shift != jobs[0].shift or confirmed.has(job) }
   }
 
-  // Each of those jobs whose copy was rejected gets its master, unless that has the same bytes.
+  // Each of those jobs gets its master if its copy was found empty, whatever the records say, or
+  // was rejected and doesn't have the master's bytes.
   claim before swap.carry_out(_, found, _, batch) {
     every job in jobs {
       if job.shift == jobs[0].shift
           and found.names.stem_of(job.setup) is some(stem)
           and found.held.get(stem) is some(held)
-          and held.verdict == :rejected
-          and held.master is some(master)
-          and held.contents != master {
-        batch.loads.has(stem)
-      }
-    }
-  }
-
-  // So does each whose copy was found empty, whatever the records say.
-  claim before swap.carry_out(_, found, _, batch) {
-    every job in jobs {
-      if job.shift == jobs[0].shift
-          and found.names.stem_of(job.setup) is some(stem)
-          and found.held.get(stem) is some(held)
-          and held.contents.is_empty() {
+          and (held.contents.is_empty()
+            or (held.verdict == :rejected
+              and held.master is some(master)
+              and held.contents != master)) {
         batch.loads.has(stem)
       }
     }

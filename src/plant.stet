@@ -45,7 +45,8 @@ fn read_table<T: Owned>(path: Path, parse: fn(Str) -> T fails schedule.BadRow) -
   }
 }
 
-// Waits for any `apply` that's running, and unless it's `shared`, for any preview too.
+// Waits for this run's turn. `plan`, `sheet` and `review` only read, so their turns are `shared`.
+// `apply`, `accept` and `reject` each have the plant to themselves.
 pub fn lock(shared: Bool) -> io.Lock {
   io.lock("machines/", shared: shared) catch e { fail BadInput { message: e.unquoted() } }
 }

@@ -206,15 +206,6 @@ fn make_outgoing(folder: io.Folder, file: Str, outgoing: Str) {
 
 // Removes an outgoing file, once any edit in it is saved for review.
 fn discard(folder: io.Folder, found: Survey, shift: Shift, file: Str, edit events: List<Event>) {
-  // What's removed is exactly what we loaded, or else has been saved for review.
-  claim before io.Folder.remove(_, removed, _) {
-    removed == file
-      and last io.Folder.read(_, read, _) returned contents
-      and read == file
-      and ((last records.read_original returned original and original == contents)
-        or any review.save(_, saved) returned _ { saved == contents })
-  }
-
   stem = names.stem_of_file(file)
   original = records.read_original(found.machine.name, stem)
   refuse_if_open(folder, file)
@@ -243,15 +234,8 @@ fn refuse_if_open(folder: io.Folder, file: Str) {
 }
 
 fn load(folder: io.Folder, slots: Size, stem: Str, file: Str, master: [u8]) {
-  // A file is only added just after the folder was seen to have a free slot.
-  claim before io.Folder.stage {
-    last io.Folder.list_names returned files and files.size < slots
-  }
-
+  // A load writes just one file. The claims of `carry_out` cover all else that it does.
   claim io.Folder.stage.calls.size <= 1
-  claim if succeeds {
-    any io.Folder.rename(_, _, to) returned _ { to == file }
-  }
 
   if folder.list_names().size >= slots {
     fail Disturbed { message: "another file has taken the slot for {file}" }

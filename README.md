@@ -67,8 +67,8 @@ In a real plant, run `recipes apply` at each shift change, and it finds the shif
 
 A rule that's proved holds for every input, and is about the files as a run read them. Where it rests
 on a look at a folder, it's proved that the look is made and obeyed on every run, but the folder may change
-afterward. Nothing has been tried on a real controller or network share, and the known gaps are under
-[Limits](#limits).
+afterward. Nothing has been tried on a real controller, a network share or a real disk that ignores case.
+The known gaps are under [Limits](#limits).
 
 ### The three promises
 
@@ -267,8 +267,8 @@ and leave it alone. Mount it, or if it really was wiped, give `plan`, `apply` or
 
 That can't catch an unmounted share, which `apply` then loads and calls Ready, if:
 - the machine was never loaded, or its records are lost
-- its last swap didn't end Ready, as when the share dropped in the middle of it
-- the bare mount point has anything in it, such as files that an earlier `apply` put there.
+- its last swap didn't end Ready, as when the share dropped in the middle of it, or a file was open
+- the bare mount point has anything in it, such as a .keep file, or files that an earlier `apply` put there.
 
 Such a share counts as reloaded, so a rejected copy on it is a new edit when it comes back.
 
@@ -281,6 +281,26 @@ review/ and records/ may be links to a share. If either, or anything that's read
 leads nowhere, the command names that link and exits with 3. It prints no plan or sheet that rests on it,
 doesn't say that no edits are waiting, and decides no edit of a machine that the link affects. Link to a
 folder inside the share, since a bare mount point looks like a folder with nothing in it yet.
+
+### When to run `apply`
+
+Within the hour before a shift, `apply` goes ahead even if it unloads a running job's setup, and doesn't say
+that the setup is in use.
+
+Where shifts are staggered, a late `apply` may pass a machine over. If p1's shift has begun and p2's is
+within the hour, it loads p2, says that p1 has no jobs then, and exits with 0. `plan` no longer shows p1's
+job either. Use `--shift` to load a shift that has begun.
+
+### Short names
+
+- A misspelled setup in names.csv can't be mended after an `apply`, which makes another name final with
+  no warning. `apply` gives none when a chosen name is passed over either, so read the sheet first.
+- Choosing a name disowns a copy that was put on a machine by hand under the usual one, unless an `apply`
+  has recorded that. The copy then keeps its slot as somebody else's file.
+- Any file that's saved under a setup's final name, in either case, is taken to be that setup, even if it
+  was never loaded. So an operator's own M58.SET may be moved to review/ and replaced.
+- If records/ is lost, an edited setup stays on its machine as somebody else's file, and `review` doesn't
+  list it. The setup is loaded again under another name.
 
 ### Files on a machine
 
@@ -298,6 +318,11 @@ and one that's saved under a name in the instant that a setup is renamed to it i
 
 ### Other limits
 
+- A bad row in any CSV file stops every command for the whole plant, even if it's a past job on a machine
+  that machines.csv no longer has.
+- A column with an unknown name is ignored with no warning, so `Name Length` leaves names at 8 characters.
+- Every folder in review/ counts as a machine's. Decided edits that are filed in review/done/ wait again,
+  under new codes, as those of a machine named "done".
 - `sheet` leaves out a job whose setup has no readable master and no name yet, and exits with 0. `plan`
   shows its shift as impossible.
 - If `--machine` is given twice, only the last counts, and the other isn't mentioned.

@@ -234,7 +234,7 @@ setup,name
 part-58-mold.set,M58
 ```
 
-The setup is written as in schedule.csv. The name is the part before the dot, and is put in capitals.
+The setup is spelled just as in schedule.csv, in the same case. The name is the part before the dot, and is put in capitals.
 The extension still comes from the setup. A listed setup gets its name on every machine, unless there:
 - it already has a final name, which it keeps
 - the name is over `name_length`

@@ -60,9 +60,9 @@ README.md gives the rest, and the known limits.
 - Every entry takes a slot, even a subfolder or a hidden file. Other people's stay, so they can make a
   shift impossible. But a subfolder or a link under a setup's final name stops that machine as
   unreadable, until it's moved.
-- An exact copy of a master, under the name that it would get, is taken to be the setup if the schedule
-  lists it for that machine and no other entry has that name in another case. Otherwise it's somebody
-  else's.
+- A file whose name isn't final is somebody else's. The exception is an exact copy of a master under the
+  name that it would get, if the schedule lists that setup for the machine and no other entry has the
+  name in another case.
 - A machine counts as left Ready if its records have an original and no file named `unfinished`,
   which is there from the start of a swap until one ends Ready. Earlier versions wrote no such file,
   so a machine that one of them left empty in mid-swap needs `--emptied`.

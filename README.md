@@ -234,8 +234,9 @@ setup,name
 part-58-mold.set,M58
 ```
 
-The setup is spelled just as in schedule.csv, in the same case. The name is the part before the dot, and is put in capitals.
-The extension still comes from the setup. A listed setup gets its name on every machine, unless there:
+The setup is spelled just as in schedule.csv, in the same case. The name is the part before the dot,
+and is put in capitals. The extension still comes from the setup. A listed setup gets its name on every
+machine, unless there:
 - it already has a final name, which it keeps
 - the name is over `name_length`
 - somebody else's file has the name. An exact copy of a scheduled setup's master is taken to be the
@@ -293,8 +294,8 @@ job either. Use `--shift` to load a shift that has begun.
 
 ### Short names
 
-- A misspelled setup in names.csv can't be mended after an `apply`, which makes another name final with
-  no warning. `apply` gives none when a chosen name is passed over either, so read the sheet first.
+- If names.csv misspells a setup, `apply` makes another name final with no warning, and correcting the row
+  renames nothing. Nor does `apply` warn when a chosen name is passed over, so read the sheet first.
 - Choosing a name disowns a copy that was put on a machine by hand under the usual one, unless an `apply`
   has recorded that. The copy then keeps its slot as somebody else's file.
 - Any file that's saved under a setup's final name, in either case, is taken to be that setup, even if it
@@ -333,7 +334,6 @@ and one that's saved under a name in the instant that a setup is renamed to it i
   changed byte may be called a line ending or a trailing space.
 - `review` can take six times as much memory as review/ holds: 5.9 GB for 2,000 edits of 500 KB.
   `accept` and `reject` read the same files.
-
 - A master that's saved by hand in the instant that `accept` replaces it is lost.
 - If `apply` is stopped while it saves the names, and the power then fails before the disk catches
   up, a sheet printed in between may have lacked its "Not final" warning.

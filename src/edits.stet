@@ -1,4 +1,5 @@
-// Finds the operators' edits that wait for a decision. It changes nothing.
+// Reads one machine's copies of setups, and tells which are edits that wait for a decision. It
+// changes nothing.
 import codec
 import io
 import sha256
@@ -15,8 +16,8 @@ const code_length = 8
 // A file that an interrupted swap left outgoing is still on the machine.
 pub type Place = on_machine(file: Text) | saved(name: Text)
 
-// A copy of a setup as a review sees it, on a machine or in review/. A plan goes by `survey.Held`,
-// which has the whole of the original, where only its digest is kept for a saved copy.
+// A copy of a setup as a review sees it, on a machine or in review/. It isn't a `survey.Held`,
+// since a plan needs the original's bytes, and the records only keep their digest for a saved copy.
 pub data SetupCopy {
   setup: Text,
   contents: List<u8>,
